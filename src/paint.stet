@@ -1,0 +1,16 @@
+// Draws mock-ups on a grid of cells.
+import extra/tui { Frame, Style }
+
+// Draws a box whose top left corner is at this column and row.
+pub fn box(edit frame: Frame, column: Int, row: Int, width: Int, height: Int, style: Style) {
+  require width >= 2, height >= 2
+
+  line = "─".repeat(width - 2)
+  frame.put(column, row, "┌{line}┐", style)
+  for y in row + 1..row + height - 1 {
+    frame.put(column, y, "│", style)
+    frame.put(column + width - 1, y, "│", style)
+  }
+
+  frame.put(column, row + height - 1, "└{line}┘", style)
+}
