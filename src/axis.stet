@@ -148,6 +148,15 @@ fn add_to_order(spans: [Span], first: Edge, edit order: Set<Edge>) {
   }
 }
 
+// Adds a control that has no pins.
+pub fn Axis.add(edit self, position: Offset, length: Length) {
+  claim @spans == old @spans + [Span { position, length }]
+
+  self = Axis.of(@spans + [Span { position, length }]) catch _ {
+    panic("a control without pins can't make a loop")
+  }
+}
+
 // Whether these places give the control what was asked for it, in a window of this length.
 pub spec fn is_exact(span: Span, place: Interval, places: [Interval], window: Int) -> Bool {
   (if span.start is some(pin) {

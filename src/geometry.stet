@@ -15,3 +15,31 @@ pub type Offset = Int where -max_cells <= it <= max_cells
 pub data Interval { start: Int, end: Int }
 
 pub fn Interval.length(self) -> Int { @end - @start }
+
+// Whether there's a cell that's in both.
+pub fn Interval.overlaps(self, other: Interval) -> Bool {
+  max(@start, other.start) < min(@end, other.end)
+}
+
+pub data Rect { across: Interval, down: Interval }
+
+pub fn Rect.at(column: Int, row: Int, width: Int, height: Int) -> Rect {
+  Rect {
+    across: Interval { start: column, end: column + width },
+    down: Interval { start: row, end: row + height },
+  }
+}
+
+pub fn Rect.width(self) -> Int { @across.length() }
+
+pub fn Rect.height(self) -> Int { @down.length() }
+
+pub fn Rect.is_empty(self) -> Bool { @across.end <= @across.start or @down.end <= @down.start }
+
+pub fn Rect.overlaps(self, other: Rect) -> Bool {
+  @down.overlaps(other.down) and @across.overlaps(other.across)
+}
+
+pub fn Rect.shifted(self, columns: Int, rows: Int) -> Rect {
+  Rect.at(@across.start + columns, @down.start + rows, @width(), @height())
+}

@@ -1,0 +1,41 @@
+// One drawing: its controls, and where they lie. A control is known by its index.
+import ./axis { Axis, is_exact }
+import ./control { Control }
+import ./geometry { Extent, Interval, Length, Offset, Rect, max_cells }
+
+pub type Sheet {
+  pub readonly controls: List<Control>,
+  pub readonly across: Axis,
+  pub readonly down: Axis,
+}
+  claim @across.spans.size == @controls.size and @down.spans.size == @controls.size
+
+pub fn Sheet.new() -> Sheet { Sheet { controls: [], across: Axis.new(), down: Axis.new() } }
+
+// Returns the area of each control in a window of this size.
+pub fn Sheet.arrange(self, window: Extent) -> List<Rect> {
+  // **Exact gaps,** in both directions.
+  claim result.size == @controls.size
+  claim every index, area in result {
+    is_exact(@across.spans[index], area.across, result.map(each => each.across), window.width)
+      and is_exact(@down.spans[index], area.down, result.map(each => each.down), window.height)
+  }
+
+  across = @across.solve(window.width)
+  down = @down.solve(window.height)
+  List.filled_by(@controls.size, index => Rect { across: across[index], down: down[index] })
+}
+
+// Adds a control at the left of the window, in the highest place that's free. If none is, it goes
+// at the top.
+pub fn Sheet.add(edit self, take control: Control, size: Extent, window: Extent) {
+  areas = @arrange(window)
+  free_rows = ([0] + areas.map(area => area.down.end)).filter(row => {
+    0 <= row <= window.height - size.height
+      and not areas.any(area => area.overlaps(Rect.at(1, row, size.width, size.height)))
+  })
+
+  @across.add(1, size.width)
+  @down.add(free_rows.min() else 0, size.height)
+  @controls.push(control)
+}
