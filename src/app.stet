@@ -1,7 +1,11 @@
 // The state of the editor, and what the designer can do to it. There are no ports here.
+import ./control { Control, Kind, Label }
 import ./geometry { Extent, max_cells }
+import ./sheet { Sheet }
 
 pub type App {
+  pub readonly sheet: Sheet = Sheet.new(),
+  pub readonly selected: Size? = none,
   // The size of the window that's shown. It's no part of the design.
   pub readonly preview: Extent = Extent { width: 60, height: 14 },
 }
@@ -11,8 +15,29 @@ pub fn App.new() -> App { App {} }
 // Stretches the preview, or shrinks it by negative amounts. It stops at the sizes that a window can
 // have.
 pub fn App.stretch(edit self, columns: Int, rows: Int) {
+  // **Looking changes nothing.**
+  claim identical(self, App { ..old self, preview: @preview })
+
   @preview = Extent {
     width: (@preview.width + columns).clamp(1, max_cells),
     height: (@preview.height + rows).clamp(1, max_cells),
   }
+}
+
+// Selects the next control, or the previous one if `step` is -1.
+pub fn App.select_next(edit self, step: Int) {
+  @selected = next_in_ring(@selected, step, @sheet.controls.size)
+}
+
+fn next_in_ring(current: Size?, step: Int, count: Size) -> Size? {
+  if count == 0 { return none }
+  index = current else return if step > 0 { 0 } else { count - 1 }
+  (index + step).floor_mod(count)
+}
+
+pub fn App.add_control(edit self, kind: Kind, label: Label) {
+  control = Control { kind, label }
+  width = (control.needed_width() + kind.spare).clamp(1, max_cells)
+  @sheet.add(control, Extent { width, height: kind.rows }, @preview)
+  @selected = @sheet.controls.size - 1
 }

@@ -1,5 +1,7 @@
 // Draws mock-ups on a grid of cells.
 import extra/tui { Frame, Style }
+import ./control { Control }
+import ./geometry { Rect }
 
 // Draws a box whose top left corner is at this column and row.
 pub fn box(edit frame: Frame, column: Int, row: Int, width: Int, height: Int, style: Style) {
@@ -13,4 +15,13 @@ pub fn box(edit frame: Frame, column: Int, row: Int, width: Int, height: Int, st
   }
 
   frame.put(column, row + height - 1, "└{line}┘", style)
+}
+
+// Draws whatever part of a control falls on the frame.
+pub fn control(edit frame: Frame, shown: Control, area: Rect, style: Style) {
+  if area.is_empty() { return }
+  for y in max(area.down.start, 0)..min(area.down.end, frame.rows) {
+    picture = shown.picture_row(area.width(), area.height(), y - area.down.start)
+    frame.put(area.across.start, y, picture, style)
+  }
 }

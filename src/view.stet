@@ -1,27 +1,74 @@
 // What the screen shows, and what each key does.
+part view/stage, view/dialogs
+
 import extra/term_ui as ui
-import extra/tui { Style }
+import extra/tui { Frame, Style }
 import ./app { App }
+import ./control { Kind, Label }
+import ./geometry { Interval, Rect }
 import ./paint
+
+pub type State {
+  pub app: App,
+  dialog: Dialog? = none,
+  // What has been typed in the dialog.
+  typed: Text = "",
+  // A message that stays until the next key.
+  notice: Text = "",
+  // The preview's first visible column and row, if it was scrolled away from the selection.
+  scroll: (Int, Int)? = none,
+}
+
+const muted = Style { dim: true }
+const warning = Style { color: :red, bold: true }
+
+pub fn State.new(take app: App) -> State { State { app } }
 
 // This runs again after every key or timer, so change the state only inside a handler, such as
 // `if ui.is_pressed(…)` or `if ui.every(…)`.
-pub fn show(edit app: App) {
-  ui.label("{app.preview.width}×{app.preview.height}")
-  ui.canvas((edit frame) => {
-    paint.box(edit frame, 0, 0, app.preview.width + 2, app.preview.height + 2, Style { dim: true })
+pub fn show(edit state: State) {
+  ui.intercept_keys(_ => {
+    state.notice.clear()
+    false
   })
 
-  stretch_keys(edit app)
-  if ui.is_pressed(:char('q'), help: "quit") { ui.quit() }
-  ui.key_help()
+  stage(edit state)
+  status_line(state)
+  stretch_keys(edit state)
+  drawing_keys(edit state)
+  if pressed('q') { ui.quit() }
+  if state.dialog is some(dialog) { show_dialog(edit state, dialog) }
 }
 
-fn stretch_keys(edit app: App) {
-  if ui.is_pressed(:char('[')) { app.stretch(-1, 0) }
-  if ui.is_pressed(:char(']')) { app.stretch(1, 0) }
-  if ui.is_pressed(:char('{')) { app.stretch(-10, 0) }
-  if ui.is_pressed(:char('}')) { app.stretch(10, 0) }
-  if ui.is_pressed(:char('-')) { app.stretch(0, -1) }
-  if ui.is_pressed(:char('+')) or ui.is_pressed(:char('=')) { app.stretch(0, 1) }
+fn pressed(char: Char) -> Bool { ui.is_pressed(:char(char)) }
+
+fn status_line(state: State) {
+  if not state.notice.is_empty() {
+    return ui.label(state.notice, style: Style { color: :yellow })
+  }
+
+  ui.label("b f l t add  Tab select  [ ] stretch  q quit", style: muted)
+}
+
+fn stretch_keys(edit state: State) {
+  if pressed('[') { state.app.stretch(-1, 0) }
+  if pressed(']') { state.app.stretch(1, 0) }
+  if pressed('{') { state.app.stretch(-10, 0) }
+  if pressed('}') { state.app.stretch(10, 0) }
+  if pressed('-') { state.app.stretch(0, -1) }
+  if pressed('+') or pressed('=') { state.app.stretch(0, 1) }
+}
+
+fn drawing_keys(edit state: State) {
+  if pressed('b') { state.open(:new_control(:button)) }
+  if pressed('f') { state.open(:new_control(:field)) }
+  if pressed('l') { state.open(:new_control(:list)) }
+  if pressed('t') { state.open(:new_control(:text)) }
+  if ui.is_pressed(:tab) { state.select_next(1) }
+  if ui.is_pressed(:tab, mods: :shift) { state.select_next(-1) }
+}
+
+fn State.select_next(edit self, step: Int) {
+  @app.select_next(step)
+  @scroll = none
 }

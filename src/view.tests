@@ -1,12 +1,26 @@
 // A Session runs the view with no terminal.
 
-// Returns the text on the screen after these keys are typed.
-fn screen_after(keys: Str) -> Text {
-  var app = App.new(), session = ui.Session.new((80, 24))
-  session.send_keys(keys)
-  frame = session.render((edit provider) => with ui.View = edit provider { show(edit app) })
-  frame.text()
+type Run { state: State, session: ui.Session }
+
+fn Run.new(size: (Int, Int) = (80, 24)) -> Run {
+  Run { state: State.new(App.new()), session: ui.Session.new(size) }
 }
+
+fn Run.frame(edit self, keys: Str) -> Frame {
+  @session.send_keys(keys, uses_alt: false)
+  edit state = @state
+  @session.render((edit provider) => with ui.View = edit provider { show(edit state) })
+}
+
+// Returns the text on the screen after these keys are typed.
+fn Run.press(edit self, keys: Str) -> Text { @frame(keys).text() }
+
+fn screen_after(keys: Str) -> Text {
+  var run = Run()
+  run.press(keys)
+}
+
+const shift_tab = "\x1b[Z"
 
 test "the preview stretches and shrinks" {
   expect screen_after("").contains("60×14")
@@ -16,4 +30,48 @@ test "the preview stretches and shrinks" {
 
 test "the preview stops at one cell" {
   expect screen_after("\{".repeat(9) + "-".repeat(20)).contains("┌─┐\n│ │\n└─┘")
+}
+
+test "controls are dropped one below another" {
+  expect screen_after("\{\{\{-------tSign in\rfName\rbOK\rlRecent\r").contains("""
+    ┌─ 30×7 ───────────────────────┐
+    │ ┌ Recent ────────────┐       │
+    """)
+  expect screen_after("\{\{\{tSign in\rfName\rbOK\rlRecent\r").contains("""
+    ┌─ 30×14 ──────────────────────┐
+    │ Sign in                      │
+    │ Name: _____________          │
+    │ [ OK ]                       │
+    │ ┌ Recent ────────────┐       │
+    │ │ ~~~~~~~~~~~~~~     │       │
+    """)
+}
+
+test "a label can't be blank, and Esc adds nothing" {
+  var run = Run()
+  expect run.press("b \r").contains("Type one line of text.")
+  expect not run.press("q\x1b").contains("Label of")
+  expect run.state.app.sheet.controls.is_empty() and not run.session.has_quit()
+}
+
+test "Tab and Shift-Tab go round the controls" {
+  var run = Run()
+  expect ui.highlighted_text(run.frame("tOne\rtTwo\rtThree\r")).trim() == "Three"
+  expect ui.highlighted_text(run.frame("\t")).trim() == "One"
+  expect ui.highlighted_text(run.frame(shift_tab.repeat(2))).trim() == "Two"
+}
+
+test "a preview that's larger than the terminal scrolls" {
+  var run = Run((30, 10))
+  expect not run.press("tHello\r").contains("┐")
+  expect run.press(">>>>>>").contains("┐")
+  expect run.press("vvvv").contains("┘")
+  expect run.press("\t").contains("Hello")
+}
+
+test "it can be drawn on a tiny terminal" {
+  var run = Run((each(0..4), each(0..5)))
+  _ = run.press("lMail\r>v")
+  _ = run.press("b")
+  expect run.state.app.sheet.controls.size == 1
 }

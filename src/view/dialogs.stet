@@ -1,0 +1,45 @@
+// The questions that a key can lead to.
+part of view
+
+type Dialog = new_control(Kind)
+
+fn State.open(edit self, take dialog: Dialog, typed: Str = "") {
+  @dialog = dialog
+  @typed = typed
+}
+
+fn show_dialog(edit state: State, dialog: Dialog) {
+  match dialog {
+    :new_control(kind) => if ask_label(edit state, "Label of the new {kind.name}") is some(label) {
+      state.app.add_control(kind, label)
+      state.dialog = none
+    }
+  }
+}
+
+// Draws a dialog that Esc closes. `keys` says how to answer it.
+fn dialog_box(edit state: State, title: Str, keys: Str, children: fn(edit State)) {
+  ui.dialog(title, title, width: :fixed(66), () => {
+    children(edit state)
+    if not state.notice.is_empty() { ui.text(state.notice, style: warning) }
+    ui.label("{keys}  Esc close".trim(), style: muted)
+    if ui.is_pressed(:escape) { state.dialog = none }
+  })
+}
+
+// Returns true when Enter is pressed. The answer is in `state.typed`.
+fn ask(edit state: State, title: Str) -> Bool {
+  var is_answered = false
+  dialog_box(edit state, title, "Enter done  Ctrl-U clear", (edit inner) => {
+    is_answered = ui.text_input("answer", edit inner.typed)
+  })
+
+  is_answered
+}
+
+fn ask_label(edit state: State, title: Str) -> Label? {
+  if not ask(edit state, title) { return none }
+  label = Label.of(state.typed.trim())
+  if label is none { state.notice = "Type one line of text." }
+  label
+}

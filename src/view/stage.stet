@@ -1,0 +1,59 @@
+// The preview, in its border. One that's larger than the terminal scrolls.
+part of view
+
+const scroll_columns = 10
+const scroll_rows = 4
+
+fn stage(edit state: State) {
+  ui.with_size((columns, rows) => {
+    // The border takes a cell on each side.
+    room = (columns - 2, rows - 2)
+    (x, y) = first_visible_cell(state, room)
+    ui.canvas((edit frame) => draw_preview(edit frame, state, x, y))
+
+    if pressed('<') { state.scroll = (x - scroll_columns, y) }
+    if pressed('>') { state.scroll = (x + scroll_columns, y) }
+    if pressed('^') { state.scroll = (x, y - scroll_rows) }
+    if pressed('v') { state.scroll = (x, y + scroll_rows) }
+  })
+}
+
+fn first_visible_cell(state: State, room: (Int, Int)) -> (Int, Int) {
+  window = state.app.preview
+  area = if state.app.selected is some(index) {
+    state.app.sheet.arrange(window)[index]
+  } else {
+    Rect.at(0, 0, 0, 0)
+  }
+
+  (x, y) = state.scroll else (scroll_to(area.across, room.0), scroll_to(area.down, room.1))
+  (x.clamp(0, max(window.width - room.0, 0)), y.clamp(0, max(window.height - room.1, 0)))
+}
+
+// Returns the least scrolling that shows all of `place`, or its start if it's too long.
+fn scroll_to(place: Interval, room: Int) -> Int { min(place.start, place.end + 1 - room) }
+
+fn draw_preview(edit frame: Frame, state: State, x: Int, y: Int) {
+  window = state.app.preview
+  paint.box(edit frame, -x, -y, window.width + 2, window.height + 2, muted)
+  if window.width >= 10 {
+    frame.put(2, -y, " {window.width}×{window.height} ", Style {})
+  }
+
+  // The controls get a frame of their own, so that the window's edges cut them off.
+  (left, top) = (max(1 - x, 0), max(1 - y, 0))
+  var inside = Frame.new(
+    (min(window.width + 1 - x, frame.columns) - left, min(window.height + 1 - y, frame.rows) - top)
+  )
+  draw_controls(edit inside, state, 1 - x - left, 1 - y - top)
+  frame.put_frame(left, top, inside)
+}
+
+// Draws the window's contents with their top left corner at this column and row.
+fn draw_controls(edit frame: Frame, state: State, column: Int, row: Int) {
+  sheet = state.app.sheet
+  for index, area in sheet.arrange(state.app.preview) {
+    style = Style { reverse: state.app.selected == index }
+    paint.control(edit frame, sheet.controls[index], area.shifted(column, row), style)
+  }
+}
