@@ -1,5 +1,7 @@
 // Where controls lie in one direction, across or down. A pin only ties edges of the same direction,
 // so each direction is worked out by itself.
+part axis/changes
+
 import ./geometry { Interval, Length, Offset }
 
 // The start is a control's left or top edge, and the end is its right or bottom edge.
@@ -145,15 +147,6 @@ fn add_to_order(spans: [Span], first: Edge, edit order: Set<Edge>) {
       _ = order.add(last)
       _ = path.pop()
     }
-  }
-}
-
-// Adds a control that has no pins.
-pub fn Axis.add(edit self, position: Offset, length: Length) {
-  claim @spans == old @spans + [Span { position, length }]
-
-  self = Axis.of(@spans + [Span { position, length }]) catch _ {
-    panic("a control without pins can't make a loop")
   }
 }
 

@@ -1,0 +1,153 @@
+// The ways to change an Axis. Those that take a `window` keep edges where they are in a window of
+// that length, which is the one that the designer is looking at.
+part of axis
+
+// The change would need a position, a length or a gap that's out of range.
+pub data OutOfRange {}
+
+// Adds a control that has no pins.
+pub fn Axis.add(edit self, position: Offset, length: Length) {
+  claim @spans == old @spans + [Span { position, length }]
+
+  self = without_new_dependency(@spans + [Span { position, length }])
+}
+
+// For a change that makes no edge depend on one that it didn't depend on before.
+fn without_new_dependency(spans: [Span]) -> Axis {
+  Axis.of(spans) catch _ { panic("only a new dependency can make a loop") }
+}
+
+pub fn Span.with_pin(self, side: Side, pin: Pin?) -> Span {
+  match side {
+    :start => Span { ..self, start: pin }
+    :end => Span { ..self, end: pin }
+  }
+}
+
+pub fn Span.stretches(self) -> Bool { @start is not none and @end is not none }
+
+// The spans as they'd be with this pin.
+pub spec fn with_pin(spans: [Span], edge: Edge, pin: Pin) -> [Span] {
+  span = spans.get(edge.control) else return spans
+  spans[..edge.control] + [span.with_pin(edge.side, pin)] + spans[edge.control + 1..]
+}
+
+// Pins an edge, in place of any pin that it had.
+pub fn Axis.pin(edit self, edge: Edge, pin: Pin) {
+  require edge.control < @spans.size, is_within(pin, @spans.size)
+
+  // The pin is kept exactly as it was given, unless it would make the loop that's reported.
+  claim if succeeds { @spans == with_pin(old @spans, edge, pin) }
+  claim if fails PinLoop { edges } { is_loop(with_pin(old @spans, edge, pin), edges) }
+  claim if fails { self == old self }
+
+  var spans = copy @spans
+  spans[edge.control] = spans[edge.control].with_pin(edge.side, pin)
+  self = Axis.of(spans)
+}
+
+// Returns the gap that puts this side at `position`, when it's pinned to a line at `anchor`.
+pub fn gap_between(side: Side, position: Int, anchor: Int) -> Offset {
+  Offset.of(if side is :start { position - anchor } else { anchor - position })
+    else fail OutOfRange {}
+}
+
+pub fn position_of(side: Side, place: Interval) -> Int {
+  if side is :start { place.start } else { place.end }
+}
+
+// Frees an edge. That can make a loop too, since the edge then follows the opposite one.
+pub fn Axis.unpin(edit self, edge: Edge, window: Length) {
+  require edge.control < @spans.size
+
+  place = @solve(window)[edge.control]
+  var spans = copy @spans
+  edit span = spans[edge.control]
+  span = span.with_pin(edge.side, none)
+
+  // A control that's squeezed to nothing gets back the length that it had before it stretched.
+  if place.length() > 0 {
+    span.length = Length.of(place.length()) else fail OutOfRange {}
+  }
+
+  if span.start is none and span.end is none {
+    span.position = Offset.of(place.start) else fail OutOfRange {}
+  }
+
+  self = Axis.of(spans)
+}
+
+// Moves a control's edges by these amounts. Its pins stay, with new gaps.
+pub fn Axis.shift(edit self, control: Size, start_by: Int, end_by: Int, window: Length) {
+  require control < @spans.size
+
+  place = @solve(window)[control]
+  wanted = Interval { start: place.start + start_by, end: place.end + end_by }
+  if wanted.length() < min(place.length(), 1) { fail OutOfRange {} }
+
+  var spans = copy @spans
+  edit span = spans[control]
+  if not span.stretches() {
+    span.length = Length.of(wanted.length()) else fail OutOfRange {}
+  }
+
+  if span.start is none and span.end is none {
+    span.position = Offset.of(wanted.start) else fail OutOfRange {}
+  }
+
+  // Either edge may hang on the other, by way of other controls. So the start is set again, in case
+  // setting the end has moved it.
+  for side in [Side.start, Side.end, Side.start] {
+    pin = spans[control].pin(side) else continue
+    anchor = line_at(pin.control, pin.line, without_new_dependency(spans).solve(window), window)
+    gap = gap_between(side, position_of(side, wanted), anchor)
+    spans[control] = spans[control].with_pin(side, Pin { ..pin, gap })
+  }
+
+  self = without_new_dependency(spans)
+}
+
+// Lengthens a control at its end, or at its start if only its end is pinned.
+pub fn Axis.grow(edit self, control: Size, cells: Int, window: Length) {
+  require control < @spans.size
+
+  if @spans[control].start is none and @spans[control].end is not none {
+    @shift(control, -cells, 0, window)
+  } else {
+    @shift(control, 0, cells, window)
+  }
+}
+
+// Removes a control, so those after it get lower indexes. An edge that was pinned to it is pinned
+// to the same side of the window instead, since freeing that edge might make a loop.
+pub fn Axis.remove(edit self, removed: Size, window: Length) {
+  require removed < @spans.size
+
+  places = @solve(window)
+  var spans = copy @spans
+  for control in 0..spans.size {
+    for side in Side.all {
+      pin = spans[control].pin(side) else continue
+      target = pin.control else continue
+      if control == removed or target < removed { continue }
+
+      replacement = if target == removed {
+        window_pin(side, places[control], window)
+      } else {
+        Pin { ..pin, control: target - 1 }
+      }
+
+      spans[control] = spans[control].with_pin(side, replacement)
+    }
+  }
+
+  _ = spans.remove(removed)
+  self = without_new_dependency(spans)
+}
+
+fn window_pin(side: Side, place: Interval, window: Length) -> Pin {
+  match side {
+    :start => Pin { line: :start, gap: gap_between(side, place.start, 0) }
+    :end => Pin { line: :end, gap: gap_between(side, place.end, window) }
+  }
+}
