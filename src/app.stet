@@ -1,6 +1,6 @@
 // The state of the editor, and what the designer can do to it. There are no ports here.
 import ./control { Control, Kind, Label }
-import ./geometry { Extent, max_cells }
+import ./geometry { Direction, Extent, max_cells }
 import ./sheet { Sheet }
 
 pub type App {
@@ -40,4 +40,27 @@ pub fn App.add_control(edit self, kind: Kind, label: Label) {
   width = (control.needed_width() + kind.spare).clamp(1, max_cells)
   @sheet.add(control, Extent { width, height: kind.rows }, @preview)
   @selected = @sheet.controls.size - 1
+}
+
+pub data NothingSelected {}
+
+pub NothingSelected is Shown {
+  fn text(self) -> Text { "Select a control first, with Tab." }
+}
+
+pub fn App.selection(self) -> Size { @selected else fail NothingSelected {} }
+
+pub fn App.move(edit self, direction: Direction, cells: Int) {
+  @sheet.move(@selection(), direction, cells, @preview)
+}
+
+pub fn App.grow(edit self, direction: Direction, cells: Int) {
+  @sheet.grow(@selection(), direction, cells, @preview)
+}
+
+pub fn App.relabel(edit self, label: Label) { @sheet.relabel(@selection(), label) }
+
+pub fn App.remove_control(edit self) {
+  @sheet.remove(@selection(), @preview)
+  @selected = none
 }

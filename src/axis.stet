@@ -2,7 +2,7 @@
 // so each direction is worked out by itself.
 part axis/changes
 
-import ./geometry { Interval, Length, Offset }
+import ./geometry { Interval, Length, Offset, max_cells }
 
 // The start is a control's left or top edge, and the end is its right or bottom edge.
 pub type Side = start | end

@@ -5,7 +5,13 @@ pub const max_cells = 9999
 
 pub type Length = Int where 1 <= it <= max_cells
 
+pub type Direction = across | down
+
 pub data Extent { width: Length, height: Length }
+
+pub fn Extent.along(self, direction: Direction) -> Length {
+  if direction is :across { @width } else { @height }
+}
 
 // A distance that may go in either direction.
 pub type Offset = Int where -max_cells <= it <= max_cells

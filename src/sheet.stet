@@ -1,7 +1,7 @@
 // One drawing: its controls, and where they lie. A control is known by its index.
 import ./axis { Axis, is_exact }
-import ./control { Control }
-import ./geometry { Extent, Interval, Length, Offset, Rect, max_cells }
+import ./control { Control, Label }
+import ./geometry { Direction, Extent, Interval, Length, Offset, Rect, max_cells }
 
 pub type Sheet {
   pub readonly controls: List<Control>,
@@ -38,4 +38,29 @@ pub fn Sheet.add(edit self, take control: Control, size: Extent, window: Extent)
   @across.add(1, size.width)
   @down.add(free_rows.min() else 0, size.height)
   @controls.push(control)
+}
+
+pub fn Sheet.move(edit self, index: Size, direction: Direction, cells: Int, window: Extent) {
+  match direction {
+    :across => @across.shift(index, cells, cells, window.width)
+    :down => @down.shift(index, cells, cells, window.height)
+  }
+}
+
+pub fn Sheet.grow(edit self, index: Size, direction: Direction, cells: Int, window: Extent) {
+  match direction {
+    :across => @across.grow(index, cells, window.width)
+    :down => @down.grow(index, cells, window.height)
+  }
+}
+
+// The control keeps its size, even if the new label doesn't fit.
+pub fn Sheet.relabel(edit self, index: Size, take label: Label) { @controls[index].label = label }
+
+pub fn Sheet.remove(edit self, index: Size, window: Extent) {
+  var across = copy @across, down = copy @down
+  across.remove(index, window.width)
+  down.remove(index, window.height)
+  (@across, @down) = (across, down)
+  _ = @controls.remove(index)
 }

@@ -5,7 +5,7 @@ import extra/term_ui as ui
 import extra/tui { Frame, Style }
 import ./app { App }
 import ./control { Kind, Label }
-import ./geometry { Interval, Rect }
+import ./geometry { Direction, Interval, Rect }
 import ./paint
 
 pub type State {
@@ -17,6 +17,13 @@ pub type State {
   notice: Text = "",
   // The preview's first visible column and row, if it was scrolled away from the selection.
   scroll: (Int, Int)? = none,
+}
+
+table Arrow | key: tui.Key | letter: Char | direction: Direction | step: Int {
+  left      | :left        | 'w'          | :across              | -1
+  right     | :right       | 'W'          | :across              | 1
+  up        | :up          | 'h'          | :down                | -1
+  down      | :down        | 'H'          | :down                | 1
 }
 
 const muted = Style { dim: true }
@@ -35,9 +42,11 @@ pub fn show(edit state: State) {
   stage(edit state)
   status_line(state)
   stretch_keys(edit state)
-  drawing_keys(edit state)
+  drawing_keys(edit state) catch e { state.notice = "{e}" }
   if pressed('q') { ui.quit() }
-  if state.dialog is some(dialog) { show_dialog(edit state, dialog) }
+  if state.dialog is some(dialog) {
+    show_dialog(edit state, dialog) catch e { state.notice = "{e}" }
+  }
 }
 
 fn pressed(char: Char) -> Bool { ui.is_pressed(:char(char)) }
@@ -66,6 +75,23 @@ fn drawing_keys(edit state: State) {
   if pressed('t') { state.open(:new_control(:text)) }
   if ui.is_pressed(:tab) { state.select_next(1) }
   if ui.is_pressed(:tab, mods: :shift) { state.select_next(-1) }
+  if pressed('e') {
+    state.open(:label, state.app.sheet.controls[state.app.selection()].label)
+  }
+
+  if pressed('d') or ui.is_pressed(:delete) { state.app.remove_control() }
+
+  for arrow in Arrow.all {
+    if ui.is_pressed(arrow.key) {
+      state.app.move(arrow.direction, arrow.step)
+      state.scroll = none
+    }
+
+    // Some terminals keep Shift and an arrow for themselves, so each has a letter too.
+    if ui.is_pressed(arrow.key, mods: :shift) or pressed(arrow.letter) {
+      state.app.grow(arrow.direction, arrow.step)
+    }
+  }
 }
 
 fn State.select_next(edit self, step: Int) {

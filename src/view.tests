@@ -21,6 +21,12 @@ fn screen_after(keys: Str) -> Text {
 }
 
 const shift_tab = "\x1b[Z"
+const up = "\x1b[A"
+const down = "\x1b[B"
+const right = "\x1b[C"
+const left = "\x1b[D"
+const shift_right = "\x1b[1;2C"
+const clear = "\x15"
 
 test "the preview stretches and shrinks" {
   expect screen_after("").contains("60×14")
@@ -74,4 +80,19 @@ test "it can be drawn on a tiny terminal" {
   _ = run.press("lMail\r>v")
   _ = run.press("b")
   expect run.state.app.sheet.controls.size == 1
+}
+
+test "a control is moved, resized, relabeled and deleted" {
+  var run = Run()
+  expect run.press("bOK\r{right}{right}{right}{left}{down}{down}{up}").contains("│\n│   [ OK ]  ")
+  expect run.press("{shift_right}WWwHHHh").contains("│   │  OK  │")
+  expect run.press("e{clear}Carry on\r").contains("│Carry…│")
+  expect not run.press("d").contains("Carry")
+}
+
+test "a change that can't be made says why, until the next key" {
+  var run = Run()
+  expect run.press(right).contains("Select a control first")
+  expect run.press("bOK\rh").contains("A size must be at least 1")
+  expect not run.press("]").contains("A size must be")
 }

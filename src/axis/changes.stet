@@ -5,6 +5,12 @@ part of axis
 // The change would need a position, a length or a gap that's out of range.
 pub data OutOfRange {}
 
+pub OutOfRange is Shown {
+  fn text(self) -> Text {
+    "A size must be at least 1, and no size, place or gap can pass {max_cells.with_commas()}."
+  }
+}
+
 // Adds a control that has no pins.
 pub fn Axis.add(edit self, position: Offset, length: Length) {
   claim @spans == old @spans + [Span { position, length }]

@@ -1,7 +1,7 @@
 // The questions that a key can lead to.
 part of view
 
-type Dialog = new_control(Kind)
+type Dialog = new_control(Kind) | label
 
 fn State.open(edit self, take dialog: Dialog, typed: Str = "") {
   @dialog = dialog
@@ -12,6 +12,10 @@ fn show_dialog(edit state: State, dialog: Dialog) {
   match dialog {
     :new_control(kind) => if ask_label(edit state, "Label of the new {kind.name}") is some(label) {
       state.app.add_control(kind, label)
+      state.dialog = none
+    }
+    :label => if ask_label(edit state, "Label") is some(label) {
+      state.app.relabel(label)
       state.dialog = none
     }
   }
