@@ -1,7 +1,8 @@
 // The state of the editor, and what the designer can do to it. There are no ports here.
+import ./axis { Pin }
 import ./control { Control, Kind, Label }
-import ./geometry { Direction, Extent, max_cells }
-import ./sheet { Sheet }
+import ./geometry { Direction, Extent, Offset, max_cells }
+import ./sheet { Border, Sheet, Target }
 
 pub type App {
   pub readonly sheet: Sheet = Sheet.new(),
@@ -64,3 +65,12 @@ pub fn App.remove_control(edit self) {
   @sheet.remove(@selection(), @preview)
   @selected = none
 }
+
+// With no `gap`, the edge stays where it is in the preview.
+pub fn App.pin(edit self, border: Border, target: Target, gap: Offset?) {
+  index = @selection()
+  chosen = gap else @sheet.gap_to(index, border, target, @preview)
+  @sheet.pin(index, border, Pin { control: target.control, line: target.line, gap: chosen })
+}
+
+pub fn App.unpin(edit self, border: Border) { @sheet.unpin(@selection(), border, @preview) }

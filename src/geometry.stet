@@ -36,6 +36,10 @@ pub fn Rect.at(column: Int, row: Int, width: Int, height: Int) -> Rect {
   }
 }
 
+pub fn Rect.along(self, direction: Direction) -> Interval {
+  if direction is :across { @across } else { @down }
+}
+
 pub fn Rect.width(self) -> Int { @across.length() }
 
 pub fn Rect.height(self) -> Int { @down.length() }

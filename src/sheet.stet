@@ -1,7 +1,21 @@
 // One drawing: its controls, and where they lie. A control is known by its index.
-import ./axis { Axis, is_exact }
+import ./axis { Axis, Edge, Line, Pin, PinLoop, Side, is_exact }
 import ./control { Control, Label }
 import ./geometry { Direction, Extent, Interval, Length, Offset, Rect, max_cells }
+
+// One of a control's four edges.
+pub table Border | direction: Direction | side: Side {
+  left           | :across              | :start
+  right          | :across              | :end
+  top            | :down                | :start
+  bottom         | :down                | :end
+}
+
+// Something to pin an edge to. `control` is none for the window.
+pub data Target { control: Size?, line: Line }
+
+// A change was refused because of this loop. It begins with the edge that was being changed.
+pub data Loop { direction: Direction, edges: List<Edge> }
 
 pub type Sheet {
   pub readonly controls: List<Control>,
@@ -11,6 +25,10 @@ pub type Sheet {
   claim @across.spans.size == @controls.size and @down.spans.size == @controls.size
 
 pub fn Sheet.new() -> Sheet { Sheet { controls: [], across: Axis.new(), down: Axis.new() } }
+
+pub fn Sheet.along(self, direction: Direction) -> read Axis {
+  if direction is :across { @across } else { @down }
+}
 
 // Returns the area of each control in a window of this size.
 pub fn Sheet.arrange(self, window: Extent) -> List<Rect> {
@@ -63,4 +81,57 @@ pub fn Sheet.remove(edit self, index: Size, window: Extent) {
   down.remove(index, window.height)
   (@across, @down) = (across, down)
   _ = @controls.remove(index)
+}
+
+pub fn Sheet.pin_of(self, index: Size, border: Border) -> Pin? {
+  @along(border.direction).spans[index].pin(border.side)
+}
+
+// Returns what an edge can be pinned to, with the likeliest line of each first: the same side of
+// the window, and the facing side of each other control.
+pub fn Sheet.targets(self, index: Size, border: Border) -> List<Target> {
+  (same, facing) = if border.side is :start {
+    (Line.start, Line.end)
+  } else {
+    (Line.end, Line.start)
+  }
+
+  var targets = List<Target>()
+  for line in [same, Line.middle, facing] { targets.push(Target { control: none, line }) }
+  for control in 0..@controls.size {
+    if control == index { continue }
+    for line in [facing, same, Line.middle] { targets.push(Target { control, line }) }
+  }
+
+  targets
+}
+
+// Returns the gap at which a pin would leave the edge where it is.
+pub fn Sheet.gap_to(self, index: Size, border: Border, target: Target, window: Extent) -> Offset {
+  length = window.along(border.direction)
+  places = @along(border.direction).solve(length)
+  anchor = axis.line_at(target.control, target.line, places, length)
+  axis.gap_between(border.side, axis.position_of(border.side, places[index]), anchor)
+}
+
+pub fn Sheet.pin(edit self, index: Size, border: Border, pin: Pin) {
+  claim if succeeds { @pin_of(index, border) == some(pin) }
+  claim if fails { self == old self }
+
+  edge = Edge { control: index, side: border.side }
+  edit changed = if border.direction is :across { @across } else { @down }
+  changed.pin(edge, pin) catch found { fail loop_from(edge, border.direction, found) }
+}
+
+pub fn Sheet.unpin(edit self, index: Size, border: Border, window: Extent) {
+  edge = Edge { control: index, side: border.side }
+  edit changed = if border.direction is :across { @across } else { @down }
+  changed.unpin(edge, window.along(border.direction)) catch PinLoop(found) {
+    fail loop_from(edge, border.direction, found)
+  }
+}
+
+fn loop_from(edge: Edge, direction: Direction, found: PinLoop) -> Loop {
+  at = found.edges.find(edge) else panic("there was no loop before this edge changed")
+  Loop { direction, edges: found.edges[at..] + found.edges[..at] }
 }

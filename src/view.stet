@@ -1,29 +1,34 @@
 // What the screen shows, and what each key does.
-part view/stage, view/dialogs
+part view/stage, view/dialogs, view/pins
 
 import extra/term_ui as ui
 import extra/tui { Frame, Style }
 import ./app { App }
+import ./axis
 import ./control { Kind, Label }
-import ./geometry { Direction, Interval, Rect }
+import ./geometry { Interval, Offset, Rect }
 import ./paint
+import ./sheet { Border, Loop, Target }
+import ./wording
 
 pub type State {
   pub app: App,
   dialog: Dialog? = none,
   // What has been typed in the dialog.
   typed: Text = "",
+  // The highlighted row of the dialog's list.
+  choice: Size = 0,
   // A message that stays until the next key.
   notice: Text = "",
   // The preview's first visible column and row, if it was scrolled away from the selection.
   scroll: (Int, Int)? = none,
 }
 
-table Arrow | key: tui.Key | letter: Char | direction: Direction | step: Int {
-  left      | :left        | 'w'          | :across              | -1
-  right     | :right       | 'W'          | :across              | 1
-  up        | :up          | 'h'          | :down                | -1
-  down      | :down        | 'H'          | :down                | 1
+table Arrow | key: tui.Key | letter: Char | border: Border | step: Int {
+  left      | :left        | 'w'          | :left          | -1
+  right     | :right       | 'W'          | :right         | 1
+  up        | :up          | 'h'          | :top           | -1
+  down      | :down        | 'H'          | :bottom        | 1
 }
 
 const muted = Style { dim: true }
@@ -79,17 +84,19 @@ fn drawing_keys(edit state: State) {
     state.open(:label, state.app.sheet.controls[state.app.selection()].label)
   }
 
+  if pressed('p') { state.open(:edge_to_pin(state.app.selection())) }
+  if pressed('o') { state.open(:edge_to_free(state.app.selection())) }
   if pressed('d') or ui.is_pressed(:delete) { state.app.remove_control() }
 
   for arrow in Arrow.all {
     if ui.is_pressed(arrow.key) {
-      state.app.move(arrow.direction, arrow.step)
+      state.app.move(arrow.border.direction, arrow.step)
       state.scroll = none
     }
 
     // Some terminals keep Shift and an arrow for themselves, so each has a letter too.
     if ui.is_pressed(arrow.key, mods: :shift) or pressed(arrow.letter) {
-      state.app.grow(arrow.direction, arrow.step)
+      state.app.grow(arrow.border.direction, arrow.step)
     }
   }
 }

@@ -96,3 +96,42 @@ test "a change that can't be made says why, until the next key" {
   expect run.press("bOK\rh").contains("A size must be at least 1")
   expect not run.press("]").contains("A size must be")
 }
+
+// Returns the keys that pin an edge of the selected control to a row of the list of targets.
+fn pin(arrow: Str, target: Size, gap: Str) -> Text { "p{arrow}{down.repeat(target)}{gap}\r" }
+
+test "pinned gaps stay as the preview stretches" {
+  var run = Run()
+  _ = run.press("bGo\r{pin(right, 0, "2")}fFind\r{pin(left, 0, "")}{pin(right, 3, "1")}")
+  expect run.press("\{\{\{\{").contains("│ Find: ____ [ Go ]  │")
+  expect run.press("]]]").contains("│ Find: _______ [ Go ]  │")
+  expect run.press("o{right}]]]").contains("│ Find: _______    [ Go ]  │")
+}
+
+test "a pin that would make a loop is refused, and the loop is shown" {
+  var run = Run()
+  _ = run.press("bA\rbB\r{pin(left, 3, "1")}\t")
+  before = copy run.state.app
+  screen = run.press(pin(left, 3, "1"))
+  expect screen.contains("That would make a position depend on itself:")
+  expect screen.lines()
+      .filter(line => line.contains(" of #"))
+      .map(
+        line => line[line.find_bytes("┌▶") else line.find_bytes("depends") else 0..].cut_text("”").0
+      )
+    == [
+      "┌▶ left of #1 “A",
+      "depends, by a pin, on right of #2 “B",
+      "depends, by its width, on left of #2 “B",
+      "depends, by a pin, on right of #1 “A",
+      "depends, by its width, on left of #1 “A",
+    ]
+  expect run.state.app == before
+}
+
+test "a gap has to be a number in range" {
+  var run = Run()
+  expect run.press("bA\r{pin(left, 0, "x")}").contains("Type a whole number.")
+  expect run.press("{clear}10000\r").contains("can pass 9,999")
+  expect run.press("{clear}-1\r").contains("│ A ]")
+}

@@ -1,11 +1,18 @@
 // The questions that a key can lead to.
 part of view
 
-type Dialog = new_control(Kind) | label
+type Dialog =
+  | new_control(Kind)
+  | label
+  | edge_to_pin(control: Size)
+  | edge_to_free(control: Size)
+  | pin_target(control: Size, Border)
+  | refused_loop(Loop)
 
-fn State.open(edit self, take dialog: Dialog, typed: Str = "") {
+fn State.open(edit self, take dialog: Dialog, typed: Str = "", choice: Size = 0) {
   @dialog = dialog
   @typed = typed
+  @choice = choice
 }
 
 fn show_dialog(edit state: State, dialog: Dialog) {
@@ -18,6 +25,10 @@ fn show_dialog(edit state: State, dialog: Dialog) {
       state.app.relabel(label)
       state.dialog = none
     }
+    :edge_to_pin(index) => edge_to_pin_dialog(edit state, index)
+    :edge_to_free(index) => edge_to_free_dialog(edit state, index)
+    :pin_target(index, border) => pin_target_dialog(edit state, index, border)
+    :refused_loop(found) => loop_dialog(edit state, found)
   }
 }
 

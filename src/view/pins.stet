@@ -1,0 +1,84 @@
+// The dialogs that pin and free an edge.
+part of view
+
+// Returns the edge whose arrow was pressed.
+fn ask_border(edit state: State, title: Str) -> Border? {
+  var chosen: Border? = none
+  dialog_box(edit state, title, "", (edit _) => {
+    ui.label("← left   → right   ↑ top   ↓ bottom")
+    for arrow in Arrow.all {
+      if ui.is_pressed(arrow.key) { chosen = arrow.border }
+    }
+  })
+
+  chosen
+}
+
+fn edge_to_pin_dialog(edit state: State, index: Size) {
+  name = wording.control_name(state.app.sheet, index)
+  border = ask_border(edit state, "Pin which edge of {name}?") else return
+
+  // The list opens at the pin that's there, so that it's quick to give it another gap.
+  current = state.app.sheet.pin_of(index, border)
+    .map(pin => Target { control: pin.control, line: pin.line })
+  choice =
+    state.app.sheet.targets(index, border).find_where(target => current == some(target)) else 0
+  state.open(:pin_target(index, border), choice: choice)
+}
+
+fn edge_to_free_dialog(edit state: State, index: Size) {
+  name = wording.control_name(state.app.sheet, index)
+  border = ask_border(edit state, "Free which edge of {name}?") else return
+  state.dialog = none
+  state.app.unpin(border) catch Loop(found) { state.open(:refused_loop(found)) }
+}
+
+fn pin_target_dialog(edit state: State, index: Size, border: Border) {
+  sheet = state.app.sheet
+  targets = sheet.targets(index, border)
+  title = "Pin {border.name} of {wording.control_name(sheet, index)} to"
+  var is_answered = false
+  dialog_box(edit state, title, "↑↓ choose  digits gap  Enter pin", (edit inner) => {
+    inner.choice = ui.list(
+      "targets",
+      targets.size,
+      inner.choice,
+      takes_focus: false,
+      height: :at_most(9),
+      row => {
+        ui.label(wording.target_name(sheet, border.direction, targets[row]))
+      },
+    )
+
+    ui.separator()
+    ui.row(gap: 1, () => {
+      ui.label("Gap:")
+      placeholder = "{sheet.gap_to(index, border, targets[inner.choice], inner.app.preview)}, as it is now" catch _ {
+        ""
+      }
+
+      is_answered = ui.text_input("gap", edit inner.typed, placeholder: placeholder)
+    })
+  })
+
+  if is_answered { pin_as_typed(edit state, border, targets[state.choice]) }
+}
+
+fn pin_as_typed(edit state: State, border: Border, target: Target) {
+  var gap: Offset? = none
+  if not state.typed.is_blank() {
+    number = state.typed.trim().to_int() else return state.notice.add("Type a whole number.")
+    gap = Offset.of(number) else fail axis.OutOfRange {}
+  }
+
+  state.app.pin(border, target, gap) catch Loop(found) { return state.open(:refused_loop(found)) }
+  state.dialog = none
+}
+
+fn loop_dialog(edit state: State, found: Loop) {
+  dialog_box(edit state, "Refused", "", (edit inner) => {
+    ui.text("That would make a position depend on itself:", style: warning)
+    for line in wording.loop_lines(inner.app.sheet, found) { ui.text(line) }
+    if ui.is_pressed(:enter) { inner.dialog = none }
+  })
+}
