@@ -1,14 +1,14 @@
 // What the screen shows, and what each key does.
-part view/stage, view/dialogs, view/pins
+part view/stage, view/inspector, view/dialogs, view/pins
 
 import extra/term_ui as ui
 import extra/tui { Frame, Style }
 import ./app { App }
 import ./axis
 import ./control { Kind, Label }
-import ./geometry { Interval, Offset, Rect }
+import ./geometry { Extent, Interval, Offset, Rect }
 import ./paint
-import ./sheet { Border, Loop, Target }
+import ./sheet { Border, Loop, Sheet, Target }
 import ./wording
 
 pub type State {
@@ -32,6 +32,7 @@ table Arrow | key: tui.Key | letter: Char | border: Border | step: Int {
 }
 
 const muted = Style { dim: true }
+const pin_style = Style { color: :cyan }
 const warning = Style { color: :red, bold: true }
 
 pub fn State.new(take app: App) -> State { State { app } }
@@ -45,6 +46,7 @@ pub fn show(edit state: State) {
   })
 
   stage(edit state)
+  inspector(state.app)
   status_line(state)
   stretch_keys(edit state)
   drawing_keys(edit state) catch e { state.notice = "{e}" }

@@ -103,9 +103,9 @@ fn pin(arrow: Str, target: Size, gap: Str) -> Text { "p{arrow}{down.repeat(targe
 test "pinned gaps stay as the preview stretches" {
   var run = Run()
   _ = run.press("bGo\r{pin(right, 0, "2")}fFind\r{pin(left, 0, "")}{pin(right, 3, "1")}")
-  expect run.press("\{\{\{\{").contains("│ Find: ____ [ Go ]  │")
-  expect run.press("]]]").contains("│ Find: _______ [ Go ]  │")
-  expect run.press("o{right}]]]").contains("│ Find: _______    [ Go ]  │")
+  expect run.press("\{\{\{\{").contains("│┄Find: ____┄[ Go ]  │")
+  expect run.press("]]]").contains("│┄Find: _______┄[ Go ]  │")
+  expect run.press("o{right}]]]").contains("│┄Find: _______    [ Go ]  │")
 }
 
 test "a pin that would make a loop is refused, and the loop is shown" {
@@ -134,4 +134,11 @@ test "a gap has to be a number in range" {
   expect run.press("bA\r{pin(left, 0, "x")}").contains("Type a whole number.")
   expect run.press("{clear}10000\r").contains("can pass 9,999")
   expect run.press("{clear}-1\r").contains("│ A ]")
+}
+
+test "the selected control's pins are listed, and its gaps are dotted" {
+  screen = screen_after("\{\{\{\{\{bOK\r{pin(right, 0, "3")}{pin(up, 0, "2")}")
+  expect screen.contains("│   ┆      │\n│   ┆      │\n│ [ OK ]┄┄┄│\n")
+  expect screen.contains("#1 “OK”, a button, 6×1 at column 1, row 2")
+  expect screen.contains("left: free") and screen.contains("right: 3 from right of window")
 }

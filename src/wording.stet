@@ -1,11 +1,24 @@
 // How controls, pins and loops are put into words.
 import ./axis { Edge, Line }
-import ./geometry { Direction }
-import ./sheet { Loop, Sheet, Target }
+import ./geometry { Direction, Extent }
+import ./sheet { Border, Loop, Sheet, Target }
 
 // Two controls may have the same label, so the name has a number too.
 pub fn control_name(sheet: Sheet, index: Size) -> Text {
   "#{index + 1} “{sheet.controls[index].label}”"
+}
+
+pub fn control_summary(sheet: Sheet, index: Size, window: Extent) -> Text {
+  area = sheet.arrange(window)[index]
+  size = "{max(area.width(), 0)}×{max(area.height(), 0)}"
+  place = "column {area.across.start}, row {area.down.start}"
+  "{control_name(sheet, index)}, a {sheet.controls[index].kind.name}, {size} at {place}"
+}
+
+pub fn pin_summary(sheet: Sheet, index: Size, border: Border) -> Text {
+  pin = sheet.pin_of(index, border) else return "{border.name}: free"
+  target = target_name(sheet, border.direction, Target { control: pin.control, line: pin.line })
+  "{border.name}: {pin.gap} from {target}"
 }
 
 table line_name(direction: Direction, line: Line) -> Str {

@@ -52,8 +52,35 @@ fn draw_preview(edit frame: Frame, state: State, x: Int, y: Int) {
 // Draws the window's contents with their top left corner at this column and row.
 fn draw_controls(edit frame: Frame, state: State, column: Int, row: Int) {
   sheet = state.app.sheet
+  if state.app.selected is some(index) {
+    for border in Border.all {
+      draw_gap(edit frame, sheet, index, border, state.app.preview, (column, row))
+    }
+  }
+
   for index, area in sheet.arrange(state.app.preview) {
     style = Style { reverse: state.app.selected == index }
     paint.control(edit frame, sheet.controls[index], area.shifted(column, row), style)
+  }
+}
+
+// Dots the cells of a pinned gap, out from the middle of the edge.
+fn draw_gap(
+  edit frame: Frame,
+  sheet: Sheet,
+  index: Size,
+  border: Border,
+  window: Extent,
+  corner: (Int, Int),
+) {
+  pin = sheet.pin_of(index, border) else return
+  area = sheet.arrange(window)[index].shifted(corner.0, corner.1)
+  edge = axis.position_of(border.side, area.along(border.direction))
+  first = if border.side is :start { edge - pin.gap } else { edge }
+  for cell in first..first + max(pin.gap, 0) {
+    match border.direction {
+      :across => frame.put(cell, area.down.start + (area.height() - 1) / 2, "┄", pin_style)
+      :down => frame.put(area.across.start + (area.width() - 1) / 2, cell, "┆", pin_style)
+    }
   }
 }
