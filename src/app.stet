@@ -1,17 +1,38 @@
 // The state of the editor, and what the designer can do to it. There are no ports here.
 import ./axis { Pin }
 import ./control { Control, Kind, Label }
+import ./design { Design, Page }
 import ./geometry { Direction, Extent, Offset, max_cells }
 import ./sheet { Border, Sheet, Target }
 
 pub type App {
-  pub readonly sheet: Sheet = Sheet.new(),
+  pub readonly design: Frozen<Design>,
+  // The page that's open, and the control on it that's selected.
+  pub readonly page: Size = 0,
   pub readonly selected: Size? = none,
   // The size of the window that's shown. It's no part of the design.
   pub readonly preview: Extent = Extent { width: 60, height: 14 },
 }
 
-pub fn App.new() -> App { App {} }
+pub fn App.new(take design: Design = Design.new()) -> App { App { design: Frozen.of(design) } }
+
+pub fn App.sheet(self) -> read Sheet { @design.pages[@page].sheet }
+
+// Every change to the design ends here.
+fn App.commit(edit self, take design: Design) { @design = Frozen.of(design) }
+
+// Changes the open page. A change that fails leaves it as it was.
+fn App.change<E>(edit self, change: fn(edit Sheet) fails E) {
+  var sheet = copy @sheet()
+  change(edit sheet)
+  @commit(@design.with_sheet(@page, sheet))
+}
+
+// Changes the selected control, whose index is passed to `change` along with the preview's size.
+fn App.change_selected<E>(edit self, change: fn(edit Sheet, Size, Extent) fails E) {
+  (index, window) = (@selection(), @preview)
+  @change((edit sheet) => change(edit sheet, index, window))
+}
 
 // Stretches the preview, or shrinks it by negative amounts. It stops at the sizes that a window can
 // have.
@@ -27,7 +48,7 @@ pub fn App.stretch(edit self, columns: Int, rows: Int) {
 
 // Selects the next control, or the previous one if `step` is -1.
 pub fn App.select_next(edit self, step: Int) {
-  @selected = next_in_ring(@selected, step, @sheet.controls.size)
+  @selected = next_in_ring(@selected, step, @sheet().controls.size)
 }
 
 fn next_in_ring(current: Size?, step: Int, count: Size) -> Size? {
@@ -39,8 +60,9 @@ fn next_in_ring(current: Size?, step: Int, count: Size) -> Size? {
 pub fn App.add_control(edit self, kind: Kind, label: Label) {
   control = Control { kind, label }
   width = (control.needed_width() + kind.spare).clamp(1, max_cells)
-  @sheet.add(control, Extent { width, height: kind.rows }, @preview)
-  @selected = @sheet.controls.size - 1
+  window = @preview
+  @change((edit sheet) => sheet.add(control, Extent { width, height: kind.rows }, window))
+  @selected = @sheet().controls.size - 1
 }
 
 pub data NothingSelected {}
@@ -52,25 +74,53 @@ pub NothingSelected is Shown {
 pub fn App.selection(self) -> Size { @selected else fail NothingSelected {} }
 
 pub fn App.move(edit self, direction: Direction, cells: Int) {
-  @sheet.move(@selection(), direction, cells, @preview)
+  @change_selected((edit sheet, index, window) => sheet.move(index, direction, cells, window))
 }
 
 pub fn App.grow(edit self, direction: Direction, cells: Int) {
-  @sheet.grow(@selection(), direction, cells, @preview)
+  @change_selected((edit sheet, index, window) => sheet.grow(index, direction, cells, window))
 }
 
-pub fn App.relabel(edit self, label: Label) { @sheet.relabel(@selection(), label) }
+pub fn App.relabel(edit self, label: Label) {
+  @change_selected((edit sheet, index, _) => sheet.relabel(index, label))
+}
 
 pub fn App.remove_control(edit self) {
-  @sheet.remove(@selection(), @preview)
+  @change_selected((edit sheet, index, window) => sheet.remove(index, window))
   @selected = none
 }
 
 // With no `gap`, the edge stays where it is in the preview.
 pub fn App.pin(edit self, border: Border, target: Target, gap: Offset?) {
-  index = @selection()
-  chosen = gap else @sheet.gap_to(index, border, target, @preview)
-  @sheet.pin(index, border, Pin { control: target.control, line: target.line, gap: chosen })
+  @change_selected((edit sheet, index, window) => {
+    chosen = gap else sheet.gap_to(index, border, target, window)
+    sheet.pin(index, border, Pin { control: target.control, line: target.line, gap: chosen })
+  })
 }
 
-pub fn App.unpin(edit self, border: Border) { @sheet.unpin(@selection(), border, @preview) }
+pub fn App.unpin(edit self, border: Border) {
+  @change_selected((edit sheet, index, window) => sheet.unpin(index, border, window))
+}
+
+pub fn App.open_page(edit self, page: Size) {
+  require page < @design.pages.size
+
+  (@page, @selected) = (page, none)
+}
+
+// Opens the next page, or the previous one if `step` is -1.
+pub fn App.turn_page(edit self, step: Int) {
+  @open_page((@page + step).floor_mod(@design.pages.size))
+}
+
+pub fn App.add_page(edit self, name: Label) {
+  @commit(@design.with_page(Page { name }))
+  @open_page(@design.pages.size - 1)
+}
+
+pub fn App.rename_page(edit self, name: Label) { @commit(@design.with_name(@page, name)) }
+
+pub fn App.remove_page(edit self) {
+  @commit(@design.without_page(@page))
+  @open_page(min(@page, @design.pages.size - 1))
+}

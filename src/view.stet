@@ -32,6 +32,7 @@ table Arrow | key: tui.Key | letter: Char | border: Border | step: Int {
 }
 
 const muted = Style { dim: true }
+const open_tab = Style { bold: true, underline: true }
 const pin_style = Style { color: :cyan }
 const warning = Style { color: :red, bold: true }
 
@@ -45,11 +46,13 @@ pub fn show(edit state: State) {
     false
   })
 
+  page_tabs(state.app)
   stage(edit state)
   inspector(state.app)
   status_line(state)
   stretch_keys(edit state)
   drawing_keys(edit state) catch e { state.notice = "{e}" }
+  page_keys(edit state) catch e { state.notice = "{e}" }
   if pressed('q') { ui.quit() }
   if state.dialog is some(dialog) {
     show_dialog(edit state, dialog) catch e { state.notice = "{e}" }
@@ -57,6 +60,21 @@ pub fn show(edit state: State) {
 }
 
 fn pressed(char: Char) -> Bool { ui.is_pressed(:char(char)) }
+
+fn page_tabs(app: App) {
+  ui.with_size(height: :fixed(1), (columns, _) => {
+    tabs = List.filled_by(app.design.pages.size, index => {
+      tui.Run {
+        text: " {app.design.pages[index].name} ",
+        style: if index == app.page { open_tab } else { muted },
+      }
+    })
+
+    // The row scrolls to keep the open page in sight.
+    hidden = max(tui.row_width(tabs[..=app.page]) + 1 - columns, 0)
+    ui.styled_text(tabs, wraps: false, first_column: hidden)
+  })
+}
 
 fn status_line(state: State) {
   if not state.notice.is_empty() {
@@ -83,7 +101,7 @@ fn drawing_keys(edit state: State) {
   if ui.is_pressed(:tab) { state.select_next(1) }
   if ui.is_pressed(:tab, mods: :shift) { state.select_next(-1) }
   if pressed('e') {
-    state.open(:label, state.app.sheet.controls[state.app.selection()].label)
+    state.open(:label, state.app.sheet().controls[state.app.selection()].label)
   }
 
   if pressed('p') { state.open(:edge_to_pin(state.app.selection())) }
@@ -101,6 +119,22 @@ fn drawing_keys(edit state: State) {
       state.app.grow(arrow.border.direction, arrow.step)
     }
   }
+}
+
+fn page_keys(edit state: State) {
+  if pressed('n') { state.open(:new_page) }
+  if pressed('R') {
+    state.open(:page_name, state.app.design.pages[state.app.page].name)
+  }
+
+  if pressed('D') { state.app.remove_page() }
+  if pressed(',') or ui.is_pressed(:page_up) { state.turn_page(-1) }
+  if pressed('.') or ui.is_pressed(:page_down) { state.turn_page(1) }
+}
+
+fn State.turn_page(edit self, step: Int) {
+  @app.turn_page(step)
+  @scroll = none
 }
 
 fn State.select_next(edit self, step: Int) {

@@ -57,7 +57,7 @@ test "a label can't be blank, and Esc adds nothing" {
   var run = Run()
   expect run.press("b \r").contains("Type one line of text.")
   expect not run.press("q\x1b").contains("Label of")
-  expect run.state.app.sheet.controls.is_empty() and not run.session.has_quit()
+  expect run.state.app.sheet().controls.is_empty() and not run.session.has_quit()
 }
 
 test "Tab and Shift-Tab go round the controls" {
@@ -79,7 +79,7 @@ test "it can be drawn on a tiny terminal" {
   var run = Run((each(0..4), each(0..5)))
   _ = run.press("lMail\r>v")
   _ = run.press("b")
-  expect run.state.app.sheet.controls.size == 1
+  expect run.state.app.sheet().controls.size == 1
 }
 
 test "a control is moved, resized, relabeled and deleted" {
@@ -141,4 +141,29 @@ test "the selected control's pins are listed, and its gaps are dotted" {
   expect screen.contains("│   ┆      │\n│   ┆      │\n│ [ OK ]┄┄┄│\n")
   expect screen.contains("#1 “OK”, a button, 6×1 at column 1, row 2")
   expect screen.contains("left: free") and screen.contains("right: 3 from right of window")
+}
+
+test "each screen has its own controls" {
+  var run = Run()
+  screen = run.press("tFirst\rnSettings\rtSecond\r")
+  expect screen.starts_with(" Home  Settings\n")
+    and screen.contains("Second")
+    and not screen.contains("First")
+  expect run.press(".").contains("First")
+  expect run.press("R{clear}Start\r").starts_with(" Start  Settings\n")
+  screen_after_removal = run.press("D")
+  expect screen_after_removal.starts_with(" Settings\n") and screen_after_removal.contains("Second")
+}
+
+test "two screens can't share a name, and the last can't be deleted" {
+  expect screen_after("nHome\r").contains("The name “Home” is taken.")
+  expect screen_after("nOther\rR{clear}Home\r").contains("The name “Home” is taken.")
+  expect screen_after("D").contains("A design needs at least one screen.")
+}
+
+test "the open screen's name stays in sight" {
+  var run = Run((30, 10))
+  for number in 1..=9 {
+    expect run.press("nScreen {number}\r").lines()[0].contains("Screen {number}")
+  }
 }

@@ -4,6 +4,8 @@ part of view
 type Dialog =
   | new_control(Kind)
   | label
+  | new_page
+  | page_name
   | edge_to_pin(control: Size)
   | edge_to_free(control: Size)
   | pin_target(control: Size, Border)
@@ -23,6 +25,14 @@ fn show_dialog(edit state: State, dialog: Dialog) {
     }
     :label => if ask_label(edit state, "Label") is some(label) {
       state.app.relabel(label)
+      state.dialog = none
+    }
+    :new_page => if ask_label(edit state, "Name of the new screen") is some(name) {
+      state.app.add_page(name)
+      state.dialog = none
+    }
+    :page_name => if ask_label(edit state, "Name") is some(name) {
+      state.app.rename_page(name)
       state.dialog = none
     }
     :edge_to_pin(index) => edge_to_pin_dialog(edit state, index)

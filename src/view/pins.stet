@@ -15,26 +15,27 @@ fn ask_border(edit state: State, title: Str) -> Border? {
 }
 
 fn edge_to_pin_dialog(edit state: State, index: Size) {
-  name = wording.control_name(state.app.sheet, index)
+  name = wording.control_name(state.app.sheet(), index)
   border = ask_border(edit state, "Pin which edge of {name}?") else return
 
   // The list opens at the pin that's there, so that it's quick to give it another gap.
-  current = state.app.sheet.pin_of(index, border)
+  current = state.app.sheet()
+    .pin_of(index, border)
     .map(pin => Target { control: pin.control, line: pin.line })
   choice =
-    state.app.sheet.targets(index, border).find_where(target => current == some(target)) else 0
+    state.app.sheet().targets(index, border).find_where(target => current == some(target)) else 0
   state.open(:pin_target(index, border), choice: choice)
 }
 
 fn edge_to_free_dialog(edit state: State, index: Size) {
-  name = wording.control_name(state.app.sheet, index)
+  name = wording.control_name(state.app.sheet(), index)
   border = ask_border(edit state, "Free which edge of {name}?") else return
   state.dialog = none
   state.app.unpin(border) catch Loop(found) { state.open(:refused_loop(found)) }
 }
 
 fn pin_target_dialog(edit state: State, index: Size, border: Border) {
-  sheet = state.app.sheet
+  sheet = copy state.app.sheet()
   targets = sheet.targets(index, border)
   title = "Pin {border.name} of {wording.control_name(sheet, index)} to"
   var is_answered = false
@@ -78,7 +79,7 @@ fn pin_as_typed(edit state: State, border: Border, target: Target) {
 fn loop_dialog(edit state: State, found: Loop) {
   dialog_box(edit state, "Refused", "", (edit inner) => {
     ui.text("That would make a position depend on itself:", style: warning)
-    for line in wording.loop_lines(inner.app.sheet, found) { ui.text(line) }
+    for line in wording.loop_lines(inner.app.sheet(), found) { ui.text(line) }
     if ui.is_pressed(:enter) { inner.dialog = none }
   })
 }

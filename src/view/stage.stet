@@ -21,7 +21,7 @@ fn stage(edit state: State) {
 fn first_visible_cell(state: State, room: (Int, Int)) -> (Int, Int) {
   window = state.app.preview
   area = if state.app.selected is some(index) {
-    state.app.sheet.arrange(window)[index]
+    state.app.sheet().arrange(window)[index]
   } else {
     Rect.at(0, 0, 0, 0)
   }
@@ -51,7 +51,7 @@ fn draw_preview(edit frame: Frame, state: State, x: Int, y: Int) {
 
 // Draws the window's contents with their top left corner at this column and row.
 fn draw_controls(edit frame: Frame, state: State, column: Int, row: Int) {
-  sheet = state.app.sheet
+  sheet = state.app.sheet()
   if state.app.selected is some(index) {
     for border in Border.all {
       draw_gap(edit frame, sheet, index, border, state.app.preview, (column, row))
