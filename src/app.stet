@@ -1,7 +1,7 @@
 // The state of the editor, and what the designer can do to it. There are no ports here.
 import ./axis { Pin }
 import ./control { Control, Kind, Label }
-import ./design { Design, Page }
+import ./design { Design, Page, Role }
 import ./geometry { Direction, Extent, Offset, max_cells }
 import ./sheet { Border, Sheet, Target }
 
@@ -65,6 +65,20 @@ pub fn App.add_control(edit self, kind: Kind, label: Label) {
   @selected = @sheet().controls.size - 1
 }
 
+// Adds a use of a shared piece. Most are headers or footers, so it starts out pinned to both sides.
+pub fn App.add_piece(edit self, piece: Size) {
+  (index, window) = (@sheet().controls.size, @preview)
+  control = Control { kind: :piece, label: @design.pages[piece].name }
+  height = @design.pages[piece].sheet.least_height(window.height)
+  @change((edit sheet) => {
+    sheet.add(control, Extent { ..window, height }, window)
+    sheet.pin(index, :left, Pin { line: :start, gap: 0 })
+    sheet.pin(index, :right, Pin { line: :end, gap: 0 })
+  })
+
+  @selected = index
+}
+
 pub data NothingSelected {}
 
 pub NothingSelected is Shown {
@@ -108,13 +122,8 @@ pub fn App.open_page(edit self, page: Size) {
   (@page, @selected) = (page, none)
 }
 
-// Opens the next page, or the previous one if `step` is -1.
-pub fn App.turn_page(edit self, step: Int) {
-  @open_page((@page + step).floor_mod(@design.pages.size))
-}
-
-pub fn App.add_page(edit self, name: Label) {
-  @commit(@design.with_page(Page { name }))
+pub fn App.add_page(edit self, name: Label, role: Role) {
+  @commit(@design.with_page(Page { name, role }))
   @open_page(@design.pages.size - 1)
 }
 

@@ -178,7 +178,7 @@ spec fn anchor(pin: Pin, places: [Interval], window: Int) -> Int {
 }
 
 // Returns the place of each control in a window of this length.
-pub fn Axis.solve(self, window: Length) -> List<Interval> {
+pub fn Axis.solve(self, window: Int) -> List<Interval> {
   // **Exact gaps.** This holds even in a window that's too small, where a length may be negative.
   claim result.size == @spans.size
   claim every control, span in @spans { is_exact(span, result[control], result, window) }
@@ -221,7 +221,7 @@ spec fn is_placed(spans: [Span], edge: Edge, places: [Interval], window: Int) ->
 }
 
 // Returns where a line of a control is, or of the window if `control` is none.
-pub fn line_at(control: Size?, line: Line, places: [Interval], window: Length) -> Int {
+pub fn line_at(control: Size?, line: Line, places: [Interval], window: Int) -> Int {
   target = if control is some(index) { places[index] } else { Interval { start: 0, end: window } }
   match line {
     :start => target.start

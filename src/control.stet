@@ -13,12 +13,16 @@ pub table Kind | trim: Size | spare: Size | rows: Size {
   button       | 2          | 2           | 1
   field        | 3          | 12          | 1
   list         | 4          | 12          | 5
+  piece        | 0          | 0           | 1
 }
 
+// A `piece` is a use of a shared piece, and its label is that piece's name.
 pub data Control { kind: Kind, label: Label }
 
 // The least width at which the whole label shows.
-pub fn Control.needed_width(self) -> Int { tui.display_width(@label) + @kind.trim }
+pub fn Control.needed_width(self) -> Int {
+  if @kind is :piece { 0 } else { tui.display_width(@label) + @kind.trim }
+}
 
 // Returns one row of the control's picture, `width` columns wide.
 pub fn Control.picture_row(self, width: Size, height: Size, row: Size) -> Text {
@@ -32,6 +36,7 @@ pub fn Control.picture_row(self, width: Size, height: Size, row: Size) -> Text {
     :button => button_row(label, room, height, row)
     :field => padded(if row == 0 { "{label}: " } else { "" }, width, '_')
     :list => list_row(label, room, height, row)
+    :piece => " ".repeat(width)
   }
 }
 

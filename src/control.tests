@@ -14,7 +14,11 @@ expect picture(:list, "Mail", 11, 3) == ["┌ Mail ───┐", "│ ~~~~~   �
 expect not is_label("") and not is_label("  ") and not is_label("a\nb") and not is_label("\x1b[2J")
 
 test "a picture fills its width, and has the whole label just when it's wide enough" {
-  control = Control { kind: each(Kind.all), label: each("A", "Send", "名前", "Café", "e\u{301}x") }
+  control = Control {
+    kind: each(Kind.text, Kind.button, Kind.field, Kind.list),
+    label: each("A", "Send", "名前", "Café", "e\u{301}x"),
+  }
+
   width = each(1..12)
   rows = picture(control.kind, control.label, width, each(1..5))
   expect rows.all(row => tui.display_width(row) == width)

@@ -1,27 +1,53 @@
 // A whole design: its pages, which refer to each other by name.
+import graph
 import ./control { Label }
+import ./geometry { Length }
 import ./sheet { Sheet }
 
-pub data Page { name: Label, sheet: Sheet = Sheet.new() }
+pub type Role = screen | piece
 
-pub type Design { pub readonly pages: List<Page> }
+// A shared piece is drawn like a screen. Wherever it's used, its window is the area of that use.
+pub data Page { name: Label, role: Role = :screen, sheet: Sheet = Sheet.new() }
 
-pub type Flaw = no_screen | name_taken(Label)
+// The widths that the screens have to work at, and the height at which they're tried.
+pub data Range { narrowest: Length, widest: Length, height: Length }
+  where narrowest <= widest, "the narrowest width is above the widest"
+
+pub type Design {
+  pub readonly pages: List<Page>,
+  pub readonly range: Range,
+  indexes: Map<Text, Size>,
+}
+
+pub type Flaw =
+  | no_screen
+  | name_taken(Label)
+  | missing_piece(page: Label, piece: Label)
+  // Each piece holds the next, and the last holds the first.
+  | piece_loop(List<Label>)
 
 pub Flaw is Shown {
   fn text(self) -> Text {
     match self {
       :no_screen => "A design needs at least one screen."
       :name_taken(name) => "The name “{name}” is taken."
+      :missing_piece(page, piece) => "“{page}” needs the shared piece “{piece}”."
+      :piece_loop(names) => "A piece can't hold itself: {(names + names[..1]).join(" → ")}."
     }
   }
 }
 
-pub fn Design.new() -> Design { Design { pages: [Page { name: "Home" }] } }
+pub fn Design.new() -> Design {
+  Design {
+    pages: [Page { name: "Home" }],
+    range: Range { narrowest: 30, widest: 78, height: 14 },
+    indexes: Map.of_pairs([("Home", 0)]),
+  }
+}
 
 // Every change goes through here, and so does a design that's read from a file.
-pub fn Design.of(take pages: List<Page>) -> Design {
-  if pages.is_empty() { fail Flaw.no_screen }
+pub fn Design.of(take pages: List<Page>, range: Range) -> Design {
+  if not pages.any(page => page.role is :screen) { fail Flaw.no_screen }
 
   var indexes = Map<Text, Size>()
   for index, page in pages {
@@ -29,23 +55,59 @@ pub fn Design.of(take pages: List<Page>) -> Design {
     indexes[page.name] = index
   }
 
-  Design { pages }
+  held = pages.map(page => held_pieces(page, pages, indexes))
+  _ = graph.Graph.of_lists(held).reverse_toposort() catch cycle {
+    fail Flaw.piece_loop(cycle.nodes.map(node => copy pages[node].name))
+  }
+
+  Design { pages, range, indexes }
 }
+
+fn held_pieces(page: Page, pages: [Page], indexes: Map<Text, Size>) -> List<Int> {
+  var held = List<Int>()
+  for control in page.sheet.controls {
+    if control.kind is not :piece { continue }
+    if indexes.get(control.label) is some(index) and pages[index].role is :piece {
+      held.push(index)
+    } else {
+      fail Flaw.missing_piece(page.name, control.label)
+    }
+  }
+
+  held
+}
+
+// Returns the page that a control of this design names.
+pub fn Design.index_of(self, name: Str) -> Size {
+  @indexes.get(name) else panic("Design.of has checked every name that's used")
+}
+
+pub fn Design.indexes_of(self, role: Role) -> List<Size> {
+  var found = List<Size>()
+  for index, page in @pages {
+    if page.role == role { found.push(index) }
+  }
+
+  found
+}
+
+pub fn Design.with_range(self, range: Range) -> Design { Design { ..self, range } }
 
 pub fn Design.with_sheet(self, page: Size, take sheet: Sheet) -> Design {
   var pages = copy @pages
   pages[page].sheet = sheet
-  Design.of(pages)
+  Design.of(pages, @range)
 }
 
-pub fn Design.with_page(self, take page: Page) -> Design { Design.of(@pages + [page]) }
+pub fn Design.with_page(self, take page: Page) -> Design { Design.of(@pages + [page], @range) }
 
 pub fn Design.with_name(self, page: Size, name: Label) -> Design {
   var pages = copy @pages
   pages[page].name = name
-  Design.of(pages)
+  for edit each in pages { each.sheet.rename_uses(@pages[page].name, name) }
+  Design.of(pages, @range)
 }
 
 pub fn Design.without_page(self, page: Size) -> Design {
-  Design.of(@pages[..page] + @pages[page + 1..])
+  Design.of(@pages[..page] + @pages[page + 1..], @range)
 }

@@ -22,9 +22,18 @@ pub data Interval { start: Int, end: Int }
 
 pub fn Interval.length(self) -> Int { @end - @start }
 
-// Whether there's a cell that's in both.
+pub fn Interval.has(self, cell: Int) -> Bool { @start <= cell < @end }
+
 pub fn Interval.overlaps(self, other: Interval) -> Bool {
+  claim result == any cell: Int { @start <= cell < @end and other.start <= cell < other.end }
+
+  spec first = max(@start, other.start)
+  prove if first < min(@end, other.end) { @has(first) and other.has(first) }
   max(@start, other.start) < min(@end, other.end)
+}
+
+pub fn Interval.is_inside(self, outer: Interval) -> Bool {
+  outer.start <= @start and @end <= outer.end
 }
 
 pub data Rect { across: Interval, down: Interval }
@@ -48,6 +57,10 @@ pub fn Rect.is_empty(self) -> Bool { @across.end <= @across.start or @down.end <
 
 pub fn Rect.overlaps(self, other: Rect) -> Bool {
   @down.overlaps(other.down) and @across.overlaps(other.across)
+}
+
+pub fn Rect.is_inside(self, outer: Rect) -> Bool {
+  @across.is_inside(outer.across) and @down.is_inside(outer.down)
 }
 
 pub fn Rect.shifted(self, columns: Int, rows: Int) -> Rect {

@@ -17,6 +17,10 @@ pub data Target { control: Size?, line: Line }
 // A change was refused because of this loop. It begins with the edge that was being changed.
 pub data Loop { direction: Direction, edges: List<Edge> }
 
+pub Loop is Shown {
+  fn text(self) -> Text { "That would make a position depend on itself." }
+}
+
 pub type Sheet {
   pub readonly controls: List<Control>,
   pub readonly across: Axis,
@@ -32,16 +36,30 @@ pub fn Sheet.along(self, direction: Direction) -> read Axis {
 
 // Returns the area of each control in a window of this size.
 pub fn Sheet.arrange(self, window: Extent) -> List<Rect> {
+  @arrange_in(window.width, window.height)
+}
+
+// The same for any size at all, since a shared piece may itself be squeezed to less than nothing.
+pub fn Sheet.arrange_in(self, width: Int, height: Int) -> List<Rect> {
   // **Exact gaps,** in both directions.
   claim result.size == @controls.size
   claim every index, area in result {
-    is_exact(@across.spans[index], area.across, result.map(each => each.across), window.width)
-      and is_exact(@down.spans[index], area.down, result.map(each => each.down), window.height)
+    is_exact(@across.spans[index], area.across, result.map(each => each.across), width)
+      and is_exact(@down.spans[index], area.down, result.map(each => each.down), height)
   }
 
-  across = @across.solve(window.width)
-  down = @down.solve(window.height)
+  across = @across.solve(width)
+  down = @down.solve(height)
   List.filled_by(@controls.size, index => Rect { across: across[index], down: down[index] })
+}
+
+// Returns the least height that holds every control, or `limit` if none below it does.
+pub fn Sheet.least_height(self, limit: Length) -> Length {
+  for height in 1..limit {
+    if @down.solve(height).all(place => 0 <= place.start < place.end <= height) { return height }
+  }
+
+  limit
 }
 
 // Adds a control at the left of the window, in the highest place that's free. If none is, it goes
@@ -74,6 +92,13 @@ pub fn Sheet.grow(edit self, index: Size, direction: Direction, cells: Int, wind
 
 // The control keeps its size, even if the new label doesn't fit.
 pub fn Sheet.relabel(edit self, index: Size, take label: Label) { @controls[index].label = label }
+
+// Follows a page's change of name.
+pub fn Sheet.rename_uses(edit self, old_name: Str, name: Label) {
+  for edit control in @controls {
+    if control.kind is :piece and control.label == old_name { control.label = name }
+  }
+}
 
 pub fn Sheet.remove(edit self, index: Size, window: Extent) {
   var across = copy @across, down = copy @down

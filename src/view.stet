@@ -6,8 +6,10 @@ import extra/tui { Frame, Style }
 import ./app { App }
 import ./axis
 import ./control { Kind, Label }
+import ./design { Role }
 import ./geometry { Extent, Interval, Offset, Rect }
 import ./paint
+import ./scene { Placed }
 import ./sheet { Border, Loop, Sheet, Target }
 import ./wording
 
@@ -64,8 +66,10 @@ fn pressed(char: Char) -> Bool { ui.is_pressed(:char(char)) }
 fn page_tabs(app: App) {
   ui.with_size(height: :fixed(1), (columns, _) => {
     tabs = List.filled_by(app.design.pages.size, index => {
+      page = app.design.pages[index]
+      mark = if page.role is :piece { "◆ " } else { "" }
       tui.Run {
-        text: " {app.design.pages[index].name} ",
+        text: " {mark}{page.name} ",
         style: if index == app.page { open_tab } else { muted },
       }
     })
@@ -77,6 +81,7 @@ fn page_tabs(app: App) {
 }
 
 fn status_line(state: State) {
+  if state.dialog is not none { return ui.label("") }  // A dialog has its own notice and keys.
   if not state.notice.is_empty() {
     return ui.label(state.notice, style: Style { color: :yellow })
   }
@@ -98,12 +103,10 @@ fn drawing_keys(edit state: State) {
   if pressed('f') { state.open(:new_control(:field)) }
   if pressed('l') { state.open(:new_control(:list)) }
   if pressed('t') { state.open(:new_control(:text)) }
+  if pressed('i') { state.open(:piece_to_use) }
   if ui.is_pressed(:tab) { state.select_next(1) }
   if ui.is_pressed(:tab, mods: :shift) { state.select_next(-1) }
-  if pressed('e') {
-    state.open(:label, state.app.sheet().controls[state.app.selection()].label)
-  }
-
+  if pressed('e') { state.edit_selected() }
   if pressed('p') { state.open(:edge_to_pin(state.app.selection())) }
   if pressed('o') { state.open(:edge_to_free(state.app.selection())) }
   if pressed('d') or ui.is_pressed(:delete) { state.app.remove_control() }
@@ -121,8 +124,19 @@ fn drawing_keys(edit state: State) {
   }
 }
 
+// A shared piece is edited on its own page.
+fn State.edit_selected(edit self) {
+  control = @app.sheet().controls[@app.selection()]
+  if control.kind is :piece {
+    @open_page(@app.design.index_of(control.label))
+  } else {
+    @open(:label, control.label)
+  }
+}
+
 fn page_keys(edit state: State) {
-  if pressed('n') { state.open(:new_page) }
+  if pressed('n') { state.open(:new_page(:screen)) }
+  if pressed('N') { state.open(:new_page(:piece)) }
   if pressed('R') {
     state.open(:page_name, state.app.design.pages[state.app.page].name)
   }
@@ -133,7 +147,11 @@ fn page_keys(edit state: State) {
 }
 
 fn State.turn_page(edit self, step: Int) {
-  @app.turn_page(step)
+  @open_page((@app.page + step).floor_mod(@app.design.pages.size))
+}
+
+fn State.open_page(edit self, page: Size) {
+  @app.open_page(page)
   @scroll = none
 }
 

@@ -113,7 +113,7 @@ test "a pin that would make a loop is refused, and the loop is shown" {
   _ = run.press("bA\rbB\r{pin(left, 3, "1")}\t")
   before = copy run.state.app
   screen = run.press(pin(left, 3, "1"))
-  expect screen.contains("That would make a position depend on itself:")
+  expect screen.contains("That would make a position depend on itself.")
   expect screen.lines()
       .filter(line => line.contains(" of #"))
       .map(
@@ -166,4 +166,33 @@ test "the open screen's name stays in sight" {
   for number in 1..=9 {
     expect run.press("nScreen {number}\r").lines()[0].contains("Screen {number}")
   }
+}
+
+// Draws a header with a name at its left and a button at its right, and uses it on two screens.
+fn run_with_header() -> Run {
+  var run = Run()
+  _ = run.press("\{\{\{\{NHeader\rbMenu\r{pin(right, 0, "1")}tMail\r.i\rnSettings\ri\r")
+  run
+}
+
+test "a shared piece stretches where it's used, and a change to it shows everywhere" {
+  var run = run_with_header()
+  expect run.press("").contains("│ Mail      [ Menu ] │")
+  expect run.press("]]").contains("│ Mail        [ Menu ] │")
+  expect run.press("e\t\te{clear}Post\r.").contains("│ Post        [ Menu ] │")
+  expect run.press(".").contains("│ Post        [ Menu ] │")
+}
+
+test "a shared piece can be renamed, but not deleted while it's used" {
+  var run = run_with_header()
+  expect run.press("eR{clear}Top\rD").contains("“Home” needs the shared piece “Top”.")
+  expect run.press(".").contains("[ Menu ]")
+  expect not run.press("\td.\td.D").contains("Top")
+}
+
+test "a piece can hold another, but not itself" {
+  var run = run_with_header()
+  expect run.press("NFrame\ri\r.\tdi{down}\r").contains("│ Mail      [ Menu ] │")
+  expect run.press(".i{down}\r").contains("A piece can't hold itself: Frame → Header → Frame.")
+  expect screen_after("i").contains("No shared pieces")
 }

@@ -7,7 +7,7 @@ pub data OutOfRange {}
 
 pub OutOfRange is Shown {
   fn text(self) -> Text {
-    "A size must be at least 1, and no size, place or gap can pass {max_cells.with_commas()}."
+    "A size must be at least 1, and no number can pass {max_cells.with_commas()}."
   }
 }
 

@@ -4,7 +4,8 @@ part of view
 type Dialog =
   | new_control(Kind)
   | label
-  | new_page
+  | piece_to_use
+  | new_page(Role)
   | page_name
   | edge_to_pin(control: Size)
   | edge_to_free(control: Size)
@@ -27,8 +28,9 @@ fn show_dialog(edit state: State, dialog: Dialog) {
       state.app.relabel(label)
       state.dialog = none
     }
-    :new_page => if ask_label(edit state, "Name of the new screen") is some(name) {
-      state.app.add_page(name)
+    :piece_to_use => piece_dialog(edit state)
+    :new_page(role) => if ask_label(edit state, "Name of the new {role.name}") is some(name) {
+      state.app.add_page(name, role)
       state.dialog = none
     }
     :page_name => if ask_label(edit state, "Name") is some(name) {
@@ -67,4 +69,40 @@ fn ask_label(edit state: State, title: Str) -> Label? {
   label = Label.of(state.typed.trim())
   if label is none { state.notice = "Type one line of text." }
   label
+}
+
+// Returns the row at which Enter was pressed.
+fn choose(edit state: State, title: Str, rows: [Text]) -> Size? {
+  var chosen: Size? = none
+  dialog_box(edit state, title, "↑↓ choose  Enter done", (edit inner) => {
+    inner.choice =
+      ui.list("rows", rows.size, inner.choice, height: :at_most(12), row => ui.text(rows[row]))
+    if ui.is_pressed(:enter) and not rows.is_empty() { chosen = inner.choice }
+  })
+
+  chosen
+}
+
+// Draws a dialog that only has something to say.
+fn tell(edit state: State, title: Str, children: fn()) {
+  dialog_box(edit state, title, "", (edit inner) => {
+    children()
+    if ui.is_pressed(:enter) { inner.dialog = none }
+  })
+}
+
+fn piece_dialog(edit state: State) {
+  pieces = state.app.design.indexes_of(:piece)
+  if pieces.is_empty() {
+    return tell(
+      edit state,
+      "No shared pieces",
+      () => ui.text("Close this, and press N to draw one."),
+    )
+  }
+
+  names = pieces.map(index => Text(state.app.design.pages[index].name))
+  row = choose(edit state, "Use a shared piece", names) else return
+  state.app.add_piece(pieces[row])
+  state.dialog = none
 }

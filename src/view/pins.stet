@@ -77,9 +77,9 @@ fn pin_as_typed(edit state: State, border: Border, target: Target) {
 }
 
 fn loop_dialog(edit state: State, found: Loop) {
-  dialog_box(edit state, "Refused", "", (edit inner) => {
-    ui.text("That would make a position depend on itself:", style: warning)
-    for line in wording.loop_lines(inner.app.sheet(), found) { ui.text(line) }
-    if ui.is_pressed(:enter) { inner.dialog = none }
+  lines = wording.loop_lines(state.app.sheet(), found)
+  tell(edit state, "Refused", () => {
+    ui.text("{found}", style: warning)
+    for line in lines { ui.text(line) }
   })
 }

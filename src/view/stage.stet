@@ -58,10 +58,20 @@ fn draw_controls(edit frame: Frame, state: State, column: Int, row: Int) {
     }
   }
 
-  for index, area in sheet.arrange(state.app.preview) {
-    style = Style { reverse: state.app.selected == index }
-    paint.control(edit frame, sheet.controls[index], area.shifted(column, row), style)
+  placed = scene.of(state.app.design, state.app.page, state.app.preview)
+  for each in placed.sorted_by(each => layer(state, each)) {
+    if each.control.kind is :piece and not is_selected(state, each) { continue }
+    color: tui.Color = if each.page == state.app.page { :usual } else { :magenta }
+    style = Style { color, reverse: is_selected(state, each) }
+    paint.control(edit frame, each.control, each.area.shifted(column, row), style)
   }
+}
+
+fn is_selected(state: State, placed: Placed) -> Bool { state.app.selected == placed.owner }
+
+// A piece's blank area hides nothing, and nothing hides the selection.
+fn layer(state: State, placed: Placed) -> Int {
+  if placed.control.kind is :piece { 0 } else if is_selected(state, placed) { 2 } else { 1 }
 }
 
 // Dots the cells of a pinned gap, out from the middle of the edge.

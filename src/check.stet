@@ -1,0 +1,171 @@
+// Finds where a design breaks.
+import ./design { Design }
+import ./geometry { Extent, Interval, Length }
+import ./scene { Placed }
+
+// Each number is a control's position in the scene.
+pub type Problem = clipped(Size) | collision(Size, Size) | squeezed(Size) | sticks_out(Size)
+
+// The control to look at first.
+pub fn Problem.control(self) -> Size {
+  match self {
+    :clipped(at) | :collision(at, _) | :squeezed(at) | :sticks_out(at) => at
+  }
+}
+
+pub fn Problem.involves(self, at: Size) -> Bool {
+  @control() == at or self is :collision(_, other) and other == at
+}
+
+// What each problem means. A piece has no ink of its own, so only the controls in it can collide.
+pub spec fn is_present(placed: [Placed], problem: Problem) -> Bool {
+  each = placed.get(problem.control()) else return false
+  (across, down) = (each.area.across, each.area.down)
+  has_cells = across.start < across.end and down.start < down.end
+  match problem {
+    :clipped(_) =>
+      each.control.kind is not :piece and across.end - across.start < each.control.needed_width()
+    :collision(at, other) => at < other < placed.size
+      and each.control.kind is not :piece
+      and placed[other].control.kind is not :piece
+      and across.overlaps(placed[other].area.across)
+      and down.overlaps(placed[other].area.down)
+    :squeezed(_) => not has_cells
+    :sticks_out(_) => has_cells
+      and (across.start < each.bounds.across.start
+        or across.end > each.bounds.across.end
+        or down.start < each.bounds.down.start
+        or down.end > each.bounds.down.end)
+  }
+}
+
+// Returns all that's wrong at one size.
+pub fn problems(placed: [Placed]) -> List<Problem> {
+  // **No missed break, and no false alarm.**
+  claim every problem: Problem { result.has(problem) == is_present(placed, problem) }
+
+  var found = List<Problem>()
+  for at, each in placed {
+    invariant every problem: Problem {
+      found.has(problem) == (problem.control() < at and is_present(placed, problem))
+    }
+
+    if each.area.is_empty() {
+      found.push(:squeezed(at))
+    } else if not each.area.is_inside(each.bounds) {
+      found.push(:sticks_out(at))
+    }
+
+    if each.control.kind is :piece { continue }
+    if each.area.width() < each.control.needed_width() { found.push(:clipped(at)) }
+    found.append(collisions(placed, at))
+  }
+
+  found
+}
+
+// Returns the collisions of one control with those after it.
+fn collisions(placed: [Placed], at: Size) -> List<Problem> {
+  require at < placed.size, placed[at].control.kind is not :piece
+  claim every problem: Problem {
+    result.has(problem)
+      == (problem is :collision(first, _) and first == at and is_present(placed, problem))
+  }
+
+  var found = List<Problem>()
+  for other in at + 1..placed.size {
+    invariant every problem: Problem {
+      found.has(problem)
+        == (problem is :collision(first, second)
+          and first == at
+          and second < other
+          and is_present(placed, problem))
+    }
+
+    if placed[at].area.overlaps(placed[other].area) and placed[other].control.kind is not :piece {
+      found.push(:collision(at, other))
+    }
+  }
+
+  found
+}
+
+// For each problem, the runs of widths at which it happens, from the narrowest.
+pub type Findings = Map<Problem, List<Interval>>
+
+spec fn covers(runs: [Interval], width: Int) -> Bool {
+  any run in runs { run.start <= width < run.end }
+}
+
+pub spec fn is_reported(findings: Findings, problem: Problem, width: Int) -> Bool {
+  findings.get(problem) is some(runs) and covers(runs, width)
+}
+
+// Tries a page at each width in the design's range.
+pub fn sweep(design: Design, page: Size) -> Findings {
+  // **No missed break, and no false alarm,** over the whole range.
+  claim every problem: Problem {
+    every width: Length {
+      is_reported(result, problem, width)
+        == (design.range.narrowest <= width <= design.range.widest
+          and is_present(
+            scene.of(design, page, Extent { width, height: design.range.height }),
+            problem,
+          ))
+    }
+  }
+
+  var findings = Findings()
+  for width in design.range.narrowest..design.range.widest + 1 {
+    invariant every problem: Problem {
+      every done: Length {
+        is_reported(findings, problem, done)
+          == (design.range.narrowest <= done < width
+            and is_present(
+              scene.of(design, page, Extent { width: done, height: design.range.height }),
+              problem,
+            ))
+      }
+    }
+
+    record(
+      edit findings,
+      problems(scene.of(design, page, Extent { width, height: design.range.height })),
+      width,
+    )
+  }
+
+  findings
+}
+
+fn record(edit findings: Findings, found: [Problem], width: Length) {
+  claim every problem: Problem {
+    every other: Int {
+      is_reported(findings, problem, other)
+        == (is_reported(old findings, problem, other) or other == width and found.has(problem))
+    }
+  }
+
+  for at, problem in found {
+    invariant every each: Problem {
+      every other: Int {
+        is_reported(findings, each, other)
+          == (is_reported(old findings, each, other) or other == width and found[..at].has(each))
+      }
+    }
+
+    add_width(edit findings.get_or_insert(problem, []), width)
+  }
+}
+
+fn add_width(edit runs: List<Interval>, width: Length) {
+  claim every other: Int {
+    covers(runs, other) == (covers(old runs, other) or other == width)
+  }
+
+  if runs.size > 0 and runs[runs.size - 1].has(width - 1) and runs[runs.size - 1].end == width {
+    runs[runs.size - 1].end += 1
+  } else {
+    runs.push(Interval { start: width, end: width + 1 })
+  }
+}

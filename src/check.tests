@@ -1,0 +1,99 @@
+import extra/tui { Frame, Style }
+import ./axis { Line, Pin }
+import ./control { Control, Kind }
+import ./design { Page, Range }
+import ./geometry { Rect }
+import ./paint
+import ./sheet { Border, Sheet }
+
+const range = Range { narrowest: 1, widest: 40, height: 4 }
+const window = Extent { width: 40, height: 4 }
+
+fn design_of(take sheet: Sheet) -> Design { Design.of([Page { name: "Home", sheet }], range) }
+
+fn run(first: Int, last: Int) -> Interval { Interval { start: first, end: last + 1 } }
+
+test "each problem is found at just its widths" {
+  var sheet = Sheet.new()
+  sheet.add(Control { kind: :text, label: "Title" }, Extent { width: 5, height: 1 }, window)
+  sheet.add(Control { kind: :button, label: "OK" }, Extent { width: 6, height: 1 }, window)
+  sheet.add(Control { kind: :field, label: "Name" }, Extent { width: 9, height: 1 }, window)
+  sheet.pin(1, :right, Pin { line: :end, gap: 0 })
+  sheet.pin(1, :top, Pin { line: :start, gap: 0 })
+  sheet.pin(2, :left, Pin { line: :start, gap: 2 })
+  sheet.pin(2, :right, Pin { line: :end, gap: 2 })
+  expect sweep(design_of(sheet), 0) == Findings.of_pairs([
+    (Problem.sticks_out(0), [run(1, 5)]),
+    (Problem.sticks_out(1), [run(1, 5)]),
+    (Problem.collision(0, 1), [run(2, 11)]),
+    (Problem.squeezed(2), [run(1, 4)]),
+    (Problem.clipped(2), [run(1, 10)]),
+  ])
+}
+
+test "a problem that comes and goes has a run for each time" {
+  var runs = List<Interval>()
+  for width in [3, 4, 6, 9, 10] { add_width(edit runs, width) }
+  expect runs == [run(3, 4), run(6, 6), run(9, 10)]
+}
+
+type Few = Int where 0 <= it < 3
+type Gap = Int where -3 <= it <= 12
+data PinStep { control: Few, border: Border, target: Few?, line: Line, gap: Gap }
+
+fn pinned(steps: [PinStep]) -> Design {
+  var sheet = Sheet.new()
+  for kind in [Kind.text, Kind.button, Kind.field] {
+    sheet.add(Control { kind, label: "Label" }, Extent { width: 9, height: 2 }, window)
+  }
+
+  for step in steps {
+    pin = Pin { control: step.target.map(few => Size(few)), line: step.line, gap: step.gap }
+    sheet.pin(step.control, step.border, pin) catch _ {}
+  }
+
+  design_of(sheet)
+}
+
+fn cells(area: Rect) -> Set<(Int, Int)> {
+  var found = Set<(Int, Int)>()
+  for x in area.across.start..area.across.end {
+    for y in area.down.start..area.down.end { _ = found.add((x, y)) }
+  }
+
+  found
+}
+
+// What someone would see who looked at each cell.
+fn seen_problems(placed: [Placed]) -> Set<Problem> {
+  var seen = Set<Problem>()
+  for at, each in placed {
+    own = cells(each.area)
+    var frame = Frame.new((max(each.area.width(), 0), 1))
+    paint.control(edit frame, each.control, Rect.at(0, 0, each.area.width(), 1), Style {})
+    if not frame.text().contains(each.control.label) { _ = seen.add(:clipped(at)) }
+    if own.is_empty() { _ = seen.add(:squeezed(at)) }
+    if not own.difference(cells(each.bounds)).is_empty() { _ = seen.add(:sticks_out(at)) }
+    for other in at + 1..placed.size {
+      if not own.intersection(cells(placed[other].area)).is_empty() {
+        _ = seen.add(:collision(at, other))
+      }
+    }
+  }
+
+  seen
+}
+
+type Width = Int where 1 <= it <= 41
+
+test "the report matches what's seen, and stays in the range" (steps: List<PinStep>, width: Width) {
+  design = pinned(steps)
+  reported = sweep(design, 0).filter_map((problem, runs) => if runs.any(each => each.has(width)) {
+    some(problem)
+  } else {
+    none
+  })
+
+  seen = seen_problems(scene.of(design, 0, Extent { width, height: range.height }))
+  expect Set.of(reported) == if width <= range.widest { seen } else { Set<Problem>() }
+}
