@@ -1,9 +1,13 @@
 // The state of the editor, and what the designer can do to it. There are no ports here.
 import ./axis { Pin }
+import ./check { Findings }
 import ./control { Control, Kind, Label }
-import ./design { Design, Page, Role }
-import ./geometry { Direction, Extent, Offset, max_cells }
+import ./design { Design, Page, Range, Role }
+import ./geometry { Direction, Extent, Length, Offset, max_cells }
+import ./scene { Placed }
 import ./sheet { Border, Sheet, Target }
+
+const first_preview_width = 60
 
 pub type App {
   pub readonly design: Frozen<Design>,
@@ -11,21 +15,44 @@ pub type App {
   pub readonly page: Size = 0,
   pub readonly selected: Size? = none,
   // The size of the window that's shown. It's no part of the design.
-  pub readonly preview: Extent = Extent { width: 60, height: 14 },
+  pub readonly preview: Extent,
+  // Where the open page breaks. It's kept, so that the range isn't tried again at every key.
+  pub readonly findings: Frozen<Findings>,
 }
 
-pub fn App.new(take design: Design = Design.new()) -> App { App { design: Frozen.of(design) } }
+pub fn App.new(take design: Design = Design.new()) -> App {
+  range = design.range
+  preview = Extent {
+    width: first_preview_width.clamp(range.narrowest, range.widest),
+    height: range.height,
+  }
+
+  findings = findings_for(design, 0)
+  App { design: Frozen.of(design), preview, findings }
+}
+
+// A shared piece has no size of its own, so it's checked on the screens that use it.
+fn findings_for(design: Design, page: Size) -> Frozen<Findings> {
+  Frozen.of(if design.pages[page].role is :screen { check.sweep(design, page) } else { Findings() })
+}
 
 pub fn App.sheet(self) -> read Sheet { @design.pages[@page].sheet }
 
-// Every change to the design ends here.
-fn App.commit(edit self, take design: Design) { @design = Frozen.of(design) }
+pub fn App.scene(self) -> List<Placed> { scene.of(@design.value, @page, @preview) }
+
+// Every change of the design or of the open page ends here.
+fn App.show(edit self, take design: Frozen<Design>, page: Size) {
+  @findings = findings_for(design.value, page)
+  (@design, @page) = (design, page)
+}
+
+fn App.commit(edit self, take design: Design, page: Size) { @show(Frozen.of(design), page) }
 
 // Changes the open page. A change that fails leaves it as it was.
 fn App.change<E>(edit self, change: fn(edit Sheet) fails E) {
   var sheet = copy @sheet()
   change(edit sheet)
-  @commit(@design.with_sheet(@page, sheet))
+  @commit(@design.with_sheet(@page, sheet), @page)
 }
 
 // Changes the selected control, whose index is passed to `change` along with the preview's size.
@@ -119,17 +146,31 @@ pub fn App.unpin(edit self, border: Border) {
 pub fn App.open_page(edit self, page: Size) {
   require page < @design.pages.size
 
-  (@page, @selected) = (page, none)
+  @show(@design, page)
+  @selected = none
 }
 
 pub fn App.add_page(edit self, name: Label, role: Role) {
-  @commit(@design.with_page(Page { name, role }))
-  @open_page(@design.pages.size - 1)
+  @commit(@design.with_page(Page { name, role }), @design.pages.size)
+  @selected = none
 }
 
-pub fn App.rename_page(edit self, name: Label) { @commit(@design.with_name(@page, name)) }
+pub fn App.rename_page(edit self, name: Label) { @commit(@design.with_name(@page, name), @page) }
 
 pub fn App.remove_page(edit self) {
-  @commit(@design.without_page(@page))
-  @open_page(min(@page, @design.pages.size - 1))
+  rest = @design.without_page(@page)
+  @commit(rest, min(@page, rest.pages.size - 1))
+  @selected = none
+}
+
+pub fn App.set_range(edit self, range: Range) {
+  @commit(@design.with_range(range), @page)
+  @preview.height = range.height
+}
+
+// Shows a screen at a width of its range, with a control selected.
+pub fn App.look_at(edit self, page: Size, width: Length, control: Size) {
+  @open_page(page)
+  @preview = Extent { width, height: @design.range.height }
+  @selected = control
 }

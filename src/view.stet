@@ -1,14 +1,16 @@
 // What the screen shows, and what each key does.
-part view/stage, view/inspector, view/dialogs, view/pins
+part view/stage, view/inspector, view/dialogs, view/pins, view/breaks
 
 import extra/term_ui as ui
 import extra/tui { Frame, Style }
 import ./app { App }
 import ./axis
+import ./check
 import ./control { Kind, Label }
-import ./design { Role }
-import ./geometry { Extent, Interval, Offset, Rect }
+import ./design { Range, Role }
+import ./geometry { Extent, Interval, Length, Offset, Rect, max_cells }
 import ./paint
+import ./report
 import ./scene { Placed }
 import ./sheet { Border, Loop, Sheet, Target }
 import ./wording
@@ -50,11 +52,18 @@ pub fn show(edit state: State) {
 
   page_tabs(state.app)
   stage(edit state)
+  ruler(state.app)
+  problem_line(state.app)
   inspector(state.app)
   status_line(state)
   stretch_keys(edit state)
   drawing_keys(edit state) catch e { state.notice = "{e}" }
   page_keys(edit state) catch e { state.notice = "{e}" }
+  if pressed('r') { state.open_range() }
+  if pressed('c') {
+    state.open(:report(Frozen.of(report.of_design(state.app.design.value))))
+  }
+
   if pressed('q') { ui.quit() }
   if state.dialog is some(dialog) {
     show_dialog(edit state, dialog) catch e { state.notice = "{e}" }

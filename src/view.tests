@@ -196,3 +196,29 @@ test "a piece can hold another, but not itself" {
   expect run.press(".i{down}\r").contains("A piece can't hold itself: Frame → Header → Frame.")
   expect screen_after("i").contains("No shared pieces")
 }
+
+test "the ruler and the line below it follow each change" {
+  var run = Run()
+  expect run.press("r{clear}10 20 14\rbSave\r").contains("10 ─────────── 20 wide, 14 high")
+  expect run.press(pin(left, 0, "5")).contains("10 ×××──────── 20")
+  expect run.press("\{\{\{\{[[")
+    .contains("10 ×××─────●── 20 wide, 14 high\nNothing breaks at this size.")
+  expect run.press("[[[[[[").contains("#1 “Save” sticks out of the window")
+  expect run.press("nEmpty\r").contains("10 ──●──────── 20")
+}
+
+test "the report covers every screen and what's in its pieces, and Enter shows the break" {
+  var run = run_with_header()
+  expect run.press("c").contains("No screen breaks at any of them.")
+  screen = run.press("\rr{clear}13 50 14\rc")
+  expect screen.contains("Home: at 13, #1 “Menu” in #1 “Header” collides with")
+  expect screen.contains("Settings: at 13, #1 “Menu”")
+  expect run.press("\r").contains("┌─ 13×14 ") and run.state.app.page == 0
+}
+
+test "a range is three numbers that a window can have" {
+  typed = each("", "30 40", "30 40 0", "30 10000 5", "a b c", "1 2 3 4")
+  expect screen_after("r{clear}{typed}\r").contains("Type three numbers")
+}
+
+expect parse_range(" 90  40 7") == Range { narrowest: 40, widest: 90, height: 7 }

@@ -1,6 +1,9 @@
-// How controls, pins and loops are put into words.
+// How controls, pins, loops and problems are put into words.
 import ./axis { Edge, Line }
-import ./geometry { Direction, Extent }
+import ./check { Problem }
+import ./design { Design }
+import ./geometry { Direction, Extent, Interval }
+import ./scene { Placed }
 import ./sheet { Border, Loop, Sheet, Target }
 
 // Two controls may have the same label, so the name has a number too.
@@ -52,4 +55,30 @@ pub fn loop_lines(sheet: Sheet, found: Loop) -> List<Text> {
 fn edge_name(sheet: Sheet, direction: Direction, edge: Edge) -> Text {
   line: Line = if edge.side is :start { :start } else { :end }
   target_name(sheet, direction, Target { control: edge.control, line })
+}
+
+// `placed` is the scene of this page, at any size.
+pub fn problem_text(design: Design, page: Size, placed: [Placed], problem: Problem) -> Text {
+  first = placed[problem.control()]
+  name = placed_name(design, page, first)
+  match problem {
+    :clipped(_) => "{name} has its label clipped"
+    :collision(_, other) => "{name} collides with {placed_name(design, page, placed[other])}"
+    :squeezed(_) => "{name} is squeezed to nothing"
+    :sticks_out(_) =>
+      "{name} sticks out of {if first.page == page { "the window" } else { "its piece" }}"
+  }
+}
+
+fn placed_name(design: Design, page: Size, placed: Placed) -> Text {
+  owner = control_name(design.pages[page].sheet, placed.owner)
+  if placed.page == page { return owner }
+  "{control_name(design.pages[placed.page].sheet, placed.index)} in {owner}"
+}
+
+// Returns text such as "30–41, 50".
+pub fn widths_text(runs: [Interval]) -> Text {
+  runs
+    .map(run => if run.length() == 1 { "{run.start}" } else { "{run.start}–{run.end - 1}" })
+    .join(", ")
 }

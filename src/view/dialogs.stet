@@ -11,6 +11,8 @@ type Dialog =
   | edge_to_free(control: Size)
   | pin_target(control: Size, Border)
   | refused_loop(Loop)
+  | range
+  | report(Frozen<List<report.Entry>>)
 
 fn State.open(edit self, take dialog: Dialog, typed: Str = "", choice: Size = 0) {
   @dialog = dialog
@@ -41,6 +43,8 @@ fn show_dialog(edit state: State, dialog: Dialog) {
     :edge_to_free(index) => edge_to_free_dialog(edit state, index)
     :pin_target(index, border) => pin_target_dialog(edit state, index, border)
     :refused_loop(found) => loop_dialog(edit state, found)
+    :range => range_dialog(edit state)
+    :report(entries) => report_dialog(edit state, entries)
   }
 }
 

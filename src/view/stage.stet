@@ -58,10 +58,19 @@ fn draw_controls(edit frame: Frame, state: State, column: Int, row: Int) {
     }
   }
 
-  placed = scene.of(state.app.design, state.app.page, state.app.preview)
-  for each in placed.sorted_by(each => layer(state, each)) {
+  placed = state.app.scene()
+  problems = check.problems(placed)
+  for at in List.filled_by(placed.size, at => at).sorted_by(at => layer(state, placed[at])) {
+    each = placed[at]
     if each.control.kind is :piece and not is_selected(state, each) { continue }
-    color: tui.Color = if each.page == state.app.page { :usual } else { :magenta }
+    color: tui.Color = if problems.any(problem => problem.involves(at)) {
+      :red
+    } else if each.page == state.app.page {
+      :usual
+    } else {
+      :magenta
+    }
+
     style = Style { color, reverse: is_selected(state, each) }
     paint.control(edit frame, each.control, each.area.shifted(column, row), style)
   }

@@ -1,0 +1,78 @@
+// Shows where the design breaks: a ruler, a line about the preview, and the full report.
+part of view
+
+const sound = Style { color: :green }
+const broken = Style { color: :red }
+
+// Draws the range of widths, with those that break in red and the preview's as a dot.
+fn ruler(app: App) {
+  if app.design.pages[app.page].role is :piece {
+    return ui.label("A shared piece is checked on each screen that uses it.", style: muted)
+  }
+
+  range = app.design.range
+  (before, after) = ("{range.narrowest} ", " {range.widest} wide, {range.height} high")
+  ui.canvas(height: :fixed(1), (edit frame) => {
+    count = range.widest - range.narrowest + 1
+    marks = min(count, frame.columns - before.size - after.size)
+    frame.put(0, 0, before, muted)
+    for mark in 0..marks {
+      // In a long range, each mark stands for several widths.
+      widths = Interval {
+        start: range.narrowest + mark * count / marks,
+        end: range.narrowest + (mark + 1) * count / marks,
+      }
+
+      is_broken = app.findings.any((_, runs) => runs.any(run => run.overlaps(widths)))
+      glyph = if widths.has(app.preview.width) { "●" } else if is_broken { "×" } else { "─" }
+      frame.put(before.size + mark, 0, glyph, if is_broken { broken } else { sound })
+    }
+
+    frame.put(before.size + max(marks, 0), 0, after, muted)
+  })
+}
+
+// Names a problem at the preview's size, and the selected control's if it has one.
+fn problem_line(app: App) {
+  placed = app.scene()
+  problems = check.problems(placed)
+  first = problems.first_where(problem => app.selected == placed[problem.control()].owner)
+    else problems.first()
+  shown = first else return ui.label("Nothing breaks at this size.", style: sound)
+  more: Text = if problems.size > 1 { " (and {problems.size - 1} more)" } else { "" }
+  ui.label("{wording.problem_text(app.design.value, app.page, placed, shown)}{more}", style: broken)
+}
+
+fn report_dialog(edit state: State, entries: [report.Entry]) {
+  range = state.app.design.range
+  title = "Widths {range.narrowest} to {range.widest}, at height {range.height}"
+  if entries.is_empty() {
+    return tell(edit state, title, () => ui.text("No screen breaks at any of them.", style: sound))
+  }
+
+  rows = entries.map(entry => "{state.app.design.pages[entry.page].name}: {entry.text}")
+  row = choose(edit state, title, rows) else return
+  state.app.look_at(entries[row].page, entries[row].width, entries[row].control)
+  (state.dialog, state.scroll) = (none, none)
+}
+
+fn State.open_range(edit self) {
+  range = @app.design.range
+  @open(:range, "{range.narrowest} {range.widest} {range.height}")
+}
+
+fn range_dialog(edit state: State) {
+  if not ask(edit state, "Narrowest width, widest width, and height") { return }
+  range = parse_range(state.typed)
+    else return state.notice.add("Type three numbers from 1 to {max_cells}, as in 30 100 14.")
+
+  state.app.set_range(range)
+  state.dialog = none
+}
+
+// The widths may come in either order.
+fn parse_range(text: Str) -> Range? {
+  [first, second, height] = text.words().map(word => Length.of(try word.to_int())) else return none
+  (one, other) = (try first, try second)
+  Range { narrowest: min(one, other), widest: max(one, other), height: try height }
+}
