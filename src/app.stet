@@ -126,6 +126,10 @@ pub fn App.relabel(edit self, label: Label) {
   @change_selected((edit sheet, index, _) => sheet.relabel(index, label))
 }
 
+pub fn App.link(edit self, screen: Label?) {
+  @change_selected((edit sheet, index, _) => sheet.link(index, screen))
+}
+
 pub fn App.remove_control(edit self) {
   @change_selected((edit sheet, index, window) => sheet.remove(index, window))
   @selected = none
@@ -148,6 +152,11 @@ pub fn App.open_page(edit self, page: Size) {
 
   @show(@design, page)
   @selected = none
+}
+
+// Opens the next page, or the previous one if `step` is -1.
+pub fn App.turn_page(edit self, step: Int) {
+  @open_page((@page + step).floor_mod(@design.pages.size))
 }
 
 pub fn App.add_page(edit self, name: Label, role: Role) {

@@ -13,8 +13,8 @@ pub fn Problem.control(self) -> Size {
   }
 }
 
-pub fn Problem.involves(self, at: Size) -> Bool {
-  @control() == at or self is :collision(_, other) and other == at
+pub fn Problem.controls(self) -> List<Size> {
+  if self is :collision(first, second) { [first, second] } else { [@control()] }
 }
 
 // What each problem means. A piece has no ink of its own, so only the controls in it can collide.

@@ -16,8 +16,9 @@ pub table Kind | trim: Size | spare: Size | rows: Size {
   piece        | 0          | 0           | 1
 }
 
-// A `piece` is a use of a shared piece, and its label is that piece's name.
-pub data Control { kind: Kind, label: Label }
+// A `piece` is a use of a shared piece, and its label is that piece's name. `goes_to` is the
+// name of the screen that a button leads to.
+pub data Control { kind: Kind, label: Label, goes_to: Label? = none }
 
 // The least width at which the whole label shows.
 pub fn Control.needed_width(self) -> Int {

@@ -23,6 +23,8 @@ pub type Flaw =
   | no_screen
   | name_taken(Label)
   | missing_piece(page: Label, piece: Label)
+  | missing_screen(page: Label, screen: Label)
+  | link_without_button
   // Each piece holds the next, and the last holds the first.
   | piece_loop(List<Label>)
 
@@ -32,6 +34,8 @@ pub Flaw is Shown {
       :no_screen => "A design needs at least one screen."
       :name_taken(name) => "The name “{name}” is taken."
       :missing_piece(page, piece) => "“{page}” needs the shared piece “{piece}”."
+      :missing_screen(page, screen) => "“{page}” leads to “{screen}”, which isn't a screen."
+      :link_without_button => "Only a button can lead to a screen."
       :piece_loop(names) => "A piece can't hold itself: {(names + names[..1]).join(" → ")}."
     }
   }
@@ -55,12 +59,23 @@ pub fn Design.of(take pages: List<Page>, range: Range) -> Design {
     indexes[page.name] = index
   }
 
+  for page in pages { check_links(page, pages, indexes) }
+
   held = pages.map(page => held_pieces(page, pages, indexes))
   _ = graph.Graph.of_lists(held).reverse_toposort() catch cycle {
     fail Flaw.piece_loop(cycle.nodes.map(node => copy pages[node].name))
   }
 
   Design { pages, range, indexes }
+}
+
+fn check_links(page: Page, pages: [Page], indexes: Map<Text, Size>) {
+  for control in page.sheet.controls {
+    name = control.goes_to else continue
+    if control.kind is not :button { fail Flaw.link_without_button }
+    is_screen = indexes.get(name) is some(index) and pages[index].role is :screen
+    if not is_screen { fail Flaw.missing_screen(page.name, name) }
+  }
 }
 
 fn held_pieces(page: Page, pages: [Page], indexes: Map<Text, Size>) -> List<Int> {
@@ -108,6 +123,9 @@ pub fn Design.with_name(self, page: Size, name: Label) -> Design {
   Design.of(pages, @range)
 }
 
+// Buttons that led to the page lead nowhere afterwards. A piece that's in use can't be removed.
 pub fn Design.without_page(self, page: Size) -> Design {
-  Design.of(@pages[..page] + @pages[page + 1..], @range)
+  var pages = @pages[..page] + @pages[page + 1..]
+  for edit each in pages { each.sheet.unlink_from(@pages[page].name) }
+  Design.of(pages, @range)
 }

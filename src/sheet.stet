@@ -93,10 +93,19 @@ pub fn Sheet.grow(edit self, index: Size, direction: Direction, cells: Int, wind
 // The control keeps its size, even if the new label doesn't fit.
 pub fn Sheet.relabel(edit self, index: Size, take label: Label) { @controls[index].label = label }
 
+pub fn Sheet.link(edit self, index: Size, take screen: Label?) { @controls[index].goes_to = screen }
+
 // Follows a page's change of name.
-pub fn Sheet.rename_uses(edit self, old_name: Str, name: Label) {
+pub fn Sheet.rename_uses(edit self, old_name: Label, name: Label) {
   for edit control in @controls {
     if control.kind is :piece and control.label == old_name { control.label = name }
+    if control.goes_to == old_name { control.goes_to = name }
+  }
+}
+
+pub fn Sheet.unlink_from(edit self, screen: Label) {
+  for edit control in @controls {
+    if control.goes_to == screen { control.goes_to = none }
   }
 }
 

@@ -1,5 +1,5 @@
 // What the screen shows, and what each key does.
-part view/stage, view/inspector, view/dialogs, view/pins, view/breaks
+part view/stage, view/inspector, view/dialogs, view/pins, view/breaks, view/walking
 
 import extra/term_ui as ui
 import extra/tui { Frame, Style }
@@ -13,10 +13,13 @@ import ./paint
 import ./report
 import ./scene { Placed }
 import ./sheet { Border, Loop, Sheet, Target }
+import ./walk { Walk }
 import ./wording
 
 pub type State {
   pub app: App,
+  // While there's a walk, the keys press buttons and don't edit.
+  walk: Walk? = none,
   dialog: Dialog? = none,
   // What has been typed in the dialog.
   typed: Text = "",
@@ -45,8 +48,9 @@ pub fn State.new(take app: App) -> State { State { app } }
 // This runs again after every key or timer, so change the state only inside a handler, such as
 // `if ui.is_pressed(…)` or `if ui.every(…)`.
 pub fn show(edit state: State) {
-  ui.intercept_keys(_ => {
+  ui.intercept_keys(event => {
     state.notice.clear()
+    if not keeps_scroll(event) { state.scroll = none }
     false
   })
 
@@ -54,20 +58,24 @@ pub fn show(edit state: State) {
   stage(edit state)
   ruler(state.app)
   problem_line(state.app)
-  inspector(state.app)
+  if state.walk is some(walk) { walk_summary(state.app, walk) } else { inspector(state.app) }
   status_line(state)
   stretch_keys(edit state)
-  drawing_keys(edit state) catch e { state.notice = "{e}" }
-  page_keys(edit state) catch e { state.notice = "{e}" }
-  if pressed('r') { state.open_range() }
-  if pressed('c') {
-    state.open(:report(Frozen.of(report.of_design(state.app.design.value))))
+  handle_keys(edit state) catch e { state.notice = "{e}" }
+}
+
+// A change that's refused fails, and the reason becomes the notice.
+fn handle_keys(edit state: State) {
+  if state.walk is none {
+    drawing_keys(edit state)
+    page_keys(edit state)
+    design_keys(edit state)
+  } else {
+    walking_keys(edit state)
   }
 
   if pressed('q') { ui.quit() }
-  if state.dialog is some(dialog) {
-    show_dialog(edit state, dialog) catch e { state.notice = "{e}" }
-  }
+  if state.dialog is some(dialog) { show_dialog(edit state, dialog) }
 }
 
 fn pressed(char: Char) -> Bool { ui.is_pressed(:char(char)) }
@@ -95,6 +103,13 @@ fn status_line(state: State) {
     return ui.label(state.notice, style: Style { color: :yellow })
   }
 
+  if state.walk is not none {
+    return ui.label(
+      "Tab next button  Enter press  Backspace back  [ ] stretch  Esc edit",
+      style: muted,
+    )
+  }
+
   ui.label("b f l t add  Tab select  [ ] stretch  q quit", style: muted)
 }
 
@@ -113,18 +128,16 @@ fn drawing_keys(edit state: State) {
   if pressed('l') { state.open(:new_control(:list)) }
   if pressed('t') { state.open(:new_control(:text)) }
   if pressed('i') { state.open(:piece_to_use) }
-  if ui.is_pressed(:tab) { state.select_next(1) }
-  if ui.is_pressed(:tab, mods: :shift) { state.select_next(-1) }
+  if ui.is_pressed(:tab) { state.app.select_next(1) }
+  if ui.is_pressed(:tab, mods: :shift) { state.app.select_next(-1) }
   if pressed('e') { state.edit_selected() }
+  if pressed('g') { state.open_link() }
   if pressed('p') { state.open(:edge_to_pin(state.app.selection())) }
   if pressed('o') { state.open(:edge_to_free(state.app.selection())) }
   if pressed('d') or ui.is_pressed(:delete) { state.app.remove_control() }
 
   for arrow in Arrow.all {
-    if ui.is_pressed(arrow.key) {
-      state.app.move(arrow.border.direction, arrow.step)
-      state.scroll = none
-    }
+    if ui.is_pressed(arrow.key) { state.app.move(arrow.border.direction, arrow.step) }
 
     // Some terminals keep Shift and an arrow for themselves, so each has a letter too.
     if ui.is_pressed(arrow.key, mods: :shift) or pressed(arrow.letter) {
@@ -137,7 +150,7 @@ fn drawing_keys(edit state: State) {
 fn State.edit_selected(edit self) {
   control = @app.sheet().controls[@app.selection()]
   if control.kind is :piece {
-    @open_page(@app.design.index_of(control.label))
+    @app.open_page(@app.design.index_of(control.label))
   } else {
     @open(:label, control.label)
   }
@@ -151,20 +164,15 @@ fn page_keys(edit state: State) {
   }
 
   if pressed('D') { state.app.remove_page() }
-  if pressed(',') or ui.is_pressed(:page_up) { state.turn_page(-1) }
-  if pressed('.') or ui.is_pressed(:page_down) { state.turn_page(1) }
+  if pressed(',') or ui.is_pressed(:page_up) { state.app.turn_page(-1) }
+  if pressed('.') or ui.is_pressed(:page_down) { state.app.turn_page(1) }
 }
 
-fn State.turn_page(edit self, step: Int) {
-  @open_page((@app.page + step).floor_mod(@app.design.pages.size))
-}
+fn design_keys(edit state: State) {
+  if pressed('r') { state.open_range() }
+  if pressed('c') {
+    state.open(:report(Frozen.of(report.of_design(state.app.design.value))))
+  }
 
-fn State.open_page(edit self, page: Size) {
-  @app.open_page(page)
-  @scroll = none
-}
-
-fn State.select_next(edit self, step: Int) {
-  @app.select_next(step)
-  @scroll = none
+  if ui.is_pressed(:enter) { state.walk = Walk.start(edit state.app) }
 }

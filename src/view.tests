@@ -222,3 +222,35 @@ test "a range is three numbers that a window can have" {
 }
 
 expect parse_range(" 90  40 7") == Range { narrowest: 40, widest: 90, height: 7 }
+
+// The header's button leads to Settings, which has a button that leads home, and one that's unset.
+fn run_with_links() -> Run {
+  var run = run_with_header()
+  _ = run.press("bDone\rg{up}{up}\rbHelp\r,\tg{up}\r")
+  run
+}
+
+test "a walk follows buttons, even in a piece, and goes back" {
+  var run = run_with_links()
+  before = copy run.state.app.design
+  expect run.press("\r").contains("Walking: Home\n“Menu” leads to “Settings”.")
+  expect ui.highlighted_text(run.frame("\r\t")).trim() == "[ Done ]"
+  expect run.press("\r").contains("Walking: Home → Settings → Home")
+  expect ui.highlighted_text(run.frame("\x7f")).trim() == "[ Done ]"
+  expect run.press("{down}\r").contains("“Help” doesn't lead anywhere yet.")
+  expect run.press("dDb]]\x7f\x7f").contains("│ Mail        [ Menu ] │")
+  expect run.press("\x1b").contains("Nothing is selected.") and run.state.app.design == before
+}
+
+test "a walk skips buttons that can't be seen" {
+  var run = run_with_links()
+  expect run.press(".\r{"-".repeat(12)}\t\t").contains("“Menu” leads to")
+  expect screen_after("\r\t\r").contains("There's no button to press.")
+}
+
+test "a link follows its screen's new name, and goes when the screen does" {
+  var run = run_with_links()
+  expect run.press(".R{clear}Options\r,\t").contains("leads to “Options”")
+  expect not run.press(".D\t").contains("leads to")
+  expect run.press("\tg").contains("Only a button can lead to a screen.")
+}

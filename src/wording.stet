@@ -15,7 +15,9 @@ pub fn control_summary(sheet: Sheet, index: Size, window: Extent) -> Text {
   area = sheet.arrange(window)[index]
   size = "{max(area.width(), 0)}×{max(area.height(), 0)}"
   place = "column {area.across.start}, row {area.down.start}"
-  "{control_name(sheet, index)}, a {sheet.controls[index].kind.name}, {size} at {place}"
+  control = sheet.controls[index]
+  link: Text = if control.goes_to is some(screen) { ", leads to “{screen}”" } else { "" }
+  "{control_name(sheet, index)}, a {control.kind.name}, {size} at {place}{link}"
 }
 
 pub fn pin_summary(sheet: Sheet, index: Size, border: Border) -> Text {

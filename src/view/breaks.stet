@@ -53,7 +53,7 @@ fn report_dialog(edit state: State, entries: [report.Entry]) {
   rows = entries.map(entry => "{state.app.design.pages[entry.page].name}: {entry.text}")
   row = choose(edit state, title, rows) else return
   state.app.look_at(entries[row].page, entries[row].width, entries[row].control)
-  (state.dialog, state.scroll) = (none, none)
+  state.dialog = none
 }
 
 fn State.open_range(edit self) {

@@ -4,6 +4,7 @@ part of view
 type Dialog =
   | new_control(Kind)
   | label
+  | link
   | piece_to_use
   | new_page(Role)
   | page_name
@@ -30,6 +31,7 @@ fn show_dialog(edit state: State, dialog: Dialog) {
       state.app.relabel(label)
       state.dialog = none
     }
+    :link => link_dialog(edit state)
     :piece_to_use => piece_dialog(edit state)
     :new_page(role) => if ask_label(edit state, "Name of the new {role.name}") is some(name) {
       state.app.add_page(name, role)

@@ -18,14 +18,22 @@ fn stage(edit state: State) {
   })
 }
 
-fn first_visible_cell(state: State, room: (Int, Int)) -> (Int, Int) {
-  window = state.app.preview
-  area = if state.app.selected is some(index) {
-    state.app.sheet().arrange(window)[index]
-  } else {
-    Rect.at(0, 0, 0, 0)
-  }
+// After any key but those that scroll or stretch, the preview goes back to the selection.
+fn keeps_scroll(event: tui.Event) -> Bool {
+  event is :key(:char('<' | '>' | '^' | 'v' | '[' | ']' | '{' | '}' | '-' | '+' | '='), _)
+}
 
+// Returns the positions in the scene of what's highlighted. A piece comes before what's in it.
+fn highlighted(state: State, placed: [Placed]) -> List<Size> {
+  focus = state.walk.map(walk => walk.focus(state.app)) else none
+  List
+    .filled_by(placed.size, at => Size(at))
+    .filter(at => focus == at or state.app.selected == placed[at].owner)
+}
+
+fn first_visible_cell(state: State, room: (Int, Int)) -> (Int, Int) {
+  (window, placed) = (state.app.preview, state.app.scene())
+  area = highlighted(state, placed).first().map(at => placed[at].area) else Rect.at(0, 0, 0, 0)
   (x, y) = state.scroll else (scroll_to(area.across, room.0), scroll_to(area.down, room.1))
   (x.clamp(0, max(window.width - room.0, 0)), y.clamp(0, max(window.height - room.1, 0)))
 }
@@ -59,28 +67,28 @@ fn draw_controls(edit frame: Frame, state: State, column: Int, row: Int) {
   }
 
   placed = state.app.scene()
-  problems = check.problems(placed)
-  for at in List.filled_by(placed.size, at => at).sorted_by(at => layer(state, placed[at])) {
+  in_trouble = Set.of(check.problems(placed).flat_map(problem => problem.controls()))
+  selected = Set.of(highlighted(state, placed))
+  layered =
+    List.filled_by(placed.size, at => Size(at)).sorted_by(at => layer(placed[at], selected.has(at)))
+  for at in layered {
     each = placed[at]
-    if each.control.kind is :piece and not is_selected(state, each) { continue }
-    color: tui.Color = if problems.any(problem => problem.involves(at)) {
-      :red
-    } else if each.page == state.app.page {
-      :usual
-    } else {
-      :magenta
-    }
-
-    style = Style { color, reverse: is_selected(state, each) }
+    if each.control.kind is :piece and not selected.has(at) { continue }
+    color = ink(in_trouble.has(at), each.page != state.app.page and state.walk is none)
+    style = Style { color, reverse: selected.has(at) }
     paint.control(edit frame, each.control, each.area.shifted(column, row), style)
   }
 }
 
-fn is_selected(state: State, placed: Placed) -> Bool { state.app.selected == placed.owner }
+table ink(is_in_trouble: Bool, is_shared: Bool) -> tui.Color {
+  true  | _     => :red
+  false | true  => :magenta
+  false | false => :usual
+}
 
 // A piece's blank area hides nothing, and nothing hides the selection.
-fn layer(state: State, placed: Placed) -> Int {
-  if placed.control.kind is :piece { 0 } else if is_selected(state, placed) { 2 } else { 1 }
+fn layer(placed: Placed, is_selected: Bool) -> Int {
+  if placed.control.kind is :piece { 0 } else if is_selected { 2 } else { 1 }
 }
 
 // Dots the cells of a pinned gap, out from the middle of the edge.
