@@ -18,7 +18,14 @@ pub type App {
   pub readonly preview: Extent,
   // Where the open page breaks. It's kept, so that the range isn't tried again at every key.
   pub readonly findings: Frozen<Findings>,
+  // The changes that can be undone, and those that can be made again, each with the next one last.
+  done: List<Change> = [],
+  undone: List<Change> = [],
 }
+
+// A design, and where the designer was in it.
+type Version { design: Frozen<Design>, page: Size, selected: Size? }
+type Change { before: Version, after: Version }
 
 pub fn App.new(take design: Design = Design.new()) -> App {
   range = design.range
@@ -40,25 +47,49 @@ pub fn App.sheet(self) -> read Sheet { @design.pages[@page].sheet }
 
 pub fn App.scene(self) -> List<Placed> { scene.of(@design.value, @page, @preview) }
 
-// Every change of the design or of the open page ends here.
-fn App.show(edit self, take design: Frozen<Design>, page: Size) {
-  @findings = findings_for(design.value, page)
-  (@design, @page) = (design, page)
+fn App.show(edit self, take version: Version) {
+  @findings = findings_for(version.design.value, version.page)
+  (@design, @page, @selected) = (version.design, version.page, version.selected)
 }
 
-fn App.commit(edit self, take design: Design, page: Size) { @show(Frozen.of(design), page) }
+// Every change to the design ends here, once it's known to be allowed.
+fn App.commit(edit self, take design: Design, page: Size, selected: Size?) {
+  if design == @design.value { return }
 
-// Changes the open page. A change that fails leaves it as it was.
-fn App.change<E>(edit self, change: fn(edit Sheet) fails E) {
+  before = Version { design: @design, page: @page, selected: @selected }
+  after = Version { design: Frozen.of(design), page, selected }
+  @done.push(Change { before, after })
+  @undone.clear()
+  @show(after)
+}
+
+// Returns false if there's nothing to undo.
+pub fn App.undo(edit self) -> Bool {
+  change = @done.pop() else return false
+  @show(change.before)
+  @undone.push(change)
+  true
+}
+
+// Returns false if there's nothing to redo.
+pub fn App.redo(edit self) -> Bool {
+  change = @undone.pop() else return false
+  @show(change.after)
+  @done.push(change)
+  true
+}
+
+// Changes the open page, and then selects `selected`.
+fn App.change<E>(edit self, selected: Size?, change: fn(edit Sheet) fails E) {
   var sheet = copy @sheet()
   change(edit sheet)
-  @commit(@design.with_sheet(@page, sheet), @page)
+  @commit(@design.with_sheet(@page, sheet), @page, selected)
 }
 
 // Changes the selected control, whose index is passed to `change` along with the preview's size.
 fn App.change_selected<E>(edit self, change: fn(edit Sheet, Size, Extent) fails E) {
   (index, window) = (@selection(), @preview)
-  @change((edit sheet) => change(edit sheet, index, window))
+  @change(index, (edit sheet) => change(edit sheet, index, window))
 }
 
 // Stretches the preview, or shrinks it by negative amounts. It stops at the sizes that a window can
@@ -87,9 +118,8 @@ fn next_in_ring(current: Size?, step: Int, count: Size) -> Size? {
 pub fn App.add_control(edit self, kind: Kind, label: Label) {
   control = Control { kind, label }
   width = (control.needed_width() + kind.spare).clamp(1, max_cells)
-  window = @preview
-  @change((edit sheet) => sheet.add(control, Extent { width, height: kind.rows }, window))
-  @selected = @sheet().controls.size - 1
+  (index, window) = (@sheet().controls.size, @preview)
+  @change(index, (edit sheet) => sheet.add(control, Extent { width, height: kind.rows }, window))
 }
 
 // Adds a use of a shared piece. Most are headers or footers, so it starts out pinned to both sides.
@@ -97,13 +127,11 @@ pub fn App.add_piece(edit self, piece: Size) {
   (index, window) = (@sheet().controls.size, @preview)
   control = Control { kind: :piece, label: @design.pages[piece].name }
   height = @design.pages[piece].sheet.least_height(window.height)
-  @change((edit sheet) => {
+  @change(index, (edit sheet) => {
     sheet.add(control, Extent { ..window, height }, window)
     sheet.pin(index, :left, Pin { line: :start, gap: 0 })
     sheet.pin(index, :right, Pin { line: :end, gap: 0 })
   })
-
-  @selected = index
 }
 
 pub data NothingSelected {}
@@ -131,8 +159,8 @@ pub fn App.link(edit self, screen: Label?) {
 }
 
 pub fn App.remove_control(edit self) {
-  @change_selected((edit sheet, index, window) => sheet.remove(index, window))
-  @selected = none
+  (index, window) = (@selection(), @preview)
+  @change(none, (edit sheet) => sheet.remove(index, window))
 }
 
 // With no `gap`, the edge stays where it is in the preview.
@@ -150,8 +178,7 @@ pub fn App.unpin(edit self, border: Border) {
 pub fn App.open_page(edit self, page: Size) {
   require page < @design.pages.size
 
-  @show(@design, page)
-  @selected = none
+  @show(Version { design: @design, page, selected: none })
 }
 
 // Opens the next page, or the previous one if `step` is -1.
@@ -160,20 +187,20 @@ pub fn App.turn_page(edit self, step: Int) {
 }
 
 pub fn App.add_page(edit self, name: Label, role: Role) {
-  @commit(@design.with_page(Page { name, role }), @design.pages.size)
-  @selected = none
+  @commit(@design.with_page(Page { name, role }), @design.pages.size, none)
 }
 
-pub fn App.rename_page(edit self, name: Label) { @commit(@design.with_name(@page, name), @page) }
+pub fn App.rename_page(edit self, name: Label) {
+  @commit(@design.with_name(@page, name), @page, @selected)
+}
 
 pub fn App.remove_page(edit self) {
   rest = @design.without_page(@page)
-  @commit(rest, min(@page, rest.pages.size - 1))
-  @selected = none
+  @commit(rest, min(@page, rest.pages.size - 1), none)
 }
 
 pub fn App.set_range(edit self, range: Range) {
-  @commit(@design.with_range(range), @page)
+  @commit(@design.with_range(range), @page, @selected)
   @preview.height = range.height
 }
 

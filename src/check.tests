@@ -9,7 +9,9 @@ import ./sheet { Border, Sheet }
 const range = Range { narrowest: 1, widest: 40, height: 4 }
 const window = Extent { width: 40, height: 4 }
 
-fn design_of(take sheet: Sheet) -> Design { Design.of([Page { name: "Home", sheet }], range) }
+fn design_of(take sheet: Sheet) -> Design {
+  Design.of([Page { name: "Home", sheet: Frozen.of(sheet) }], range)
+}
 
 fn run(first: Int, last: Int) -> Interval { Interval { start: first, end: last + 1 } }
 

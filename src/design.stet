@@ -7,7 +7,12 @@ import ./sheet { Sheet }
 pub type Role = screen | piece
 
 // A shared piece is drawn like a screen. Wherever it's used, its window is the area of that use.
-pub data Page { name: Label, role: Role = :screen, sheet: Sheet = Sheet.new() }
+pub data Page {
+  name: Label,
+  role: Role = :screen,
+  // Versions of a design share the sheets that they have in common.
+  sheet: Frozen<Sheet> = Frozen.of(Sheet.new()),
+}
 
 // The widths that the screens have to work at, and the height at which they're tried.
 pub data Range { narrowest: Length, widest: Length, height: Length }
@@ -110,7 +115,7 @@ pub fn Design.with_range(self, range: Range) -> Design { Design { ..self, range 
 
 pub fn Design.with_sheet(self, page: Size, take sheet: Sheet) -> Design {
   var pages = copy @pages
-  pages[page].sheet = sheet
+  pages[page].sheet = Frozen.of(sheet)
   Design.of(pages, @range)
 }
 
@@ -119,13 +124,19 @@ pub fn Design.with_page(self, take page: Page) -> Design { Design.of(@pages + [p
 pub fn Design.with_name(self, page: Size, name: Label) -> Design {
   var pages = copy @pages
   pages[page].name = name
-  for edit each in pages { each.sheet.rename_uses(@pages[page].name, name) }
+  for edit each in pages {
+    each.sheet.edit_value(sheet => sheet.rename_uses(@pages[page].name, name))
+  }
+
   Design.of(pages, @range)
 }
 
 // Buttons that led to the page lead nowhere afterwards. A piece that's in use can't be removed.
 pub fn Design.without_page(self, page: Size) -> Design {
   var pages = @pages[..page] + @pages[page + 1..]
-  for edit each in pages { each.sheet.unlink_from(@pages[page].name) }
+  for edit each in pages {
+    each.sheet.edit_value(sheet => sheet.unlink_from(@pages[page].name))
+  }
+
   Design.of(pages, @range)
 }
