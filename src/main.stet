@@ -1,28 +1,57 @@
-// mockups
+// mockups FILE
 //
-// An editor for mock-ups of screens that stretch.
+// An editor for mock-ups of screens that stretch. The design is saved in FILE as it changes.
 import cli
 import io
 import screen_io { ScreenIo }
+import system
 import terminal
 import extra/term_ui as ui
 import ./app { App }
+import ./design_file { ChangedElsewhere, DesignFile }
+import ./saved
 import ./view { State }
 
-// Sketches screens, and finds the widths at which they break.
-data Options is cli.Cli {}
+// Sketches screens, and finds the widths at which they break. The design is kept in FILE.
+data Options { file: cli.File }
+
+Options is cli.Cli { file as "FILE" }
 
 // How long the program has to finish after a signal such as SIGTERM.
 const time_to_stop = 5s
-
+const save_interval = 250ms
 const screen_options = ui.Options { uses_mouse: false, uses_alt: false }
 
+type Session { state: State, file: DesignFile }
+
+fn Session.is_saved(self) -> Bool { @file.holds(@state.app.design) }
+
+// The work goes on after a save has failed, and the save is tried again.
+fn autosave(path: Path, edit session: Session) {
+  if session.is_saved() { return }
+  overwrites = not session.state.alarm.is_empty() and ui.is_pressed(:char('S'))
+  if not overwrites and not ui.every("save", save_interval) { return }
+
+  session.state.alarm.clear()
+  session.file.save(path, session.state.app.design, overwrites) catch e {
+    session.state.alarm = match e {
+      ChangedElsewhere(reason) => "Not saved: {reason}. S overwrites it."
+      io.Error(reason) => "Not saved: {reason}"
+    }
+  }
+}
+
 // Takes over the terminal, runs the view until it ends, and then puts the terminal back.
-fn run_on_screen(edit state: State) -> ui.Ending {
+fn run_on_screen(path: Path, edit session: Session) -> ui.Ending {
   (ending, received) = terminal.full_screen(time_to_stop, screen => with ScreenIo = screen.io() {
-    ui.run(edit state, screen_options, (edit draft, edit provider) => with ui.View = edit provider {
-      view.show(edit draft)
-    })
+    ui.run(
+      edit session,
+      screen_options,
+      (edit draft, edit provider) => with ui.View = edit provider {
+        view.show(edit draft.state)
+        autosave(path, edit draft)
+      },
+    )
   })
 
   // If a signal stopped the program, it exits by that signal once main has returned.
@@ -31,13 +60,30 @@ fn run_on_screen(edit state: State) -> ui.Ending {
 }
 
 fn main() -> u8 {
-  _ = cli.read<Options>("mockups") catch e { return cli.report(e) }
-  var state = State.new(App.new())
-  ending = run_on_screen(edit state) catch e {
+  options = cli.read<Options>("mockups") catch e { return cli.report(e) }
+  path = options.file.path()
+  (file, design) = design_file.load(path) catch e {
+    return match e {
+      io.Error(reason) => io.report(1, "mockups: can't read the design: {reason}")
+      saved.Invalid(invalid) => io.report(
+        1,
+        "mockups: that file isn't a valid design: {system.unquoted_line(invalid.reason)}",
+      )
+    }
+  }
+
+  var session = Session { state: State.new(App.new(design)), file }
+  ending = run_on_screen(path, edit session) catch e {
     return io.report(1, "mockups: can't use the terminal: {e}")
   }
 
-  // Save the user's work however it ended, but act on what they chose only after a quit.
+  if not session.is_saved() {
+    session.file.save(path, session.state.app.design) catch e {
+      Console.print(saved.encode(session.state.app.design.value))
+      return io.report(1, "mockups: can't save the design, so it's printed above: {e}")
+    }
+  }
+
   match ending {
     :quit => 0
     :interrupted => 130  // as a shell reports Ctrl-C

@@ -30,6 +30,12 @@ pub type Sheet {
 
 pub fn Sheet.new() -> Sheet { Sheet { controls: [], across: Axis.new(), down: Axis.new() } }
 
+pub fn Sheet.of(take controls: List<Control>, take across: Axis, take down: Axis) -> Sheet {
+  require across.spans.size == controls.size, down.spans.size == controls.size
+
+  Sheet { controls, across, down }
+}
+
 pub fn Sheet.along(self, direction: Direction) -> read Axis {
   if direction is :across { @across } else { @down }
 }

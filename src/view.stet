@@ -27,6 +27,8 @@ pub type State {
   choice: Size = 0,
   // A message that stays until the next key.
   notice: Text = "",
+  // A warning that stays for as long as the design can't be saved.
+  pub alarm: Text = "",
   // The preview's first visible column and row, if it was scrolled away from the selection.
   scroll: (Int, Int)? = none,
 }
@@ -59,6 +61,7 @@ pub fn show(edit state: State) {
   ruler(state.app)
   problem_line(state.app)
   if state.walk is some(walk) { walk_summary(state.app, walk) } else { inspector(state.app) }
+  if not state.alarm.is_empty() { ui.label(state.alarm, style: warning) }
   status_line(state)
   stretch_keys(edit state)
   handle_keys(edit state) catch e { state.notice = "{e}" }
