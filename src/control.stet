@@ -58,6 +58,6 @@ fn list_row(label: Str, room: Size, height: Size, row: Size) -> Text {
   "│ {padded("~".repeat(room * tenths / 10), room, ' ')} │"
 }
 
-fn padded(text: Str, width: Size, fill: Char) -> Text {
+pub fn padded(text: Str, width: Size, fill: Char) -> Text {
   "{text}{"{fill}".repeat(width - tui.display_width(text))}"
 }

@@ -75,3 +75,28 @@ test "a file that isn't a design is left alone" with scenarios {
     expect read_file("design.json") == "my notes"
   })
 }
+
+test "x exports the screens, and replaces only an earlier export" with scenarios {
+  scenarios.run(main.main, autostart: false, () => {
+    app = open_design()
+    press(app, "bSave\rx", "Exported the screens to mockups.txt.")
+    press(app, "]", "61×14")
+    press(app, "x", "Exported")
+    expect read_file("mockups.txt") is some(text)
+      and text.contains("61 wide")
+      and text.contains("│ [ Save ]")
+
+    write_file("mockups.txt", "my notes")
+    press(app, "x", "isn't an export")
+    expect read_file("mockups.txt") == "my notes"
+  })
+}
+
+test "an export can't replace the design" with scenarios {
+  scenarios.run(main.main, autostart: false, () => {
+    app = start_command("design.json --export design.json", has_terminal: true)
+    expect becomes_true(1s, () => file_has("Home"))
+    press(app, "x", "Not exported")
+    expect file_has("pages")
+  })
+}

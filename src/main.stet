@@ -1,4 +1,4 @@
-// mockups FILE
+// mockups FILE [--export TEXT_FILE]
 //
 // An editor for mock-ups of screens that stretch. The design is saved in FILE as it changes.
 import cli
@@ -9,13 +9,17 @@ import terminal
 import extra/term_ui as ui
 import ./app { App }
 import ./design_file { ChangedElsewhere, DesignFile }
+import ./export
 import ./saved
 import ./view { State }
 
 // Sketches screens, and finds the widths at which they break. The design is kept in FILE.
-data Options { file: cli.File }
+data Options {
+  file: cli.File,
+  export: cli.File?,  // where the key x writes the screens as text, in place of mockups.txt
+}
 
-Options is cli.Cli { file as "FILE" }
+Options is cli.Cli { file as "FILE", export as "--export TEXT_FILE" }
 
 // How long the program has to finish after a signal such as SIGTERM.
 const time_to_stop = 5s
@@ -41,8 +45,15 @@ fn autosave(path: Path, edit session: Session) {
   }
 }
 
+fn export_screens(path: Path, edit state: State) {
+  state.notice = "Exported the screens to {path.display()}."
+  export.save(path, state.app.design.value, state.app.preview) catch e {
+    state.notice = "Not exported to {path.display()}: {e}"
+  }
+}
+
 // Takes over the terminal, runs the view until it ends, and then puts the terminal back.
-fn run_on_screen(path: Path, edit session: Session) -> ui.Ending {
+fn run_on_screen(path: Path, export_path: Path, edit session: Session) -> ui.Ending {
   (ending, received) = terminal.full_screen(time_to_stop, screen => with ScreenIo = screen.io() {
     ui.run(
       edit session,
@@ -50,6 +61,7 @@ fn run_on_screen(path: Path, edit session: Session) -> ui.Ending {
       (edit draft, edit provider) => with ui.View = edit provider {
         view.show(edit draft.state)
         autosave(path, edit draft)
+        if ui.is_pressed(:char('x')) { export_screens(export_path, edit draft.state) }
       },
     )
   })
@@ -62,6 +74,7 @@ fn run_on_screen(path: Path, edit session: Session) -> ui.Ending {
 fn main() -> u8 {
   options = cli.read<Options>("mockups") catch e { return cli.report(e) }
   path = options.file.path()
+  export_path: Path = if options.export is some(named) { named.path() } else { "mockups.txt" }
   (file, design) = design_file.load(path) catch e {
     return match e {
       io.Error(reason) => io.report(1, "mockups: can't read the design: {reason}")
@@ -73,7 +86,7 @@ fn main() -> u8 {
   }
 
   var session = Session { state: State.new(App.new(design)), file }
-  ending = run_on_screen(path, edit session) catch e {
+  ending = run_on_screen(path, export_path, edit session) catch e {
     return io.report(1, "mockups: can't use the terminal: {e}")
   }
 

@@ -26,7 +26,7 @@ pub type State {
   // The highlighted row of the dialog's list.
   choice: Size = 0,
   // A message that stays until the next key.
-  notice: Text = "",
+  pub notice: Text = "",
   // A warning that stays for as long as the design can't be saved.
   pub alarm: Text = "",
   // The preview's first visible column and row, if it was scrolled away from the selection.
