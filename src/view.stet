@@ -1,5 +1,5 @@
 // What the screen shows, and what each key does.
-part view/stage, view/inspector, view/dialogs, view/pins, view/breaks, view/walking
+part view/stage, view/inspector, view/dialogs, view/pins, view/breaks, view/walking, view/help
 
 import extra/term_ui as ui
 import extra/tui { Frame, Style }
@@ -77,6 +77,7 @@ fn handle_keys(edit state: State) {
     walking_keys(edit state)
   }
 
+  if pressed('?') { state.open(:help) }
   if pressed('q') { ui.quit() }
   if state.dialog is some(dialog) { show_dialog(edit state, dialog) }
 }
@@ -102,18 +103,8 @@ fn page_tabs(app: App) {
 
 fn status_line(state: State) {
   if state.dialog is not none { return ui.label("") }  // A dialog has its own notice and keys.
-  if not state.notice.is_empty() {
-    return ui.label(state.notice, style: Style { color: :yellow })
-  }
-
-  if state.walk is not none {
-    return ui.label(
-      "Tab next button  Enter press  Backspace back  [ ] stretch  Esc edit",
-      style: muted,
-    )
-  }
-
-  ui.label("b f l t add  Tab select  [ ] stretch  q quit", style: muted)
+  if state.notice.is_empty() { return ui.label(hint(state), style: muted) }
+  ui.label(state.notice, style: Style { color: :yellow })
 }
 
 fn stretch_keys(edit state: State) {

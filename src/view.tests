@@ -268,3 +268,8 @@ test "looking around and refused changes leave nothing to undo" {
   _ = run.press("bA\r]]\t\rxx\x1bhDo{left}u")
   expect run.state.app.design.value == App.new().design.value
 }
+
+test "the list of keys fits on an ordinary terminal" {
+  screen = screen_after("?")
+  expect key_list.all(((_, meaning)) => screen.contains(meaning))
+}

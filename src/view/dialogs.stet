@@ -12,6 +12,7 @@ type Dialog =
   | edge_to_free(control: Size)
   | pin_target(control: Size, Border)
   | refused_loop(Loop)
+  | help
   | range
   | report(Frozen<List<report.Entry>>)
 
@@ -45,6 +46,7 @@ fn show_dialog(edit state: State, dialog: Dialog) {
     :edge_to_free(index) => edge_to_free_dialog(edit state, index)
     :pin_target(index, border) => pin_target_dialog(edit state, index, border)
     :refused_loop(found) => loop_dialog(edit state, found)
+    :help => help_dialog(edit state)
     :range => range_dialog(edit state)
     :report(entries) => report_dialog(edit state, entries)
   }
@@ -52,7 +54,7 @@ fn show_dialog(edit state: State, dialog: Dialog) {
 
 // Draws a dialog that Esc closes. `keys` says how to answer it.
 fn dialog_box(edit state: State, title: Str, keys: Str, children: fn(edit State)) {
-  ui.dialog(title, title, width: :fixed(66), () => {
+  ui.dialog(title, title, width: :fixed(72), () => {
     children(edit state)
     if not state.notice.is_empty() { ui.text(state.notice, style: warning) }
     ui.label("{keys}  Esc close".trim(), style: muted)
