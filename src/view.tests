@@ -273,3 +273,11 @@ test "the list of keys fits on an ordinary terminal" {
   screen = screen_after("?")
   expect key_list.all(((_, meaning)) => screen.contains(meaning))
 }
+
+test "Tab skips a control in the list of targets, which opens at the pin that's there" {
+  var run = Run()
+  expect run.press("bA\rbB\rbC\rp{left}\t\t\t{shift_tab}2\r")
+    .contains("left: 2 from right of #2 “B”")
+  expect run.press("p{left}").contains("2, as it is now")
+  expect run.press("5\r").contains("left: 5 from right of #2 “B”")
+}

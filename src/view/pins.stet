@@ -39,30 +39,32 @@ fn pin_target_dialog(edit state: State, index: Size, border: Border) {
   targets = sheet.targets(index, border)
   title = "Pin {border.name} of {wording.control_name(sheet, index)} to"
   var is_answered = false
-  dialog_box(edit state, title, "↑↓ choose  digits gap  Enter pin", (edit inner) => {
-    inner.choice = ui.list(
-      "targets",
-      targets.size,
-      inner.choice,
-      takes_focus: false,
-      height: :at_most(9),
-      row => {
-        ui.label(wording.target_name(sheet, border.direction, targets[row]))
-      },
-    )
-
+  dialog_box(edit state, title, "↑↓ choose  Tab next control  Enter pin", (edit inner) => {
+    inner.choice = target_list(sheet, border, targets, inner.choice)
     ui.separator()
     ui.row(gap: 1, () => {
       ui.label("Gap:")
-      placeholder = "{sheet.gap_to(index, border, targets[inner.choice], inner.app.preview)}, as it is now" catch _ {
-        ""
-      }
-
+      placeholder = gap_hint(inner.app, index, border, targets[inner.choice])
       is_answered = ui.text_input("gap", edit inner.typed, placeholder: placeholder)
     })
   })
 
   if is_answered { pin_as_typed(edit state, border, targets[state.choice]) }
+}
+
+// Returns the row that's chosen. The focus stays on the gap, so that it can be typed at any time.
+fn target_list(sheet: Sheet, border: Border, targets: [Target], choice: Size) -> Size {
+  lines = axis.Line.all.size
+  if ui.is_pressed(:tab) { return (choice + lines).floor_mod(targets.size) }
+  if ui.is_pressed(:tab, mods: :shift) { return (choice - lines).floor_mod(targets.size) }
+  ui.list("targets", targets.size, choice, takes_focus: false, height: :at_most(9), row => {
+    ui.label(wording.target_name(sheet, border.direction, targets[row]))
+  })
+}
+
+fn gap_hint(app: App, index: Size, border: Border, target: Target) -> Text {
+  gap = app.sheet().gap_to(index, border, target, app.preview) catch _ { return "type one" }
+  "{gap}, as it is now (or type another)"
 }
 
 fn pin_as_typed(edit state: State, border: Border, target: Target) {
