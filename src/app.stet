@@ -22,6 +22,10 @@ pub type App {
   done: List<Change> = [],
   undone: List<Change> = [],
 }
+  // **A change that's refused changes nothing.**
+  claim every method {
+    if fails { identical(self, old self) }
+  }
 
 // A design, and where the designer was in it.
 type Version { design: Frozen<Design>, page: Size, selected: Size? }
