@@ -31,3 +31,9 @@ test "whatever has the right shape is read exactly, or refused" (saved: SavedDes
   design = decode(text) catch Invalid(_) { return }
   expect encode(design) == json.pretty(text) + "\n"
 }
+
+const example: [u8] = embed "../examples/mail.json"
+
+test "the example design reads back as it was written" {
+  expect encode(decode(example)).bytes == example
+}
