@@ -157,7 +157,12 @@ fn page_keys(edit state: State) {
     state.open(:page_name, state.app.design.pages[state.app.page].name)
   }
 
-  if pressed('D') { state.app.remove_page() }
+  if pressed('D') {
+    name = copy state.app.design.pages[state.app.page].name
+    state.app.remove_page()
+    state.notice = "Deleted “{name}”. Press u to bring it back."
+  }
+
   if pressed(',') or ui.is_pressed(:page_up) { state.app.turn_page(-1) }
   if pressed('.') or ui.is_pressed(:page_down) { state.app.turn_page(1) }
 }

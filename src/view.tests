@@ -188,7 +188,7 @@ test "a shared piece can be renamed, but not deleted while it's used" {
   var run = run_with_header()
   expect run.press("eR{clear}Top\rD").contains("“Home” needs the shared piece “Top”.")
   expect run.press(".").contains("[ Menu ]")
-  expect not run.press("\td.\td.D").contains("Top")
+  expect run.press("\td.\td.D").starts_with(" Home  Settings\n")
 }
 
 test "a piece can hold another, but not itself" {
@@ -262,6 +262,10 @@ test "undo and redo go to the page where the change was made" {
   expect run.press("bKeep\rnOther\r.Du").contains("[ Keep ]")
   expect not run.press("U").contains("Home")
   expect run.press("uubNew\rU").contains("There's nothing to redo.")
+}
+
+test "deleting a page says how to get it back" {
+  expect screen_after("nOther\rD").contains("Deleted “Other”. Press u to bring it back.")
 }
 
 test "looking around and refused changes leave nothing to undo" {
