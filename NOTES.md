@@ -3,6 +3,11 @@
 ## Open questions
 - What is a size? Here it's counted in character cells, since the screens are exported as text.
 - When does a size "fit"? Here, when no control is squeezed to nothing or sticks out of its window.
+  The report lists those two as well as clipped labels and collisions.
+- The spec gives a range only for widths. Here they're all tried at one height, which is set with
+  the range. Other heights can be seen in the preview, but aren't in the report.
+- The spec gives no limits. Here a size, a place or a gap goes up to 9,999, since an export holds
+  every cell of a window.
 
 ## Rules that must always hold
 1. **No loops.** A pin that would make a position depend on itself is refused, and I'm shown the
@@ -14,3 +19,28 @@
 5. **Drawn once.** A shared piece is the same wherever I use it, and a change to it shows everywhere.
 6. **My work is kept.** A change that's refused changes nothing, and what I drew is there the next
    time that I open the file.
+
+## Other rules
+- An edge is pinned to an edge or the middle of the window, or of another control on its page. A
+  middle that falls inside a cell rounds to the left or up.
+- A positive gap puts a left or top edge after its target, and a right or bottom edge before it. A
+  gap may be negative. If none is typed, the edge stays where it is in the preview.
+- Two controls may be pinned to each other, so long as no edge depends on itself.
+- Freeing an edge makes it follow the opposite one. If that would make a loop, it's refused too.
+- Moving or resizing a pinned control changes its gaps. One that's pinned only at its right or
+  bottom grows away from that pin.
+- When a control is deleted, edges that were pinned to it are pinned to the same side of the window,
+  where they are in the preview. Later controls' numbers go down by one.
+- Controls that only touch don't collide. A control may sit in a piece's blank space.
+- A label that the window's edge cuts off is reported as its control sticking out.
+- Inside a shared piece, "window" means the area of each use. A new use is pinned to both sides of
+  the window. A piece may hold other pieces but not itself, and can't be deleted while it's used.
+- Screens and pieces share one set of names. When a screen is deleted, buttons that led to it lead
+  nowhere. The last screen can't be deleted.
+- A walk offers only the buttons that can be seen at the preview's size.
+- Undo goes back to the start of the run. The preview's size isn't saved or undone.
+- A change is saved within about a quarter of a second. If something else has changed the file, it's
+  not overwritten until `S` is pressed. A design that can't be saved at the end is printed.
+- A file that isn't a valid design is refused and left alone. An empty one starts a new design.
+- An export has every screen at the preview's size, with its links and its breaks. It replaces only
+  an empty file or an earlier export.
