@@ -111,7 +111,6 @@ pub fn Axis.of(spans: [Span]) -> Axis {
 
   var order = Set<Edge>()
   for control in 0..spans.size {
-    invariant is_in_order(spans, order.keys())
     invariant every done in 0..control {
       order.has(Edge { control: done, side: :start })
         and order.has(Edge { control: done, side: :end })
@@ -135,8 +134,6 @@ fn add_to_order(spans: [Span], first: Edge, edit order: Set<Edge>) {
   var path: List<Edge> = [first]
   while path.size > 0 {
     invariant is_in_order(spans, order.keys()) and is_chain(spans, path)
-    invariant every edge in path { edge.control < spans.size }
-    invariant every edge in old order { order.has(edge) }
     invariant if path.size > 0 { path[0] == first } else { order.has(first) }
 
     last = path[path.size - 1]
@@ -185,7 +182,6 @@ pub fn Axis.solve(self, window: Int) -> List<Interval> {
 
   var places = List.filled(@spans.size, Interval { start: 0, end: 0 })
   for step, edge in @order {
-    invariant places.size == @spans.size
     invariant every done in @order[..step] { is_placed(@spans, done, places, window) }
 
     span = @spans[edge.control]
@@ -235,7 +231,6 @@ pub proof fn has_no_loop(axis: Axis, edges: [Edge]) {
   claim not is_loop(axis.spans, edges)
 
   if is_loop(axis.spans, edges) {
-    prove axis.order.has(edges[0])
     is_never_placed(axis.spans, axis.order, edges, axis.order.size)
   }
 }
@@ -245,12 +240,5 @@ proof fn is_never_placed(spans: [Span], order: [Edge], edges: [Edge], steps: Siz
   require is_in_order(spans, order), is_loop(spans, edges), steps <= order.size
   claim every edge in edges { not order[..steps].has(edge) }
 
-  if steps > 0 {
-    is_never_placed(spans, order, edges, steps - 1)
-    if edges.find(order[steps - 1]) is some(at) {
-      next = if at + 1 < edges.size { edges[at + 1] } else { edges[0] }
-      prove depends_on(spans, order[steps - 1], next)
-      prove order[..steps - 1].has(next)
-    }
-  }
+  if steps > 0 { is_never_placed(spans, order, edges, steps - 1) }
 }

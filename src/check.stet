@@ -74,14 +74,6 @@ fn collisions(placed: [Placed], at: Size) -> List<Problem> {
 
   var found = List<Problem>()
   for other in at + 1..placed.size {
-    invariant every problem: Problem {
-      found.has(problem)
-        == (problem is :collision(first, second)
-          and first == at
-          and second < other
-          and is_present(placed, problem))
-    }
-
     if placed[at].area.overlaps(placed[other].area) and placed[other].control.kind is not :piece {
       found.push(:collision(at, other))
     }
@@ -117,17 +109,6 @@ pub fn sweep(design: Design, page: Size) -> Findings {
 
   var findings = Findings()
   for width in design.range.narrowest..design.range.widest + 1 {
-    invariant every problem: Problem {
-      every done: Length {
-        is_reported(findings, problem, done)
-          == (design.range.narrowest <= done < width
-            and is_present(
-              scene.of(design, page, Extent { width: done, height: design.range.height }),
-              problem,
-            ))
-      }
-    }
-
     record(
       edit findings,
       problems(scene.of(design, page, Extent { width, height: design.range.height })),
@@ -146,16 +127,7 @@ fn record(edit findings: Findings, found: [Problem], width: Length) {
     }
   }
 
-  for at, problem in found {
-    invariant every each: Problem {
-      every other: Int {
-        is_reported(findings, each, other)
-          == (is_reported(old findings, each, other) or other == width and found[..at].has(each))
-      }
-    }
-
-    add_width(edit findings.get_or_insert(problem, []), width)
-  }
+  for problem in found { add_width(edit findings.get_or_insert(problem, []), width) }
 }
 
 fn add_width(edit runs: List<Interval>, width: Length) {

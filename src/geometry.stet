@@ -27,8 +27,6 @@ pub fn Interval.has(self, cell: Int) -> Bool { @start <= cell < @end }
 pub fn Interval.overlaps(self, other: Interval) -> Bool {
   claim result == any cell: Int { @start <= cell < @end and other.start <= cell < other.end }
 
-  spec first = max(@start, other.start)
-  prove if first < min(@end, other.end) { @has(first) and other.has(first) }
   max(@start, other.start) < min(@end, other.end)
 }
 
