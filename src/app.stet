@@ -5,7 +5,7 @@ import ./control { Control, Kind, Label }
 import ./design { Design, Page, Range, Role }
 import ./geometry { Direction, Extent, Length, Offset, max_cells }
 import ./scene { Placed }
-import ./sheet { Border, Sheet, Target }
+import ./sheet { Border, Loop, Sheet, Target }
 
 const first_preview_width = 60
 
@@ -169,6 +169,18 @@ pub fn App.remove_control(edit self) {
 
 // With no `gap`, the edge stays where it is in the preview.
 pub fn App.pin(edit self, border: Border, target: Target, gap: Offset?) {
+  // **No loops.** This is the loop that the designer is shown. No gap would get around it.
+  claim if fails Loop(found) {
+    @selected is some(index) and every any_gap: Offset {
+      @sheet().would_make(
+        index,
+        border,
+        Pin { control: target.control, line: target.line, gap: any_gap },
+        found,
+      )
+    }
+  }
+
   @change_selected((edit sheet, index, window) => {
     chosen = gap else sheet.gap_to(index, border, target, window)
     sheet.pin(index, border, Pin { control: target.control, line: target.line, gap: chosen })
@@ -176,6 +188,10 @@ pub fn App.pin(edit self, border: Border, target: Target, gap: Offset?) {
 }
 
 pub fn App.unpin(edit self, border: Border) {
+  claim if fails Loop(found) {
+    @selected is some(index) and @sheet().would_make(index, border, none, found)
+  }
+
   @change_selected((edit sheet, index, window) => sheet.unpin(index, border, window))
 }
 

@@ -1,6 +1,6 @@
 // Where controls lie in one direction, across or down. A pin only ties edges of the same direction,
 // so each direction is worked out by itself.
-part axis/changes
+part axis/changes, axis/lemmas
 
 import ./geometry { Interval, Length, Offset, max_cells }
 

@@ -1,5 +1,7 @@
 // One drawing: its controls, and where they lie. A control is known by its index.
-import ./axis { Axis, Edge, Line, Pin, PinLoop, Side, is_exact }
+import ./axis {
+  Axis, Edge, Line, Pin, PinLoop, Side, Span, has_same_pins, is_exact, is_loop, with_pin,
+}
 import ./control { Control, Label }
 import ./geometry { Direction, Extent, Interval, Length, Offset, Rect, max_cells }
 
@@ -154,8 +156,35 @@ pub fn Sheet.gap_to(self, index: Size, border: Border, target: Target, window: E
   axis.gap_between(border.side, axis.position_of(border.side, places[index]), anchor)
 }
 
+// Whether giving this edge this pin, or freeing it if that's none, would make just this loop.
+pub spec fn Sheet.would_make(self, index: Size, border: Border, pin: Pin?, found: Loop) -> Bool {
+  edge = Edge { control: index, side: border.side }
+  found.direction == border.direction
+    and is_loop(with_pin(@along(border.direction).spans, edge, pin), found.edges)
+    and found.edges[0] == edge
+}
+
+// Whether this has the controls and the pins of `before`, but for the pin of one edge.
+pub spec fn Sheet.is_repinned(self, before: Sheet, index: Size, border: Border, pin: Pin?) -> Bool {
+  edge = Edge { control: index, side: border.side }
+  @controls == before.controls and every direction: Direction {
+    spans = before.along(direction).spans
+    has_same_pins(
+      @along(direction).spans,
+      if direction == border.direction { with_pin(spans, edge, pin) } else { spans },
+    )
+  }
+}
+
 pub fn Sheet.pin(edit self, index: Size, border: Border, pin: Pin) {
   claim if succeeds { @pin_of(index, border) == some(pin) }
+  claim if succeeds { @is_repinned(old self, index, border, pin) }
+
+  // **No loops.** A pin is only refused for a loop that it would really make.
+  claim if fails {
+    fails Loop(found) and (old self).would_make(index, border, pin, found)
+  }
+
   claim if fails { self == old self }
 
   edge = Edge { control: index, side: border.side }
@@ -164,6 +193,10 @@ pub fn Sheet.pin(edit self, index: Size, border: Border, pin: Pin) {
 }
 
 pub fn Sheet.unpin(edit self, index: Size, border: Border, window: Extent) {
+  claim if succeeds { @is_repinned(old self, index, border, none) }
+  claim if fails Loop(found) { (old self).would_make(index, border, none, found) }
+  claim if fails { self == old self }
+
   edge = Edge { control: index, side: border.side }
   edit changed = if border.direction is :across { @across } else { @down }
   changed.unpin(edge, window.along(border.direction)) catch PinLoop(found) {
@@ -171,7 +204,20 @@ pub fn Sheet.unpin(edit self, index: Size, border: Border, window: Extent) {
   }
 }
 
+// Returns the same loop, beginning with this edge.
 fn loop_from(edge: Edge, direction: Direction, found: PinLoop) -> Loop {
+  proved require found.edges.has(edge)
+  claim result.direction == direction and result.edges.first() == some(edge)
+  claim every spans: List<Span> {
+    if is_loop(spans, found.edges) { is_loop(spans, result.edges) }
+  }
+
   at = found.edges.find(edge) else panic("there was no loop before this edge changed")
+  prove every spans: List<Span> {
+    if is_loop(spans, found.edges) { is_loop(spans, found.edges[at..] + found.edges[..at]) }
+  } by {
+    axis.loop_starts_anywhere(spans, found.edges, at)
+  }
+
   Loop { direction, edges: found.edges[at..] + found.edges[..at] }
 }

@@ -27,6 +27,7 @@ const down = "\x1b[B"
 const right = "\x1b[C"
 const left = "\x1b[D"
 const shift_right = "\x1b[1;2C"
+const page_down = "\x1b[6~"
 const clear = "\x15"
 
 test "the preview stretches and shrinks" {
@@ -128,6 +129,40 @@ test "a pin that would make a loop is refused, and the loop is shown" {
       "depends, by its width, on left of #1 “A",
     ]
   expect run.state.app == before
+}
+
+test "freeing an edge is refused if it would make a loop, and the loop is shown" {
+  var run = Run()
+  _ = run.press("lA\r{pin(up, 0, "0")}lB\r{pin(up, 4, "1")}\t{pin(down, 4, "0")}")
+  before = copy run.state.app
+  expect dialog_lines(run.press("o{up}")) == [
+    "That would make a position depend on itself.",
+    "┌▶ top of #1 “A”",
+    "│  depends, by its height, on bottom of #1 “A”",
+    "│  depends, by a pin, on bottom of #2 “B”",
+    "│  depends, by its height, on top of #2 “B”",
+    "└─ depends, by a pin, on top of #1 “A”",
+    "Esc close",
+  ]
+  expect run.state.app == before
+}
+
+// Returns what's inside the dialog on an 80-column screen, without its scroll bar.
+fn dialog_lines(screen: Str) -> List<Text> {
+  rows = screen.lines().map(line => line.char_list())
+  top = rows.find_where(row => row.get(4) == '╭' and row.get(75) == '╮') else return []
+  bottom = rows.find_last_where(row => row.get(4) == '╰' and row.get(75) == '╯') else return []
+  rows[top + 1..bottom].map(row => {
+    Text(row[6..74].map(char => "{char}").join("").trim_suffix("┃").trim())
+  })
+}
+
+test "a loop that's too long for the terminal can be read to its end" {
+  var run = Run()
+  _ = run.press("bA\r")
+  for previous in 1..12 { _ = run.press("bB\r{pin(left, 3 * previous, "1")}") }
+  expect run.press("\t{pin(left, 3 * 11, "1")}").contains("┌▶ left of #1 “A”")
+  expect run.press(page_down).contains("└─ depends, by its width, on left of #1 “A”")
 }
 
 test "a gap has to be a number in range" {

@@ -32,8 +32,8 @@ pub fn Span.with_pin(self, side: Side, pin: Pin?) -> Span {
 
 pub fn Span.stretches(self) -> Bool { @start is not none and @end is not none }
 
-// The spans as they'd be with this pin.
-pub spec fn with_pin(spans: [Span], edge: Edge, pin: Pin) -> [Span] {
+// The spans as they'd be with this pin, or with the edge freed if it's none.
+pub spec fn with_pin(spans: [Span], edge: Edge, pin: Pin?) -> [Span] {
   span = spans.get(edge.control) else return spans
   spans[..edge.control] + [span.with_pin(edge.side, pin)] + spans[edge.control + 1..]
 }
@@ -44,11 +44,15 @@ pub fn Axis.pin(edit self, edge: Edge, pin: Pin) {
 
   // The pin is kept exactly as it was given, unless it would make the loop that's reported.
   claim if succeeds { @spans == with_pin(old @spans, edge, pin) }
-  claim if fails PinLoop { edges } { is_loop(with_pin(old @spans, edge, pin), edges) }
+  claim if fails PinLoop { edges } {
+    is_loop(with_pin(old @spans, edge, pin), edges) and edges.has(edge)
+  }
+
   claim if fails { self == old self }
 
   var spans = copy @spans
   spans[edge.control] = spans[edge.control].with_pin(edge.side, pin)
+  proof new_loops_have_edge(self, edge, pin)
   self = Axis.of(spans)
 }
 
@@ -62,9 +66,23 @@ pub fn position_of(side: Side, place: Interval) -> Int {
   if side is :start { place.start } else { place.end }
 }
 
+pub spec fn has_same_pins(spans: [Span], others: [Span]) -> Bool {
+  spans.size == others.size and every control, span in spans {
+    span.start == others[control].start and span.end == others[control].end
+  }
+}
+
 // Frees an edge. That can make a loop too, since the edge then follows the opposite one.
 pub fn Axis.unpin(edit self, edge: Edge, window: Length) {
   require edge.control < @spans.size
+
+  // No other pin changes, and it's only refused as a loop if it would make the one that's reported.
+  claim if succeeds { has_same_pins(@spans, with_pin(old @spans, edge, none)) }
+  claim if fails PinLoop { edges } {
+    is_loop(with_pin(old @spans, edge, none), edges) and edges.has(edge)
+  }
+
+  claim if fails { self == old self }
 
   place = @solve(window)[edge.control]
   var spans = copy @spans
@@ -80,6 +98,8 @@ pub fn Axis.unpin(edit self, edge: Edge, window: Length) {
     span.position = Offset.of(place.start) else fail OutOfRange {}
   }
 
+  proof new_loops_have_edge(self, edge, none)
+  proof loops_follow_pins(spans, with_pin(@spans, edge, none))
   self = Axis.of(spans)
 }
 

@@ -1,0 +1,25 @@
+// Facts about loops that the proofs of changes use.
+part of axis
+
+// There was no loop before, so any that a pin makes goes through its edge.
+proof fn new_loops_have_edge(axis: Axis, edge: Edge, pin: Pin?) {
+  claim every edges: List<Edge> {
+    if is_loop(with_pin(axis.spans, edge, pin), edges) { edges.has(edge) }
+  } by {
+    has_no_loop(axis, edges)
+  }
+}
+
+// A length or a position makes no difference to what's a loop.
+proof fn loops_follow_pins(spans: [Span], others: [Span]) {
+  require has_same_pins(spans, others)
+  claim every edges: List<Edge> {
+    if is_loop(spans, edges) { is_loop(others, edges) }
+  }
+}
+
+// A loop can be read from any of its edges.
+pub proof fn loop_starts_anywhere(spans: [Span], edges: [Edge], at: Size) {
+  require is_loop(spans, edges), at < edges.size
+  claim is_loop(spans, edges[at..] + edges[..at])
+}
