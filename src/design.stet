@@ -23,6 +23,39 @@ pub type Design {
   pub readonly range: Range,
   indexes: Map<Text, Size>,
 }
+  // **Drawn once.** A name stands for just one page, and every name that's used has its page.
+  claim has_unique_names(@pages)
+  claim every page in @pages {
+    has_its_pieces(page, @pages) and has_its_screens(page, @pages)
+  }
+  claim is_index(@indexes, @pages)
+
+pub spec fn has_unique_names(pages: [Page]) -> Bool {
+  every later, page in pages {
+    every earlier in 0..later { pages[earlier].name != page.name }
+  }
+}
+
+spec fn has_page(pages: [Page], name: Label, role: Role) -> Bool {
+  any page in pages { page.name == name and page.role == role }
+}
+
+spec fn has_its_pieces(page: Page, pages: [Page]) -> Bool {
+  every control in page.sheet.controls {
+    if control.kind is :piece { has_page(pages, control.label, :piece) }
+  }
+}
+
+spec fn has_its_screens(page: Page, pages: [Page]) -> Bool {
+  every control in page.sheet.controls {
+    if control.goes_to is some(name) { control.kind is :button and has_page(pages, name, :screen) }
+  }
+}
+
+spec fn is_index(indexes: Map<Text, Size>, pages: [Page]) -> Bool {
+  (every index, page in pages { indexes.get(page.name) == index })
+    and (every name, index in indexes { index < pages.size and pages[index].name == name })
+}
 
 pub type Flaw =
   | no_screen
@@ -56,10 +89,14 @@ pub fn Design.new() -> Design {
 
 // Every change goes through here, and so does a design that's read from a file.
 pub fn Design.of(take pages: List<Page>, range: Range) -> Design {
+  claim if succeeds { result.pages == old pages and result.range == range }
+
   if not pages.any(page => page.role is :screen) { fail Flaw.no_screen }
 
   var indexes = Map<Text, Size>()
   for index, page in pages {
+    invariant is_index(indexes, pages[..index])
+
     if indexes.has(page.name) { fail Flaw.name_taken(page.name) }
     indexes[page.name] = index
   }
@@ -75,6 +112,9 @@ pub fn Design.of(take pages: List<Page>, range: Range) -> Design {
 }
 
 fn check_links(page: Page, pages: [Page], indexes: Map<Text, Size>) {
+  proved require is_index(indexes, pages)
+  claim succeeds == has_its_screens(page, pages)
+
   for control in page.sheet.controls {
     name = control.goes_to else continue
     if control.kind is not :button { fail Flaw.link_without_button }
@@ -84,6 +124,9 @@ fn check_links(page: Page, pages: [Page], indexes: Map<Text, Size>) {
 }
 
 fn held_pieces(page: Page, pages: [Page], indexes: Map<Text, Size>) -> List<Int> {
+  proved require is_index(indexes, pages)
+  claim succeeds == has_its_pieces(page, pages)
+
   var held = List<Int>()
   for control in page.sheet.controls {
     if control.kind is not :piece { continue }
@@ -99,10 +142,16 @@ fn held_pieces(page: Page, pages: [Page], indexes: Map<Text, Size>) -> List<Int>
 
 // Returns the page that a control of this design names.
 pub fn Design.index_of(self, name: Str) -> Size {
+  claim result < @pages.size and @pages[result].name == name
+
   @indexes.get(name) else panic("Design.of has checked every name that's used")
 }
 
 pub fn Design.indexes_of(self, role: Role) -> List<Size> {
+  claim every index: Size {
+    result.has(index) == (index < @pages.size and @pages[index].role == role)
+  }
+
   var found = List<Size>()
   for index, page in @pages {
     if page.role == role { found.push(index) }
@@ -114,6 +163,18 @@ pub fn Design.indexes_of(self, role: Role) -> List<Size> {
 pub fn Design.with_range(self, range: Range) -> Design { Design { ..self, range } }
 
 pub fn Design.with_sheet(self, page: Size, take sheet: Sheet) -> Design {
+  // **Drawn once.** The change is made in one place, which is where every use looks.
+  claim if succeeds {
+    result.pages.size == @pages.size
+      and result.range == @range
+      and every index, after in result.pages {
+        before = @pages[index]
+        after.name == before.name
+          and after.role == before.role
+          and after.sheet.value == if index == page { old sheet } else { before.sheet.value }
+      }
+  }
+
   var pages = copy @pages
   pages[page].sheet = Frozen.of(sheet)
   Design.of(pages, @range)
@@ -122,6 +183,14 @@ pub fn Design.with_sheet(self, page: Size, take sheet: Sheet) -> Design {
 pub fn Design.with_page(self, take page: Page) -> Design { Design.of(@pages + [page], @range) }
 
 pub fn Design.with_name(self, page: Size, name: Label) -> Design {
+  // **Drawn once.** Each use of a piece is still a use of the same page.
+  claim if succeeds {
+    result.pages.size == @pages.size and every index, after in result.pages {
+      after.name == (if index == page { name } else { @pages[index].name })
+        and after.sheet.is_renamed(@pages[index].sheet.value, @pages[page].name, name)
+    }
+  }
+
   var pages = copy @pages
   pages[page].name = name
   for edit each in pages {

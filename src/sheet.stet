@@ -103,8 +103,24 @@ pub fn Sheet.relabel(edit self, index: Size, take label: Label) { @controls[inde
 
 pub fn Sheet.link(edit self, index: Size, take screen: Label?) { @controls[index].goes_to = screen }
 
+// Whether this is `before` with the new name in each use of the old one, and no other change.
+pub spec fn Sheet.is_renamed(self, before: Sheet, old_name: Label, name: Label) -> Bool {
+  @across == before.across
+    and @down == before.down
+    and @controls.size == before.controls.size
+    and every index, was in before.controls {
+      control = @controls[index]
+      control.kind == was.kind
+        and control.label
+          == (if was.kind is :piece and was.label == old_name { name } else { was.label })
+        and control.goes_to == (if was.goes_to == old_name { some(name) } else { was.goes_to })
+    }
+}
+
 // Follows a page's change of name.
 pub fn Sheet.rename_uses(edit self, old_name: Label, name: Label) {
+  claim @is_renamed(old self, old_name, name)
+
   for edit control in @controls {
     if control.kind is :piece and control.label == old_name { control.label = name }
     if control.goes_to == old_name { control.goes_to = name }

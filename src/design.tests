@@ -1,0 +1,43 @@
+import ./control { Control }
+import ./geometry { Extent }
+
+const count = 4
+type Few = Int where 0 <= it < count
+data Use { holder: Few, piece: Few }
+
+fn name_of(piece: Few) -> Label { "Piece {piece}" }
+
+fn design_with(uses: [Use]) -> Design {
+  size = Extent { width: 9, height: 1 }
+  pieces = List.filled_by(count, holder => {
+    var sheet = Sheet.new()
+    for use in uses.filter(each => each.holder == holder) {
+      sheet.add(Control { kind: :piece, label: name_of(use.piece) }, size, size)
+    }
+
+    Page { name: name_of(holder), role: :piece, sheet: Frozen.of(sheet) }
+  })
+
+  Design.of(Design.new().pages + pieces, Design.new().range)
+}
+
+// Whether this many uses can be followed, each inside the last.
+fn goes_deeper(uses: [Use], piece: Few, depth: Size) -> Bool {
+  depth == 0
+    or Set.of(uses).any(use => use.holder == piece and goes_deeper(uses, use.piece, depth - 1))
+}
+
+test "pieces are refused just if one would hold itself, and the loop is real" (uses: List<Use>) {
+  has_loop = uses.any(use => goes_deeper(uses, use.holder, count))
+  _ = design_with(uses) catch Flaw.piece_loop(names) {
+    expect has_loop and not names.is_empty()
+    for step, name in names {
+      next = names[(step + 1) % names.size]
+      expect uses.any(use => name_of(use.holder) == name and name_of(use.piece) == next)
+    }
+
+    return
+  }
+
+  expect not has_loop
+}
