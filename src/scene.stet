@@ -1,10 +1,12 @@
 // A page at one size, with its shared pieces opened out. The preview, the check and the export all
 // start from this.
-part scene/meaning
+part scene/meaning, scene/rules, scene/lemmas
 
+import ./axis { Line }
 import ./control { Control }
 import ./design { Design }
 import ./geometry { Extent, Rect }
+import ./sheet { Border }
 
 pub data Placed {
   control: Control,
