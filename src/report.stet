@@ -18,7 +18,7 @@ pub fn of_page(design: Design, page: Size) -> List<Entry> {
   placed =
     scene.of(design, page, Extent { width: design.range.widest, height: design.range.height })
   entries = check.sweep(design, page).map((problem, runs) => Entry {
-    text: "at {wording.widths_text(runs)}, {wording.problem_text(design, page, placed, problem)}",
+    text: "at {wording.widths_text(runs)}, {wording.problem_text(design, placed, problem)}",
     page,
     width: runs[runs.size - 1].end - 1,
     control: placed[problem.control()].owner,

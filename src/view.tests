@@ -252,6 +252,16 @@ test "the report covers every screen and what's in its pieces, and Enter shows t
   expect run.press("\r").contains("┌─ 13×14 ") and run.state.app.page == 0
 }
 
+test "the report tells apart two uses of a piece inside another" {
+  var run = run_with_header()
+  _ = run.press("NFrame\ri\ri\r{pin(up, 0, "0")}.\tdi{down}\r")
+  expect dialog_lines(run.press("c"))
+    .join(" ")
+    .contains(
+      "#1 “Menu” in #1 “Header” in #1 “Frame” collides with #1 “Menu” in #2 “Header” in #1 “Frame”"
+    )
+}
+
 test "a range is three numbers that a window can have" {
   typed = each("", "30 40", "30 40 0", "30 10000 5", "a b c", "1 2 3 4")
   expect screen_after("r{clear}{typed}\r").contains("Type three numbers")

@@ -59,23 +59,25 @@ fn edge_name(sheet: Sheet, direction: Direction, edge: Edge) -> Text {
   target_name(sheet, direction, Target { control: edge.control, line })
 }
 
-// `placed` is the scene of this page, at any size.
-pub fn problem_text(design: Design, page: Size, placed: [Placed], problem: Problem) -> Text {
-  first = placed[problem.control()]
-  name = placed_name(design, page, first)
+// `placed` is the scene that has the problem, at any size.
+pub fn problem_text(design: Design, placed: [Placed], problem: Problem) -> Text {
+  first = problem.control()
+  name = placed_name(design, placed, first)
   match problem {
     :clipped(_) => "{name} has its label clipped"
-    :collision(_, other) => "{name} collides with {placed_name(design, page, placed[other])}"
+    :collision(_, other) => "{name} collides with {placed_name(design, placed, other)}"
     :squeezed(_) => "{name} is squeezed to nothing"
     :sticks_out(_) =>
-      "{name} sticks out of {if first.page == page { "the window" } else { "its piece" }}"
+      "{name} sticks out of {if placed[first].holder is none { "the window" } else { "its piece" }}"
   }
 }
 
-fn placed_name(design: Design, page: Size, placed: Placed) -> Text {
-  owner = control_name(design.pages[page].sheet, placed.owner)
-  if placed.page == page { return owner }
-  "{control_name(design.pages[placed.page].sheet, placed.index)} in {owner}"
+// Names every piece that the control is in, since one piece may be used twice inside another.
+fn placed_name(design: Design, placed: [Placed], at: Size) -> Text {
+  each = placed[at]
+  name = control_name(design.pages[each.page].sheet, each.index)
+  holder = each.holder else return name
+  "{name} in {placed_name(design, placed, holder)}"
 }
 
 // Returns text such as "30–41, 50".

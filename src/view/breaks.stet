@@ -40,7 +40,7 @@ fn problem_line(app: App) {
     else problems.first()
   shown = first else return ui.label("Nothing breaks at this size.", style: sound)
   more: Text = if problems.size > 1 { " (and {problems.size - 1} more)" } else { "" }
-  ui.label("{wording.problem_text(app.design.value, app.page, placed, shown)}{more}", style: broken)
+  ui.label("{wording.problem_text(app.design.value, placed, shown)}{more}", style: broken)
 }
 
 fn report_dialog(edit state: State, entries: [report.Entry]) {
