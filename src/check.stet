@@ -85,12 +85,25 @@ fn collisions(placed: [Placed], at: Size) -> List<Problem> {
 // For each problem, the runs of widths at which it happens, from the narrowest.
 pub type Findings = Map<Problem, List<Interval>>
 
-spec fn covers(runs: [Interval], width: Int) -> Bool {
+pub spec fn covers(runs: [Interval], width: Int) -> Bool {
   any run in runs { run.start <= width < run.end }
 }
 
 pub spec fn is_reported(findings: Findings, problem: Problem, width: Int) -> Bool {
   findings.get(problem) is some(runs) and covers(runs, width)
+}
+
+// Whether there's at least one run, none is empty, and they rise with a gap between each two. They
+// hold no width from `limit` up.
+pub spec fn is_tidy(runs: [Interval], limit: Int) -> Bool {
+  runs.size > 0 and every later, run in runs {
+    1 <= run.start < run.end <= limit
+      and every earlier in 0..later { runs[earlier].end < run.start }
+  }
+}
+
+spec fn are_tidy(findings: Findings, limit: Int) -> Bool {
+  every _, runs in findings { is_tidy(runs, limit) }
 }
 
 // Tries a page at each width in the design's range.
@@ -107,8 +120,12 @@ pub fn sweep(design: Design, page: Size) -> Findings {
     }
   }
 
+  claim every _, runs in result { is_tidy(runs, design.range.widest + 1) }
+
   var findings = Findings()
   for width in design.range.narrowest..design.range.widest + 1 {
+    invariant are_tidy(findings, width)
+
     record(
       edit findings,
       problems(scene.of(design, page, Extent { width, height: design.range.height })),
@@ -120,6 +137,8 @@ pub fn sweep(design: Design, page: Size) -> Findings {
 }
 
 fn record(edit findings: Findings, found: [Problem], width: Length) {
+  proved require are_tidy(findings, width + 1)
+  claim are_tidy(findings, width + 1)
   claim every problem: Problem {
     every other: Int {
       is_reported(findings, problem, other)
@@ -131,12 +150,14 @@ fn record(edit findings: Findings, found: [Problem], width: Length) {
 }
 
 fn add_width(edit runs: List<Interval>, width: Length) {
+  proved require runs.size == 0 or is_tidy(runs, width + 1)
+  claim is_tidy(runs, width + 1)
   claim every other: Int {
     covers(runs, other) == (covers(old runs, other) or other == width)
   }
 
-  if runs.size > 0 and runs[runs.size - 1].has(width - 1) and runs[runs.size - 1].end == width {
-    runs[runs.size - 1].end += 1
+  if runs.size > 0 and runs[runs.size - 1].end >= width {
+    runs[runs.size - 1].end = width + 1
   } else {
     runs.push(Interval { start: width, end: width + 1 })
   }

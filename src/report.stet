@@ -1,25 +1,57 @@
 // What's wrong with a screen across the design's range, in words.
-import ./check
+import ./check { Problem, covers, is_present, is_tidy }
 import ./design { Design }
-import ./geometry { Extent, Length }
+import ./geometry { Extent, Interval, Length }
 import ./scene
 import ./wording
 
 pub data Entry {
-  text: Text,
-  // Where to look: the widest width that has the problem, and a control of the page.
   page: Size,
+  problem: Problem,
+  widths: List<Interval>,
+  // The problem in words, without its widths.
+  description: Text,
+  // Where to look: the widest width that has the problem, and a control of the page.
   width: Length,
   control: Size,
 }
 
+pub fn Entry.text(self) -> Text { "at {wording.widths_text(@widths)}, {@description}" }
+
+spec fn names(entries: [Entry], page: Size, problem: Problem, width: Int) -> Bool {
+  any entry in entries {
+    entry.page == page and entry.problem == problem and covers(entry.widths, width)
+  }
+}
+
+// Whether the entry has widths to show, and the one to look at is the widest of them.
+spec fn is_well_formed(entry: Entry) -> Bool {
+  is_tidy(entry.widths, entry.width + 1) and covers(entry.widths, entry.width)
+}
+
 // The problem that shows first as the window shrinks comes first.
 pub fn of_page(design: Design, page: Size) -> List<Entry> {
+  // **No missed break, and no false alarm.**
+  claim every problem: Problem {
+    every width: Length {
+      names(result, page, problem, width)
+        == (design.range.narrowest <= width <= design.range.widest
+          and is_present(
+            scene.of(design, page, Extent { width, height: design.range.height }),
+            problem,
+          ))
+    }
+  }
+
+  claim every entry in result { entry.page == page and is_well_formed(entry) }
+
   placed =
     scene.of(design, page, Extent { width: design.range.widest, height: design.range.height })
   entries = check.sweep(design, page).map((problem, runs) => Entry {
-    text: "at {wording.widths_text(runs)}, {wording.problem_text(design, placed, problem)}",
     page,
+    problem,
+    widths: runs,
+    description: wording.problem_text(design, placed, problem),
     width: runs[runs.size - 1].end - 1,
     control: placed[problem.control()].owner,
   })
@@ -28,5 +60,18 @@ pub fn of_page(design: Design, page: Size) -> List<Entry> {
 }
 
 pub fn of_design(design: Design) -> List<Entry> {
+  // Every screen is covered.
+  claim every page, each in design.pages {
+    if each.role is :screen {
+      every entry in of_page(design, page) { result.has(entry) }
+    }
+  }
+
+  claim every entry in result {
+    entry.page < design.pages.size
+      and design.pages[entry.page].role is :screen
+      and of_page(design, entry.page).has(entry)
+  }
+
   design.indexes_of(:screen).flat_map(page => of_page(design, page))
 }

@@ -50,7 +50,7 @@ fn report_dialog(edit state: State, entries: [report.Entry]) {
     return tell(edit state, title, () => ui.text("No screen breaks at any of them.", style: sound))
   }
 
-  rows = entries.map(entry => "{state.app.design.pages[entry.page].name}: {entry.text}")
+  rows = entries.map(entry => "{state.app.design.pages[entry.page].name}: {entry.text()}")
   row = choose(edit state, title, rows) else return
   state.app.look_at(entries[row].page, entries[row].width, entries[row].control)
   state.dialog = none
