@@ -22,6 +22,12 @@ pub type App {
   done: List<Change> = [],
   undone: List<Change> = [],
 }
+  // The findings are never out of date.
+  claim @page < @design.pages.size
+    and if @design.pages[@page].role is :screen {
+      @findings.value == check.sweep(@design.value, @page)
+    }
+
   // **A change that's refused changes nothing.**
   claim every method {
     if fails { identical(self, old self) }
@@ -169,15 +175,12 @@ pub fn App.remove_control(edit self) {
 
 // With no `gap`, the edge stays where it is in the preview.
 pub fn App.pin(edit self, border: Border, target: Target, gap: Offset?) {
-  // **No loops.** This is the loop that the designer is shown. No gap would get around it.
+  // **No loops.** This is the loop that the designer is shown.
   claim if fails Loop(found) {
-    @selected is some(index) and every any_gap: Offset {
-      @sheet().would_make(
-        index,
-        border,
-        Pin { control: target.control, line: target.line, gap: any_gap },
-        found,
-      )
+    @selected is some(index) and any tried: Pin {
+      tried.control == target.control
+        and tried.line == target.line
+        and @sheet().would_make(index, border, tried, found)
     }
   }
 

@@ -11,6 +11,7 @@ import ./design { Range, Role }
 import ./geometry { Extent, Interval, Length, Offset, Rect, max_cells }
 import ./paint
 import ./report
+import ./ruler
 import ./scene { Placed }
 import ./sheet { Border, Loop, Sheet, Target }
 import ./walk { Walk }
@@ -58,7 +59,7 @@ pub fn show(edit state: State) {
 
   page_tabs(state.app)
   stage(edit state)
-  ruler(state.app)
+  ruler_line(state.app)
   problem_line(state.app)
   if state.walk is some(walk) { walk_summary(state.app, walk) } else { inspector(state.app) }
   if not state.alarm.is_empty() { ui.label(state.alarm, style: warning) }

@@ -5,7 +5,7 @@ const sound = Style { color: :green }
 const broken = Style { color: :red }
 
 // Draws the range of widths, with those that break in red and the preview's as a dot.
-fn ruler(app: App) {
+fn ruler_line(app: App) {
   if app.design.pages[app.page].role is :piece {
     return ui.label("A shared piece is checked on each screen that uses it.", style: muted)
   }
@@ -13,22 +13,16 @@ fn ruler(app: App) {
   range = app.design.range
   (before, after) = ("{range.narrowest} ", " {range.widest} wide, {range.height} high")
   ui.canvas(height: :fixed(1), (edit frame) => {
-    count = range.widest - range.narrowest + 1
-    marks = min(count, frame.columns - before.size - after.size)
+    room = max(frame.columns - before.size - after.size, 0)
+    marks = ruler.marks(range, app.findings.value, room)
     frame.put(0, 0, before, muted)
-    for mark in 0..marks {
-      // In a long range, each mark stands for several widths.
-      widths = Interval {
-        start: range.narrowest + mark * count / marks,
-        end: range.narrowest + (mark + 1) * count / marks,
-      }
-
-      is_broken = app.findings.any((_, runs) => runs.any(run => run.overlaps(widths)))
-      glyph = if widths.has(app.preview.width) { "●" } else if is_broken { "×" } else { "─" }
-      frame.put(before.size + mark, 0, glyph, if is_broken { broken } else { sound })
+    for at, mark in marks {
+      is_shown = mark.widths.has(app.preview.width)
+      glyph = if is_shown { "●" } else if mark.is_broken { "×" } else { "─" }
+      frame.put(before.size + at, 0, glyph, if mark.is_broken { broken } else { sound })
     }
 
-    frame.put(before.size + max(marks, 0), 0, after, muted)
+    frame.put(before.size + marks.size, 0, after, muted)
   })
 }
 
