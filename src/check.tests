@@ -3,8 +3,10 @@ import ./axis { Line, Pin }
 import ./control { Control, Kind }
 import ./design { Page, Range }
 import ./geometry { Rect }
+import ./model
 import ./paint
 import ./sheet { Border, Sheet }
+import ./wording
 
 const range = Range { narrowest: 1, widest: 40, height: 4 }
 const window = Extent { width: 40, height: 4 }
@@ -98,4 +100,14 @@ test "the report matches what's seen, and stays in the range" (steps: List<PinSt
 
   seen = seen_problems(scene.of(design, 0, Extent { width, height: range.height }))
   expect Set.of(reported) == if width <= range.widest { seen } else { Set<Problem>() }
+}
+
+type Near = Int where 0 <= it < 12
+
+test "any widths are written so that they read back" (found: Set<Near>, narrowest: Length) {
+  widths = found.keys().sorted().map(near => min(narrowest, 9988) + near)
+  if widths.is_empty() { return }
+  var runs = List<Interval>()
+  for width in widths { add_width(edit runs, width) }
+  expect model.read_widths(wording.widths_text(runs)) == widths
 }

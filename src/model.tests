@@ -1,0 +1,268 @@
+// Random designs with pieces inside pieces, and a slow, plain model of what they look like and
+// where they break. It's written from NOTES.md, and uses nothing of the scene, the check or the
+// report.
+import random
+import extra/tui { Frame, Style }
+import ./axis { Axis, Edge, Line, Pin, Side, Span }
+import ./control { Control, Kind, Label }
+import ./design { Design, Page, Range, Role }
+import ./geometry { Extent, Interval, Offset, Rect }
+import ./sheet { Sheet }
+
+// ## Designs
+// A page may hold the pieces that come after it here.
+const outline: List<(Label, Role)> = [
+  ("Home", :screen),
+  ("Other", :screen),
+  ("Frame", :piece),
+  ("Header", :piece),
+  ("Logo", :piece),
+]
+
+const labels: List<Label> = ["Go", "Search", "名前"]
+
+pub fn design_from(seed: u64) -> Design {
+  var rng = random.new(seed), pages: List<Page> = [halves()]
+  for at, (name, role) in outline {
+    pieces = outline[max(at + 1, 2)..].map(((piece, _)) => copy piece)
+    pages.push(Page { name, role, sheet: Frozen.of(random_sheet(edit rng, pieces)) })
+  }
+
+  rng.shuffle(edit pages)
+  narrowest = rng.between(1, 20)
+  Design.of(pages, Range {
+    narrowest,
+    widest: narrowest + rng.below(25),
+    height: rng.between(1, 8),
+  })
+}
+
+// A screen that breaks at every other width, which random pins seldom do. Its buttons meet at two
+// middles that round differently.
+pub fn halves() -> Page {
+  controls = [Kind.list, Kind.button, Kind.button].map(kind => Control { kind, label: "Go" })
+  span = Span { position: 0, length: 4 }
+  across = Axis.of([
+    Span { ..span, start: Pin { line: :start, gap: 1 }, end: Pin { line: :end, gap: 0 } },
+    Span { ..span, end: Pin { control: 0, line: :middle, gap: 0 } },
+    Span { ..span, start: Pin { line: :middle, gap: 0 } },
+  ])
+  down = Axis.of([Offset(1), 0, 0].map(position => Span { position, length: 1 }))
+  Page { name: "Halves", sheet: Frozen.of(Sheet.of(controls, across, down)) }
+}
+
+fn random_sheet(edit rng: random.Rng, pieces: [Label]) -> Sheet {
+  var controls = List<Control>()
+  for _ in 0..rng.below(5) {
+    controls.push(
+      if not pieces.is_empty() and rng.chance(0.5) {
+        Control { kind: :piece, label: pieces[rng.below(pieces.size)] }
+      } else {
+        Control {
+          kind: [Kind.text, Kind.button, Kind.field, Kind.list][rng.below(4)],
+          label: labels[rng.below(labels.size)],
+        }
+      }
+    )
+  }
+
+  Sheet.of(
+    controls,
+    random_axis(edit rng, controls.size, 12),
+    random_axis(edit rng, controls.size, 3),
+  )
+}
+
+// `scale` is a typical length.
+fn random_axis(edit rng: random.Rng, count: Size, scale: Int) -> Axis {
+  var axis = Axis.new()
+  for _ in 0..count { axis.add(rng.below(scale), 1 + rng.below(scale)) }
+  for control in 0..count {
+    for side in Side.all {
+      if rng.chance(0.3) { continue }
+      gap = rng.between(-1, scale / 4)
+      pin = if rng.chance(0.5) {
+        Pin { line: if side is :start { :start } else { :end }, gap }
+      } else {
+        target: Size? = if rng.chance(0.3) { none } else { rng.below(count) }
+        Pin { control: target, line: Line.all[rng.below(3)], gap }
+      }
+
+      axis.pin(Edge { control, side }, pin) catch _ {}  // A loop leaves the edge free.
+    }
+  }
+
+  axis
+}
+
+// ## What's seen
+pub data Seen { name: Text, control: Control, area: Rect, bounds: Rect, depth: Size }
+
+pub fn seen(design: Design, page: Size, window: Extent) -> List<Seen> {
+  seen_in(design, design.pages[page], Rect.at(0, 0, window.width, window.height), "", 0)
+}
+
+fn seen_in(design: Design, page: Page, bounds: Rect, suffix: Str, depth: Size) -> List<Seen> {
+  var found = List<Seen>()
+  for index, control in page.sheet.controls {
+    name = "#{index + 1} “{control.label}”{suffix}"
+    area = Rect {
+      across: place(page.sheet.across.spans, index, bounds.across),
+      down: place(page.sheet.down.spans, index, bounds.down),
+    }
+
+    found.push(Seen { name, control, area, bounds, depth })
+    for piece in design.pages {
+      if control.kind is :piece and piece.name == control.label {
+        found.append(seen_in(design, piece, area, " in {name}", depth + 1))
+      }
+    }
+  }
+
+  found
+}
+
+fn place(spans: [Span], index: Size, window: Interval) -> Interval {
+  Interval { start: start_at(spans, index, window), end: end_at(spans, index, window) }
+}
+
+fn start_at(spans: [Span], index: Size, window: Interval) -> Int {
+  span = spans[index]
+  if span.start is some(pin) { return target_at(spans, pin, window) + pin.gap }
+  if span.end is none { return window.start + span.position }
+  end_at(spans, index, window) - span.length
+}
+
+fn end_at(spans: [Span], index: Size, window: Interval) -> Int {
+  pin = spans[index].end else return start_at(spans, index, window) + spans[index].length
+  target_at(spans, pin, window) - pin.gap
+}
+
+fn target_at(spans: [Span], pin: Pin, window: Interval) -> Int {
+  match (pin.line, pin.control) {
+    (:start, none) => window.start
+    (:end, none) => window.end
+    (:start, some(index)) => start_at(spans, index, window)
+    (:end, some(index)) => end_at(spans, index, window)
+    (:middle, _) => {
+      start = target_at(spans, Pin { ..pin, line: :start }, window)
+      start + (target_at(spans, Pin { ..pin, line: :end }, window) - start).floor_div(2)
+    }
+  }
+}
+
+// Returns the rows of the window, between its left and right borders.
+pub fn picture(design: Design, page: Size, window: Extent) -> List<Text> {
+  var frame = Frame.new((window.width, window.height))
+  for each in seen(design, page, window) {
+    if each.control.kind is :piece or cells(each.area).is_empty() { continue }
+    for row in 0..each.area.height() {
+      text = each.control.picture_row(each.area.width(), each.area.height(), row)
+      frame.put(each.area.across.start, each.area.down.start + row, text, Style {})
+    }
+  }
+
+  frame.runs().map(runs => {
+    row = runs.map(run => copy run.text).join("")
+    "│{row}{" ".repeat(window.width - tui.display_width(row))}│"
+  })
+}
+
+// ## What breaks
+fn cells(area: Rect) -> List<(Int, Int)> {
+  var found = List<(Int, Int)>()
+  for x in area.across.start..area.across.end {
+    for y in area.down.start..area.down.end { found.push((x, y)) }
+  }
+
+  found
+}
+
+fn is_in(cell: (Int, Int), area: Rect) -> Bool { area.across.has(cell.0) and area.down.has(cell.1) }
+
+// Returns what someone would say who looked at each cell.
+pub fn breaks_at(design: Design, page: Size, window: Extent) -> List<Text> {
+  all = seen(design, page, window)
+  var said = List<Text>()
+  for at, each in all {
+    own = cells(each.area)
+    if own.is_empty() { said.push("{each.name} is squeezed to nothing") }
+    if not own.all(cell => is_in(cell, each.bounds)) {
+      said.push(
+        "{each.name} sticks out of {if each.depth == 0 { "the window" } else { "its piece" }}"
+      )
+    }
+
+    if each.control.kind is :piece { continue }
+    if not each.control.picture_row(max(each.area.width(), 0), 1, 0).contains(each.control.label) {
+      said.push("{each.name} has its label clipped")
+    }
+
+    for other in all[at + 1..] {
+      if other.control.kind is not :piece and own.any(cell => is_in(cell, other.area)) {
+        said.push("{each.name} collides with {other.name}")
+      }
+    }
+  }
+
+  said
+}
+
+// Each break in words, with its widths from the narrowest.
+pub type Breaks = Map<Text, List<Int>>
+
+pub fn breaks(design: Design, page: Size) -> Breaks {
+  var found = Breaks()
+  for width in design.range.narrowest..=design.range.widest {
+    for said in breaks_at(design, page, Extent { width, height: design.range.height }) {
+      found.get_or_insert(said, []).push(width)
+    }
+  }
+
+  found
+}
+
+// Reads lines such as "at 30–41, 50, #1 “OK” has its label clipped", as the designer would.
+pub fn read_breaks(lines: [Text]) -> Breaks {
+  var found = Breaks()
+  for line in lines {
+    (numbers, some(said)) =
+      line.trim_prefix("at ").cut_text(", #") else panic("no control in {line}")
+    found.get_or_insert("#{said}", []).append(read_widths(numbers))
+  }
+
+  found
+}
+
+pub fn read_widths(text: Str) -> List<Int> {
+  var widths = List<Int>()
+  for run in text.split_text(", ") {
+    (first, last) = run.cut_text("–")
+    (some(low), some(high)) =
+      (first.to_int(), (last else first).to_int()) else panic("can't read {run}")
+    expect last is none or low < high
+    for width in low..=high { widths.push(width) }
+  }
+
+  widths
+}
+
+test "the random designs have what the tests that use them are for" {
+  var deep = 0, sound = 0, broken = 0, split = 0
+  for seed in 0..100 {
+    design = design_from(u64(seed))
+    for page in design.indexes_of(:screen) {
+      all = seen(design, page, Extent { width: design.range.widest, height: design.range.height })
+      if all.any(each => each.depth >= 2) { deep += 1 }
+      found = breaks(design, page)
+      if found.is_empty() and not all.is_empty() { sound += 1 }
+      if found.any((said, _) => said.contains("collides") and said.contains(" in #")) {
+        broken += 1
+      }
+
+      if found.any((_, widths) => widths[widths.size - 1] - widths[0] >= widths.size) { split += 1 }
+    }
+  }
+
+  expect deep >= 20 and broken >= 20 and sound > 0 and split >= 20
+}
