@@ -1,4 +1,6 @@
 import ./app { App }
+import ./design { Range }
+import ./model
 import ./sheet { Target }
 
 test "every screen is drawn, with its pieces, its links and its breaks" {
@@ -33,4 +35,30 @@ test "every screen is drawn, with its pieces, its links and its breaks" {
     - at 30–31, #2 “What are you looking for?” has its label clipped
 
     """
+}
+
+type Width = Int where 1 <= it <= 60
+type Height = Int where 1 <= it <= 12
+
+test "an export shows each screen as the model sees it, and names just its breaks" (
+  seed: u64,
+  width: Width,
+  height: Height,
+) {
+  (design, window) = (model.design_from(seed), Extent { width, height })
+  sections = as_text(design, window).trim_end().split_text("\n\n").list()[1..]
+  screens = design.indexes_of(:screen)
+  expect sections.size == screens.size
+  for at, page in screens {
+    lines = sections[at].lines().map(line => Text(line))
+    expect lines[0] == design.pages[page].name
+    expect lines[2..height + 2] == model.picture(design, page, window)
+
+    breaks = model.breaks(design, page)
+    Range { narrowest, widest, height: tried } = design.range
+    verdict = if breaks.is_empty() { " nothing breaks." } else { "" }
+    expect lines[height + 3] == "Widths {narrowest} to {widest}, at height {tried}:{verdict}"
+    expect model.read_breaks(lines[height + 4..].map(line => Text(line.trim_prefix("- "))))
+      == breaks
+  }
 }

@@ -1,4 +1,5 @@
 // A Session runs the view with no terminal.
+import ./model
 import ./saved
 
 type Run { state: State, session: ui.Session }
@@ -436,5 +437,84 @@ test "after any edits, each pinned gap in the scene is exact" (steps: List<Step>
       own = each.area.along(border.direction)
       expect set.gap == if border.side is :start { own.start - line } else { line - own.end }
     }
+  }
+}
+
+// ## What's shown of any design
+// Returns a run with this page open.
+fn run_of(design: design.Design, page: Size, size: (Int, Int) = (80, 24)) -> Run {
+  var run = Run { state: State.new(App.new(design)), session: ui.Session.new(size) }
+  _ = run.press(".".repeat(page))
+  run
+}
+
+type Shrink = Int where 0 <= it <= 20
+
+test "the preview and the line below it show what the model sees" (seed: u64, shrink: Shrink) {
+  drawn = model.design_from(seed)
+  for page in 0..drawn.pages.size {
+    var run = run_of(drawn, page)
+    lines = run.press("[".repeat(shrink)).lines().map(line => Text(line))
+    window = run.state.app.preview
+    expect lines[2..window.height + 2] == model.picture(drawn, page, window)
+
+    breaks = model.breaks_at(drawn, page, window)
+    (said, more) = lines[19].cut_text(" (and ")
+    if breaks.is_empty() {
+      expect said == "Nothing breaks at this size."
+    } else if said.ends_with("…") or more is some(rest) and rest.ends_with("…") {
+      expect breaks.any(each => each.starts_with(said.trim_suffix("…")))
+    } else {
+      expect breaks.has(Text(said)) and (more else "0 more)") == "{breaks.size - 1} more)"
+    }
+  }
+}
+
+type Columns = Int where 24 <= it <= 50
+
+test "the ruler marks what the model sees, even with several widths to a mark" (
+  seed: u64,
+  columns: Columns,
+) {
+  drawn = model.design_from(seed)
+  Range { narrowest, widest, height } = drawn.range
+  for page in drawn.indexes_of(:screen) {
+    var run = run_of(drawn, page, (columns, 24))
+
+    // The preview goes past the range, so that its dot hides no mark.
+    (first, rest) = run.press("]").lines()[18].cut(' ')
+    (marks, last) = (rest else "").cut(' ')
+    expect first == "{narrowest}" and last == "{widest} wide, {height} high"
+
+    (count, size) = (widest - narrowest + 1, marks.char_count())
+    expect size == min(count, columns - "{narrowest}  {widest} wide, {height} high".size)
+    var expected = List.filled(size, '─')
+    for _, widths in model.breaks(drawn, page) {
+      for width in widths { expected[((width - narrowest + 1) * size - 1) / count] = '×' }
+    }
+
+    expect marks.char_list() == expected
+  }
+}
+
+// Opens the report, goes down it a row at a time, and returns each screen's lines.
+fn Run.read_report(edit self) -> Map<Text, List<Text>> {
+  var found = Map<Text, List<Text>>(), frame = @frame("c")
+  loop {
+    row = ui.highlighted_text(frame).words().list().join(" ")
+    (screen, some(line)) = row.cut_text(": ") else return found
+    found.get_or_insert(screen, []).push(line)
+    before = @state.choice
+    frame = @frame(down)
+    if @state.choice == before { return found }
+  }
+}
+
+test "the report on the screen names just what the model sees" (seed: u64) {
+  drawn = model.design_from(seed)
+  var run = run_of(drawn, 0)
+  read = run.read_report()
+  for page in drawn.indexes_of(:screen) {
+    expect model.read_breaks(read.get(drawn.pages[page].name) else []) == model.breaks(drawn, page)
   }
 }
