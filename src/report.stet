@@ -75,3 +75,41 @@ pub fn of_design(design: Design) -> List<Entry> {
 
   design.indexes_of(:screen).flat_map(page => of_page(design, page))
 }
+
+// Cuts each entry into parts that have at most this many runs of widths.
+pub fn in_parts(entries: [Entry], max_runs: Size) -> List<Entry> {
+  require max_runs > 0
+
+  // No width is lost or added.
+  claim every page: Size {
+    every problem: Problem {
+      every width: Length {
+        names(result, page, problem, width) == names(entries, page, problem, width)
+      }
+    }
+  }
+
+  entries.flat_map(entry => entry.parts(max_runs))
+}
+
+fn Entry.parts(self, max_runs: Size) -> List<Entry> {
+  require max_runs > 0
+  claim every part in result { part.page == @page and part.problem == @problem }
+  claim every width: Length {
+    names(result, @page, @problem, width) == covers(@widths, width)
+  }
+
+  var parts = List<Entry>(), done = 0
+  while done < @widths.size {
+    invariant 0 <= done <= @widths.size
+    invariant every width: Length {
+      names(parts, @page, @problem, width) == covers(@widths[..done], width)
+    }
+
+    runs = @widths[done..].first_items(max_runs)
+    parts.push(Entry { ..self, widths: runs, width: runs[runs.size - 1].end - 1 })
+    done += runs.size
+  }
+
+  parts
+}

@@ -172,9 +172,6 @@ fn design_keys(edit state: State) {
   if pressed('u') and not state.app.undo() { state.notice = "There's nothing to undo." }
   if pressed('U') and not state.app.redo() { state.notice = "There's nothing to redo." }
   if pressed('r') { state.open_range() }
-  if pressed('c') {
-    state.open(:report(Frozen.of(report.of_design(state.app.design.value))))
-  }
-
+  if pressed('c') { state.open_report() }
   if ui.is_pressed(:enter) { state.walk = Walk.start(edit state.app) }
 }

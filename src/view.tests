@@ -518,3 +518,10 @@ test "the report on the screen names just what the model sees" (seed: u64) {
     expect model.read_breaks(read.get(drawn.pages[page].name) else []) == model.breaks(drawn, page)
   }
 }
+
+test "a break with hundreds of separate widths can be read to its end" {
+  drawn = design.Design.of([model.halves()], Range { narrowest: 30, widest: 600, height: 2 })
+  var run = run_of(drawn, 0)
+  expect model.read_breaks(run.read_report().get("Halves") else []) == model.breaks(drawn, 0)
+  expect run.press("\r").contains(" 599×2 ")
+}

@@ -37,6 +37,14 @@ fn problem_line(app: App) {
   ui.label("{wording.problem_text(app.design.value, placed, shown)}{more}", style: broken)
 }
 
+// A list can't scroll within a row, so a row has to be short enough to be seen whole.
+const max_runs_in_row = 20
+
+fn State.open_report(edit self) {
+  rows = report.in_parts(report.of_design(@app.design.value), max_runs_in_row)
+  @open(:report(Frozen.of(rows)))
+}
+
 fn report_dialog(edit state: State, entries: [report.Entry]) {
   range = state.app.design.range
   title = "Widths {range.narrowest} to {range.widest}, at height {range.height}"
