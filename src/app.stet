@@ -107,6 +107,13 @@ fn App.change_selected<E>(edit self, change: fn(edit Sheet, Size, Extent) fails 
 pub fn App.stretch(edit self, columns: Int, rows: Int) {
   // **Looking changes nothing.**
   claim identical(self, App { ..old self, preview: @preview })
+  claim if 1 <= old @preview.width + columns <= max_cells {
+    @preview.width == old @preview.width + columns
+  }
+
+  claim if 1 <= old @preview.height + rows <= max_cells {
+    @preview.height == old @preview.height + rows
+  }
 
   @preview = Extent {
     width: (@preview.width + columns).clamp(1, max_cells),
@@ -175,6 +182,15 @@ pub fn App.remove_control(edit self) {
 
 // With no `gap`, the edge stays where it is in the preview.
 pub fn App.pin(edit self, border: Border, target: Target, gap: Offset?) {
+  // **Exact gaps.** The design gets the pin that was asked for.
+  claim if succeeds {
+    @selected is some(index)
+      and @sheet().pin_of(index, border) is some(kept)
+      and kept.control == target.control
+      and kept.line == target.line
+      and (gap is none or gap == kept.gap)
+  }
+
   // **No loops.** This is the loop that the designer is shown.
   claim if fails Loop(found) {
     @selected is some(index) and any tried: Pin {

@@ -1,6 +1,7 @@
 // One drawing: its controls, and where they lie. A control is known by its index.
 import ./axis {
-  Axis, Edge, Line, Pin, PinLoop, Side, Span, has_same_pins, is_exact, is_loop, with_pin,
+  Axis, Edge, Line, Pin, PinLoop, Side, Span, has_same_pins, is_exact, is_loop, is_regapped,
+  is_without, with_pin,
 }
 import ./control { Control, Label }
 import ./geometry { Direction, Extent, Interval, Length, Offset, Rect, max_cells }
@@ -73,6 +74,10 @@ pub fn Sheet.least_height(self, limit: Length) -> Length {
 // Adds a control at the left of the window, in the highest place that's free. If none is, it goes
 // at the top.
 pub fn Sheet.add(edit self, take control: Control, size: Extent, window: Extent) {
+  claim @controls == old @controls + [old control]
+  claim (old @across.spans).is_prefix_of(@across.spans)
+    and (old @down.spans).is_prefix_of(@down.spans)
+
   areas = @arrange(window)
   free_rows = ([0] + areas.map(area => area.down.end)).filter(row => {
     0 <= row <= window.height - size.height
@@ -84,7 +89,16 @@ pub fn Sheet.add(edit self, take control: Control, size: Extent, window: Extent)
   @controls.push(control)
 }
 
+// Whether this is `before`, but for one control's place, size and gaps.
+pub spec fn Sheet.is_adjusted(self, before: Sheet, index: Size) -> Bool {
+  @controls == before.controls
+    and is_regapped(@across.spans, before.across.spans, index)
+    and is_regapped(@down.spans, before.down.spans, index)
+}
+
 pub fn Sheet.move(edit self, index: Size, direction: Direction, cells: Int, window: Extent) {
+  claim if succeeds { @is_adjusted(old self, index) }
+
   match direction {
     :across => @across.shift(index, cells, cells, window.width)
     :down => @down.shift(index, cells, cells, window.height)
@@ -92,6 +106,8 @@ pub fn Sheet.move(edit self, index: Size, direction: Direction, cells: Int, wind
 }
 
 pub fn Sheet.grow(edit self, index: Size, direction: Direction, cells: Int, window: Extent) {
+  claim if succeeds { @is_adjusted(old self, index) }
+
   match direction {
     :across => @across.grow(index, cells, window.width)
     :down => @down.grow(index, cells, window.height)
@@ -134,6 +150,12 @@ pub fn Sheet.unlink_from(edit self, screen: Label) {
 }
 
 pub fn Sheet.remove(edit self, index: Size, window: Extent) {
+  claim if succeeds {
+    @controls == (old @controls).without(index)
+      and is_without(@across.spans, old @across.spans, index)
+      and is_without(@down.spans, old @down.spans, index)
+  }
+
   var across = copy @across, down = copy @down
   across.remove(index, window.width)
   down.remove(index, window.height)

@@ -103,9 +103,29 @@ pub fn Axis.unpin(edit self, edge: Edge, window: Length) {
   self = Axis.of(spans)
 }
 
+// Whether only this control differs from `before`, and its edges are pinned to the same lines.
+pub spec fn is_regapped(spans: [Span], before: [Span], control: Size) -> Bool {
+  spans.size == before.size and every index, was in before {
+    span = spans[index]
+    if index == control {
+      has_same_line(span.start, was.start) and has_same_line(span.end, was.end)
+    } else {
+      span == was
+    }
+  }
+}
+
+spec fn has_same_line(pin: Pin?, other: Pin?) -> Bool {
+  match (pin, other) {
+    (some(one), some(two)) => one.control == two.control and one.line == two.line
+    else => pin == other
+  }
+}
+
 // Moves a control's edges by these amounts. Its pins stay, with new gaps.
 pub fn Axis.shift(edit self, control: Size, start_by: Int, end_by: Int, window: Length) {
   require control < @spans.size
+  claim if succeeds { is_regapped(@spans, old @spans, control) }
 
   place = @solve(window)[control]
   wanted = Interval { start: place.start + start_by, end: place.end + end_by }
@@ -136,6 +156,7 @@ pub fn Axis.shift(edit self, control: Size, start_by: Int, end_by: Int, window: 
 // Lengthens a control at its end, or at its start if only its end is pinned.
 pub fn Axis.grow(edit self, control: Size, cells: Int, window: Length) {
   require control < @spans.size
+  claim if succeeds { is_regapped(@spans, old @spans, control) }
 
   if @spans[control].start is none and @spans[control].end is not none {
     @shift(control, -cells, 0, window)
@@ -144,14 +165,44 @@ pub fn Axis.grow(edit self, control: Size, cells: Int, window: Length) {
   }
 }
 
+// Whether these are the other controls of `before`, each still pinned as it was.
+pub spec fn is_without(spans: [Span], before: [Span], removed: Size) -> Bool {
+  spans.size == before.size - 1 and every index, span in spans {
+    outlives(span, before[if index < removed { index } else { index + 1 }], removed)
+  }
+}
+
+spec fn outlives(span: Span, was: Span, removed: Size) -> Bool {
+  span.position == was.position
+    and span.length == was.length
+    and is_kept(span.start, was.start, :start, removed)
+    and is_kept(span.end, was.end, :end, removed)
+}
+
+// `side` is the line of the window that takes the removed control's place.
+spec fn is_kept(pin: Pin?, was: Pin?, side: Line, removed: Size) -> Bool {
+  (some(after), some(before)) = (pin, was) else return pin == was
+  target = before.control else return after == before
+  if target == removed { return after.control is none and after.line == side }
+  after.control == some(if target < removed { target } else { target - 1 })
+    and after.line == before.line
+    and after.gap == before.gap
+}
+
 // Removes a control, so those after it get lower indexes. An edge that was pinned to it is pinned
 // to the same side of the window instead, since freeing that edge might make a loop.
 pub fn Axis.remove(edit self, removed: Size, window: Length) {
   require removed < @spans.size
+  claim if succeeds { is_without(@spans, old @spans, removed) }
 
   places = @solve(window)
   var spans = copy @spans
   for control in 0..spans.size {
+    invariant spans.size == @spans.size and spans[control..] == @spans[control..]
+    invariant every done in 0..control {
+      done == removed or outlives(spans[done], @spans[done], removed)
+    }
+
     for side in Side.all {
       pin = spans[control].pin(side) else continue
       target = pin.control else continue
