@@ -3,7 +3,8 @@
 import tasks
 import extra/tui
 import server/scenarios {
-  HostProcess, becomes_true, read_file, run_command, start_command, write_file,
+  HostProcess, becomes_true, power_loss, read_file, run_command, set_disk_fault, start_command,
+  write_file,
 }
 import ./main
 
@@ -47,6 +48,61 @@ test "the design is there the next time, however the program ended" with scenari
 
     expect (first.wait_for_exit(6s) == 0) == (ending == "q")
     press(open_design(), "", "[ Save ]")
+  })
+}
+
+fn labels_in_file() -> List<Text> {
+  design = saved.decode(read_file("design.json") else panic("the file is gone"))
+  design.pages[0].sheet.controls.map(control => Text(control.label))
+}
+
+test "whatever fails in a save, the file is a whole design, with all that was saved"
+    with scenarios {
+  scenarios.run(main.main, autostart: false, () => {
+    first = open_design()
+    press(first, "bOne\r", "[ One ]")
+    expect becomes_true(1s, () => file_has("One"))
+
+    var exit_code: Int? = none
+    simulate(() => {
+      first.type_text("bTwo\r")
+      _ = tasks.sleep(300ms)
+      first.type_text("bThree\rq")
+      exit_code = first.wait_for_exit(1m)
+    })
+
+    power_loss()
+    kept = labels_in_file()
+    expect kept == ["One", "Two", "Three"]
+      or exit_code != 0 and (kept == ["One"] or kept == ["One", "Two"])
+
+    // Nothing that's left behind, such as a lock, stops the next run from saving.
+    second = open_design()
+    press(second, "bFour\r", "[ Four ]")
+    expect becomes_true(2s, () => labels_in_file() == kept + ["Four"])
+  })
+}
+
+test "a save that failed is tried again, even while a dialog is open" with scenarios {
+  fault = each(scenarios.DiskFault.full, scenarios.DiskFault.error)
+  scenarios.run(main.main, autostart: false, () => {
+    app = open_design()
+    expect becomes_true(1s, () => file_has("Home"))
+    set_disk_fault(fault)
+    press(app, "bOne\r", "Not saved")
+    press(app, "bTwo\rb", "Label of the new button")
+    set_disk_fault(:ok)
+    _ = tasks.sleep(500ms)
+    power_loss()
+    expect labels_in_file() == ["One", "Two"]
+  })
+}
+
+test "a file that can't be read isn't taken for a new design" with scenarios {
+  scenarios.run(main.main, autostart: false, () => {
+    write_file("design.json/notes", "my notes")
+    result = run_command("design.json")
+    expect result.exit_code == 1 and result.stderr.contains("can't read the design")
   })
 }
 

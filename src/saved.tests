@@ -1,3 +1,5 @@
+import ./model
+
 const sample = `{"range":{"narrowest":30,"widest":78,"height":14},"pages":[`
   + `{"name":"Home","role":"screen","controls":[{"kind":"button","label":"OK","goes_to":"Home",`
   + `"across":{"position":1,"length":6,"end":{"line":"end","gap":2}},`
@@ -30,6 +32,11 @@ test "whatever has the right shape is read exactly, or refused" (saved: SavedDes
   text = json.encode(saved)
   design = decode(text) catch Invalid(_) { return }
   expect encode(design) == json.pretty(text) + "\n"
+}
+
+test "any design, with pieces inside pieces, reads back the same" (seed: u64) {
+  design = model.design_from(seed)
+  expect decode(encode(design)) == design
 }
 
 const example: [u8] = embed "../examples/mail.json"
