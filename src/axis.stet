@@ -104,6 +104,7 @@ pub fn Axis.new() -> Axis { Axis { spans: [], order: [] } }
 // Every change goes through here, so none can make a loop.
 pub fn Axis.of(spans: [Span]) -> Axis {
   require has_targets(spans)
+  claim terminates
   claim if succeeds { result.spans == spans }
 
   // What's refused really is a loop.
@@ -135,12 +136,22 @@ fn add_to_order(spans: [Span], first: Edge, edit order: Set<Edge>) {
   while path.size > 0 {
     invariant is_in_order(spans, order.keys()) and is_chain(spans, path)
     invariant if path.size > 0 { path[0] == first } else { order.has(first) }
+    invariant every later in 1..path.size {
+      not order.has(path[later]) and not path[..later].has(path[later])
+    }
+
+    decreases (
+      count_missing(spans.size, order.keys()),
+      if path.size == 0 { 0 } else { 1 + count_missing(spans.size, path) },
+    )
 
     last = path[path.size - 1]
     if needs(spans, last).first_where(other => not order.has(other)) is some(next) {
       if path.find(next) is some(at) { fail PinLoop { edges: copy path[at..] } }
+      proof one_less_missing(spans.size, path, next)
       path.push(next)
     } else {
+      proof one_less_missing(spans.size, order.keys(), last)
       _ = order.add(last)
       _ = path.pop()
     }

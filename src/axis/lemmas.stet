@@ -23,3 +23,21 @@ pub proof fn loop_starts_anywhere(spans: [Span], edges: [Edge], at: Size) {
   require is_loop(spans, edges), at < edges.size
   claim is_loop(spans, edges[at..] + edges[..at])
 }
+
+// How many edges of the first `controls` controls aren't among these.
+spec fn count_missing(controls: Int, edges: [Edge]) -> Int {
+  claim result >= 0
+
+  if controls <= 0 { return 0 }
+  count_missing(controls - 1, edges) + Side.all.count(
+    side => not edges.any(edge => edge.control == controls - 1 and edge.side == side)
+  )
+}
+
+proof fn one_less_missing(controls: Int, edges: [Edge], added: Edge) {
+  claim count_missing(controls, edges + [added])
+    == count_missing(controls, edges)
+      - if added.control < controls and not edges.has(added) { 1 } else { 0 }
+
+  if controls > 0 { one_less_missing(controls - 1, edges, added) }
+}
