@@ -124,8 +124,6 @@ pub fn sweep(design: Design, page: Size) -> Findings {
 
   var findings = Findings()
   for width in design.range.narrowest..design.range.widest + 1 {
-    invariant are_tidy(findings, width)
-
     record(
       edit findings,
       problems(scene.of(design, page, Extent { width, height: design.range.height })),

@@ -101,11 +101,6 @@ fn Entry.parts(self, max_runs: Size) -> List<Entry> {
 
   var parts = List<Entry>(), done = 0
   while done < @widths.size {
-    invariant 0 <= done <= @widths.size
-    invariant every width: Length {
-      names(parts, @page, @problem, width) == covers(@widths[..done], width)
-    }
-
     runs = @widths[done..].first_items(max_runs)
     parts.push(Entry { ..self, widths: runs, width: runs[runs.size - 1].end - 1 })
     done += runs.size

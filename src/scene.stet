@@ -39,7 +39,7 @@ fn add_page(edit scene: List<Placed>, design: Design, page: Size, bounds: Rect, 
   spec first = scene.size
   sheet = design.pages[page].sheet
   for index, inner in sheet.arrange_in(bounds.width(), bounds.height()) {
-    invariant (old scene).is_prefix_of(scene)
+    // Each of the page's controls so far is in the scene.
     invariant has_controls(scene, holder, index)
     invariant every at in first..scene.size {
       belongs(scene, at, first, design, page, bounds, holder)

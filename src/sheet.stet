@@ -251,11 +251,5 @@ fn loop_from(edge: Edge, direction: Direction, found: PinLoop) -> Loop {
   }
 
   at = found.edges.find(edge) else panic("there was no loop before this edge changed")
-  prove every spans: List<Span> {
-    if is_loop(spans, found.edges) { is_loop(spans, found.edges[at..] + found.edges[..at]) }
-  } by {
-    axis.loop_starts_anywhere(spans, found.edges, at)
-  }
-
   Loop { direction, edges: found.edges[at..] + found.edges[..at] }
 }

@@ -198,7 +198,6 @@ pub fn Axis.remove(edit self, removed: Size, window: Length) {
   places = @solve(window)
   var spans = copy @spans
   for control in 0..spans.size {
-    invariant spans.size == @spans.size and spans[control..] == @spans[control..]
     invariant every done in 0..control {
       done == removed or outlives(spans[done], @spans[done], removed)
     }

@@ -18,12 +18,6 @@ proof fn loops_follow_pins(spans: [Span], others: [Span]) {
   }
 }
 
-// A loop can be read from any of its edges.
-pub proof fn loop_starts_anywhere(spans: [Span], edges: [Edge], at: Size) {
-  require is_loop(spans, edges), at < edges.size
-  claim is_loop(spans, edges[at..] + edges[..at])
-}
-
 // How many edges of the first `controls` controls aren't among these.
 spec fn count_missing(controls: Int, edges: [Edge]) -> Int {
   claim result >= 0

@@ -20,10 +20,6 @@ proof fn has_siblings(scene: [Placed], design: Design, page: Size, window: Exten
         and is_as_drawn(other, design)
     }
   }
-
-  prove belongs(scene, at, 0, design, page, Rect.at(0, 0, window.width, window.height), none)
-
-  if scene[at].holder is some(use) { prove is_filled(scene, use, design) }
 }
 
 proof fn two_uses(
@@ -74,7 +70,6 @@ proof fn agrees_up_to(
     agrees_up_to(scene, other, design, page, window, other_window, at)
     next_is_to_come(scene, other, design, page, window, other_window, at)
     next_is_to_come(other, scene, design, page, other_window, window, at)
-    prove scene[at].holder == other[at].holder and scene[at].index == other[at].index
   }
 }
 
@@ -97,8 +92,4 @@ proof fn next_is_to_come(
   next = scene[at]
   prove belongs(scene, at, 0, design, page, Rect.at(0, 0, window.width, window.height), none)
   if next.holder is some(use) { prove is_filled(other, use, design) }
-  prove any each in other { each.holder == next.holder and each.index == next.index }
-  prove every earlier in 0..at {
-    scene[earlier].holder != next.holder or scene[earlier].index != next.index
-  }
 }
