@@ -234,6 +234,15 @@ test "a piece can hold another, but not itself" {
   expect screen_after("i").contains("No shared pieces")
 }
 
+test "a change to a piece shows inside another piece, and so does undoing it" {
+  var run = run_with_header()
+  expect run.press("NFrame\ri\ri\r.\tdi{down}\r").count("│ Mail      [ Menu ] │") == 2
+  expect run.press("e\te\t\te{clear}Post\r{right},").count("│  Post     [ Menu ] │") == 2
+  expect run.press("..").count("│  Post     [ Menu ] │") == 1
+  expect run.press("R{clear}Options\r,R{clear}Top\r,").count("│  Post     [ Menu ] │") == 2
+  expect run.press("uuuu,").count("│ Mail      [ Menu ] │") == 2
+}
+
 test "the ruler and the line below it follow each change" {
   var run = Run()
   expect run.press("r{clear}10 20 14\rbSave\r").contains("10 ─────────── 20 wide, 14 high")
