@@ -1,5 +1,6 @@
 // These tests run the real main on a simulated machine. Time is simulated too, so waiting takes no
 // time.
+import system { FakeDisk }
 import tasks
 import extra/tui
 import server/scenarios {
@@ -96,6 +97,24 @@ test "a save that failed is tried again, even while a dialog is open" with scena
     power_loss()
     expect labels_in_file() == ["One", "Two"]
   })
+}
+
+// A save can fail after it has replaced the file, as when the folder can't be synced.
+test "a save that failed isn't trusted, or taken for someone else's change"
+    with Fs, Disk, FileInfo, FileControl = FakeDisk.new() {
+  var file = load("design.json").0
+  versions = ["One", "Two", "Three"].map(name => Frozen.of(Design.new().with_name(0, name)))
+  file.save("design.json", versions[0])
+  simulate(() => {
+    file.save("design.json", versions[1]) catch io.Error(_) {}
+  })
+
+  for version in versions {
+    expect not file.holds(version) or load("design.json").1 == version.value
+  }
+
+  file.save("design.json", versions[2])
+  expect load("design.json").1 == versions[2].value
 }
 
 test "a file that can't be read isn't taken for a new design" with scenarios {

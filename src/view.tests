@@ -253,6 +253,19 @@ test "the ruler and the line below it follow each change" {
   expect run.press("nEmpty\r").contains("10 ──●──────── 20")
 }
 
+fn red_text(frame: Frame, row: Size) -> Text {
+  frame.runs()[row].filter(run => run.style.color is :red).map(run => copy run.text).join("")
+}
+
+test "both controls of a collision turn red, and so does the ruler's dot" {
+  var run =
+    run_of(design.Design.of([model.halves()], Range { narrowest: 30, widest: 33, height: 2 }), 0)
+  broken_frame = run.frame("")
+  expect [2, 3, 18].map(row => red_text(broken_frame, row)) == ["[Go[Go]", "", "×●"]
+  sound_frame = run.frame("[")
+  expect [2, 3, 18].map(row => red_text(sound_frame, row)) == ["", "", "××"]
+}
+
 test "the report covers every screen and what's in its pieces, and Enter shows the break" {
   var run = run_with_header()
   expect run.press("c").contains("No screen breaks at any of them.")
