@@ -207,6 +207,10 @@ pub fn App.pin(edit self, border: Border, target: Target, gap: Offset?) {
 }
 
 pub fn App.unpin(edit self, border: Border) {
+  claim if succeeds {
+    @selected is some(index) and @sheet().pin_of(index, border) is none
+  }
+
   claim if fails Loop(found) {
     @selected is some(index) and @sheet().would_make(index, border, none, found)
   }

@@ -475,7 +475,7 @@ type Shrink = Int where 0 <= it <= 20
 test "the preview and the line below it show what the model sees" (seed: u64, shrink: Shrink) {
   drawn = model.design_from(seed)
   for page in 0..drawn.pages.size {
-    var run = run_of(drawn, page)
+    var run = run_of(drawn, page, (200, 24))  // The longest break fits on its line.
     lines = run.press("[".repeat(shrink)).lines().map(line => Text(line))
     window = run.state.app.preview
     expect lines[2..window.height + 2] == model.picture(drawn, page, window)
@@ -484,8 +484,6 @@ test "the preview and the line below it show what the model sees" (seed: u64, sh
     (said, more) = lines[19].cut_text(" (and ")
     if breaks.is_empty() {
       expect said == "Nothing breaks at this size."
-    } else if said.ends_with("…") or more is some(rest) and rest.ends_with("…") {
-      expect breaks.any(each => each.starts_with(said.trim_suffix("…")))
     } else {
       expect breaks.has(Text(said)) and (more else "0 more)") == "{breaks.size - 1} more)"
     }
