@@ -1,3 +1,4 @@
+import system { FakeDisk }
 import ./app { App }
 import ./design { Range }
 import ./model
@@ -61,4 +62,12 @@ test "an export shows each screen as the model sees it, and names just its break
     expect model.read_breaks(lines[height + 4..].map(line => Text(line.trim_prefix("- "))))
       == breaks
   }
+}
+
+test "notes that begin with an export's first words are left alone"
+    with Fs, Disk, FileInfo, FileControl = FakeDisk.new() {
+  notes = "Screen mock-ups to show on Friday\n- ask Ann about the header\n"
+  io.save("mockups.txt", notes)
+  expect save("mockups.txt", Design.new(), Extent { width: 60, height: 14 }) fails NotAnExport {}
+  expect io.read_text("mockups.txt") == notes
 }
