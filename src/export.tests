@@ -1,6 +1,7 @@
 import system { FakeDisk }
 import ./app { App }
 import ./design { Range }
+import ./geometry { Length }
 import ./model
 import ./sheet { Target }
 
@@ -70,4 +71,25 @@ test "notes that begin with an export's first words are left alone"
   io.save("mockups.txt", notes)
   expect save("mockups.txt", Design.new(), Extent { width: 60, height: 14 }) fails NotAnExport {}
   expect io.read_text("mockups.txt") == notes
+}
+
+// Someone's own first line may agree with an export's up to any point, and even go on as it does.
+test "an export replaces any earlier one, and no file with another first line" (
+  width: Length,
+  height: Height,
+  agreeing: u8,
+  words: Text,
+  goes_on: Bool,
+) with Fs, Disk, FileInfo, FileControl = FakeDisk.new() {
+  (design, window) = (Design.new(), Extent { width: 9, height: 1 })
+  earlier = as_text(design, Extent { width, height })
+  io.save("earlier.txt", earlier)
+  save("earlier.txt", design, window)
+  expect io.read_text("earlier.txt") == as_text(design, window)
+
+  at = agreeing % (earlier.lines()[0].size + 1)
+  notes = "{earlier[..at]}!{words}{if goes_on { earlier[at..] } else { "" }}"
+  io.save("notes.txt", notes)
+  expect save("notes.txt", design, window) fails NotAnExport {}
+  expect io.read_text("notes.txt") == notes
 }
