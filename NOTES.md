@@ -46,4 +46,4 @@
   not overwritten until `S` is pressed. A design that can't be saved at the end is printed.
 - A file that isn't a valid design is refused and left alone. An empty one starts a new design.
 - An export has every screen at the preview's size, with its links and its breaks. It replaces only
-  an empty file or an earlier export.
+  an empty file or an earlier export, which it knows by the whole of its first line.

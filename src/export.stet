@@ -8,9 +8,6 @@ import ./paint
 import ./report
 import ./scene { Placed }
 
-// Every export begins with this.
-const heading = "Screen mock-ups"
-
 pub data NotAnExport {}
 
 pub NotAnExport is Shown {
@@ -21,16 +18,23 @@ pub NotAnExport is Shown {
 pub fn save(path: Path, design: Design, window: Extent) {
   text = as_text(design, window)
   io.update(path, wait: 1s, had => {
-    if had is some(bytes) and not bytes.is_empty() and not bytes.starts_with(heading) {
-      fail NotAnExport {}
-    }
+    if had is some(bytes) and not bytes.is_empty() and not is_export(bytes) { fail NotAnExport {} }
 
     copy text.bytes
   })
 }
 
+fn heading(width: Int, height: Int) -> Text { "Screen mock-ups, {width} wide and {height} high" }
+
+// The whole first line has to match, since notes may well begin with the same words.
+fn is_export(bytes: [u8]) -> Bool {
+  line = bytes.cut('\n').0.trim_end()
+  [width, height] = line.words().filter_map(word => word.to_int()) else return false
+  line == heading(width, height).bytes
+}
+
 fn as_text(design: Design, window: Extent) -> Text {
-  var text = "{heading}, {window.width} wide and {window.height} high\n"
+  var text = "{heading(window.width, window.height)}\n"
   range = design.range
   for page in design.indexes_of(:screen) {
     placed = scene.of(design, page, window)
