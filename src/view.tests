@@ -317,6 +317,14 @@ test "a walk skips buttons that can't be seen" {
   expect screen_after("\r\t\r").contains("There's no button to press.")
 }
 
+test "a walk skips a button that another control covers, until some of it shows" {
+  var run = Run()
+  _ = run.press("bGo\rlMail\r{pin(right, 0, "0")}{pin(up, 0, "0")}")
+  expect run.press("\{\{\{\{").contains("│┌ Mail ────────────┐│")
+  expect run.press("\r").contains("There's no button to press.")
+  expect run.press("]]").contains("“Go” leads nowhere.")
+}
+
 test "a link follows its screen's new name, and goes when the screen does" {
   var run = run_with_links()
   expect run.press(".R{clear}Options\r,\t").contains("leads to “Options”")
