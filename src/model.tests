@@ -168,6 +168,16 @@ pub fn picture(design: Design, page: Size, window: Extent) -> List<Text> {
   })
 }
 
+// Returns the buttons that are on top in some cell of the window, as positions in `seen`.
+pub fn visible_buttons(design: Design, page: Size, window: Extent) -> Set<Size> {
+  all = seen(design, page, window)
+  on_top = cells(Rect.at(0, 0, window.width, window.height)).filter_map(cell => {
+    all.find_last_where(each => each.control.kind is not :piece and is_in(cell, each.area))
+  })
+
+  Set.of(on_top.filter(at => all[at].control.kind is :button).map(at => Size(at)))
+}
+
 // ## What breaks
 fn cells(area: Rect) -> List<(Int, Int)> {
   var found = List<(Int, Int)>()
