@@ -40,7 +40,8 @@
   the window. A piece may hold other pieces but not itself, and can't be deleted while it's used.
 - Screens and pieces share one set of names. When a screen is deleted, buttons that led to it lead
   nowhere. The last screen can't be deleted.
-- A walk offers only the buttons that can be seen at the preview's size.
+- A walk offers only the buttons that can be seen at the preview's size, at least in part. Where
+  controls collide, the one that was added later is on top.
 - Undo goes back to the start of the run. The preview's size isn't saved or undone.
 - A change is saved within about a quarter of a second. If something else has changed the file, it's
   not overwritten until `S` is pressed. A design that can't be saved at the end is printed.

@@ -61,6 +61,19 @@ pub fn Rect.is_inside(self, outer: Rect) -> Bool {
   @across.is_inside(outer.across) and @down.is_inside(outer.down)
 }
 
+// Returns the parts of this that still show when `cover` is laid over it.
+pub fn Rect.without(self, cover: Rect) -> List<Rect> {
+  if not @overlaps(cover) { return [self] }
+
+  rows = Interval { start: max(@down.start, cover.down.start), end: min(@down.end, cover.down.end) }
+  [
+    Rect { ..self, down: Interval { start: @down.start, end: rows.start } },
+    Rect { ..self, down: Interval { start: rows.end, end: @down.end } },
+    Rect { across: Interval { start: @across.start, end: cover.across.start }, down: rows },
+    Rect { across: Interval { start: cover.across.end, end: @across.end }, down: rows },
+  ].filter(side => not side.is_empty())
+}
+
 pub fn Rect.shifted(self, columns: Int, rows: Int) -> Rect {
   Rect.at(@across.start + columns, @down.start + rows, @width(), @height())
 }

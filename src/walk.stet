@@ -2,6 +2,7 @@
 import ./app { App }
 import ./control { Label }
 import ./geometry { Rect }
+import ./scene { Placed }
 
 pub type Walk {
   // The screens that led here, each with the button that was pressed on it.
@@ -29,8 +30,20 @@ fn buttons(app: App) -> List<Size> {
   window = Rect.at(0, 0, app.preview.width, app.preview.height)
   List
     .filled_by(placed.size, at => Size(at))
-    .filter(at => placed[at].control.kind is :button and placed[at].area.overlaps(window))
+    .filter(at => placed[at].control.kind is :button and can_be_seen(placed, at, window))
     .sorted_by(at => (placed[at].area.down.start, placed[at].area.across.start))
+}
+
+// Later controls are drawn over earlier ones, but a piece's blank space hides nothing.
+fn can_be_seen(placed: [Placed], at: Size, window: Rect) -> Bool {
+  var showing: List<Rect> = [placed[at].area]
+  for later in placed[at + 1..] {
+    if later.area.overlaps(placed[at].area) and later.control.kind is not :piece {
+      showing = showing.flat_map(area => area.without(later.area))
+    }
+  }
+
+  showing.any(area => area.overlaps(window))
 }
 
 // Returns the position in the scene of the button that Enter would press.
