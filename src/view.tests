@@ -253,6 +253,10 @@ test "the ruler and the line below it follow each change" {
   expect run.press("nEmpty\r").contains("10 ──●──────── 20")
 }
 
+test "the line below the ruler names the selected control's collision with an earlier one" {
+  expect screen_after("tLong label\rwwbA\rbB\r{up}").contains("#2 “A” collides with #3 “B” (and 1")
+}
+
 fn red_text(frame: Frame, row: Size) -> Text {
   frame.runs()[row].filter(run => run.style.color is :red).map(run => copy run.text).join("")
 }
