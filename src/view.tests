@@ -502,6 +502,26 @@ test "the preview and the line below it show what the model sees" (seed: u64, sh
   }
 }
 
+// Whether a break is about this control of the page, or something in it. A control in a piece is
+// named from the inside out.
+fn is_about(said: Str, index: Size) -> Bool {
+  said.split_text(" collides with ").any(name => {
+    name.cut_last('#').1 is some(outermost) and outermost.starts_with("{index + 1} ")
+  })
+}
+
+test "the line below the ruler is about the selected control, if any break is" (seed: u64) {
+  drawn = model.design_from(seed)
+  for page in 0..drawn.pages.size {
+    var run = run_of(drawn, page, (200, 24))
+    breaks = model.breaks_at(drawn, page, run.state.app.preview)
+    for index in 0..drawn.pages[page].sheet.controls.size {
+      screen = run.press("\t")
+      expect is_about(screen.lines()[19], index) == breaks.any(said => is_about(said, index))
+    }
+  }
+}
+
 type Columns = Int where 24 <= it <= 50
 
 test "the ruler marks what the model sees, even with several widths to a mark" (
