@@ -35,6 +35,8 @@
 - The report names a control in a piece by every piece that it's in, from the inside out.
 - On the screen, a break with more than 20 separate runs of widths takes several rows of the report.
 - If the range is too long for the ruler, a mark stands for several widths, and is × if any breaks.
+- The line below the ruler names one break at the preview's size: the selected control's, if it
+  has one.
 - A label that the window's edge cuts off is reported as its control sticking out.
 - Inside a shared piece, "window" means the area of each use. A new use is pinned to both sides of
   the window. A piece may hold other pieces but not itself, and can't be deleted while it's used.

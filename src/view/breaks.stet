@@ -30,8 +30,8 @@ fn ruler_line(app: App) {
 fn problem_line(app: App) {
   placed = app.scene()
   problems = check.problems(placed)
-  first = problems.first_where(problem => app.selected == placed[problem.control()].owner)
-    else problems.first()
+  own = problems.first_where(each => each.controls().any(at => app.selected == placed[at].owner))
+  first = own else problems.first()
   shown = first else return ui.label("Nothing breaks at this size.", style: sound)
   more: Text = if problems.size > 1 { " (and {problems.size - 1} more)" } else { "" }
   ui.label("{wording.problem_text(app.design.value, placed, shown)}{more}", style: broken)
