@@ -134,6 +134,25 @@ test "a control moves just as far as asked" (
   expect bounds(axis, window)[moved] == (start + by, end + by)
 }
 
+test "a control grows just as far as asked, at one edge" (
+  steps: List<PinStep>,
+  grown: Few,
+  by: i8,
+  window: Window,
+) {
+  var axis = pinned(steps)
+  (start, end) = bounds(axis, window)[grown]
+  is_held_at_end = axis.spans[grown].start is none and axis.spans[grown].end is not none
+  if by < 0 and end - start + by < 1 {
+    expect axis.grow(grown, by, window) fails OutOfRange {}
+    return
+  }
+
+  axis.grow(grown, by, window)
+  expect bounds(axis, window)[grown]
+    == if is_held_at_end { (start - by, end) } else { (start, end + by) }
+}
+
 test "removing a control moves no other" (steps: List<PinStep>, removed: Few, window: Window) {
   var axis = pinned(steps), expected = bounds(axis, window)
   _ = expected.remove(removed)
