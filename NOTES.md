@@ -8,6 +8,21 @@
   the range. Other heights can be seen in the preview, but aren't in the report.
 - The spec gives no limits. Here a size, a place or a gap goes up to 9,999, since an export holds
   every cell of a window.
+- How large may a design be? Here there's no limit, and each edit of a screen tries every pair of its
+  controls at every width. With 500 buttons, a key takes 0.1 s for 170 widths and 5 s for 9,999.
+  Pieces that each use the next one twice take 10 s and gigabytes at 11 levels, if they all collide.
+  The alternatives are a limit on a screen's controls, or a ruler that catches up in the background.
+- If something else replaces or removes the file after my last change was saved, should quitting say
+  so? Here it's only noticed at the next change, so I can quit with no warning and lose what I drew.
+  The alternative is to print the design then, even if I removed the file on purpose.
+- Is an export still an export once I've written in it? Here it is, so the next one replaces my
+  remarks, unless they changed its first line. The alternative is a checksum in each export.
+- Should an export's pictures number their controls? Here they don't, so if two buttons on a screen
+  have one label, a reader can't tell which leads where.
+- Should a long label be shortened in messages? Here it isn't. So one as wide as the terminal fills
+  the line below the ruler, and one of some 800 columns hides the end of its row in the report.
+- May a file that's edited by hand pin a control to itself? Here it may, if that makes no loop,
+  though no key can. A loop through such a pin is worded as going by the control's width or height.
 
 ## Rules that must always hold
 1. **No loops.** A pin that would make a position depend on itself is refused, and I'm shown the
