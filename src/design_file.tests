@@ -4,8 +4,8 @@ import system { FakeDisk }
 import tasks
 import extra/tui
 import server/scenarios {
-  HostProcess, becomes_true, power_loss, read_file, run_command, set_disk_fault, start_command,
-  write_file,
+  HostProcess, becomes_true, power_loss, read_file, remove_file, run_command, set_disk_fault,
+  start_command, write_file,
 }
 import ./main
 
@@ -173,5 +173,50 @@ test "an export can't replace the design" with scenarios {
     expect becomes_true(1s, () => file_has("Home"))
     press(app, "x", "Not exported")
     expect file_has("pages")
+  })
+}
+
+// ## The end of a run
+// Returns a run that has added a button and saved it.
+fn run_with_saved_button() -> HostProcess {
+  app = open_design()
+  press(app, "bOK\r", "[ OK ]")
+  expect becomes_true(1s, () => file_has("OK"))
+  app
+}
+
+test "quitting writes the design again if its file was removed or emptied" with scenarios {
+  is_removed = each(true, false)
+  scenarios.run(main.main, autostart: false, () => {
+    app = run_with_saved_button()
+    if is_removed { remove_file("design.json") } else { write_file("design.json", "") }
+    app.type_text("q")
+    expect app.wait_for_exit(2s) == 0
+    press(open_design(), "", "[ OK ]")
+  })
+}
+
+test "quitting prints the design if something else has changed its file" with scenarios {
+  scenarios.run(main.main, autostart: false, () => {
+    app = run_with_saved_button()
+    write_file("design.json", "other")
+    app.type_text("q")
+    expect app.wait_for_exit(2s) == 1 and read_file("design.json") == "other"
+    expect app.terminal_output().contains(`"label": "OK"`)
+    expect app.terminal_output().contains("something else has changed the file")
+  })
+}
+
+const example: [u8] = embed "../examples/mail.json"
+
+test "a run that only looked doesn't bring back a file that was removed" with scenarios {
+  scenarios.run(main.main, autostart: false, () => {
+    write_file("design.json", example)
+    app = open_design()
+    press(app, "]", "61×14")
+    remove_file("design.json")
+    app.type_text("q")
+    expect app.wait_for_exit(2s) == 0 and read_file("design.json") is none
+    expect not app.terminal_output().contains(`"pages"`)
   })
 }
