@@ -7,6 +7,7 @@ import server/scenarios {
   HostProcess, becomes_true, power_loss, read_file, remove_file, run_command, set_disk_fault,
   start_command, write_file,
 }
+import ./app { App }
 import ./main
 
 fn screen(app: HostProcess) -> Text {
@@ -218,5 +219,91 @@ test "a run that only looked doesn't bring back a file that was removed" with sc
     app.type_text("q")
     expect app.wait_for_exit(2s) == 0 and read_file("design.json") is none
     expect not app.terminal_output().contains(`"pages"`)
+  })
+}
+
+// Something that the designer does, or that something else does to the file.
+type Event = add_button | undo | stretch | pause | replace_file(Replacement)
+type Events = List<Event> where it.size <= 8
+type Replacement = nothing | empty | notes | another_design
+
+table Ending | code: Int {
+  quit       | 0
+  ctrl_c     | 130
+  hangup     | 129
+  sigint     | 130
+  sigquit    | 131
+  sigterm    | 143
+}
+
+// Returns what the file now holds.
+fn replace_file(replacement: Replacement) -> Text? {
+  match replacement {
+    :nothing => remove_file("design.json")
+    :empty => write_file("design.json", "")
+    :notes => write_file("design.json", "other")
+    :another_design => write_file("design.json", example)
+  }
+
+  read_file("design.json")
+}
+
+// Returns the exit code.
+fn end_run(app: HostProcess, ending: Ending) -> Int? {
+  match ending {
+    :quit => app.type_text("q")
+    :ctrl_c => app.type_text("\x03")
+    :hangup => app.signal(:hup)
+    :sigint => app.signal(:int)
+    :sigquit => app.signal(:quit)
+    :sigterm => app.signal(:term)
+  }
+
+  app.wait_for_exit(6s)
+}
+
+// Returns what was written after the program left the full screen.
+fn printed(app: HostProcess) -> Text {
+  Text(app.terminal_output().cut_text("\x1b[?1049l").1 else panic("it's still on the screen"))
+}
+
+test "however a run ends, a changed design is in its file or printed, and no other is" (
+  is_new: Bool,
+  events: Events,
+  ending: Ending,
+) with scenarios {
+  scenarios.run(main.main, autostart: false, () => {
+    if not is_new { write_file("design.json", saved.encode(Design.new())) }
+    var left_by_others = read_file("design.json"), drawn = App.new(), has_changed = false
+    app = open_design()
+    for event in events {
+      match event {
+        :add_button => {
+          app.type_text("bOK\r")
+          drawn.add_control(:button, "OK")
+          has_changed = true
+        }
+        :undo => {
+          app.type_text("u")
+          _ = drawn.undo()
+        }
+        :stretch => app.type_text("]")
+        :pause => _ = tasks.sleep(1s)
+        :replace_file(replacement) => left_by_others = replace_file(replacement)
+      }
+
+      _ = tasks.sleep(10ms)  // A signal would overtake keys that hadn't been read.
+    }
+
+    code = end_run(app, ending)
+    text = saved.encode(drawn.design.value)
+    if has_changed and left_by_others is some(theirs) and not theirs.is_empty() {
+      expect read_file("design.json") == theirs and printed(app).replace("\r", "").starts_with(text)
+      expect printed(app).contains("something else has changed the file")
+      expect code == if ending is :quit | :ctrl_c { 1 } else { ending.code }
+    } else {
+      expect read_file("design.json") == if has_changed { some(text) } else { left_by_others }
+      expect printed(app) == "" and code == ending.code
+    }
   })
 }
