@@ -12,9 +12,6 @@
   controls at every width. With 500 buttons, a key takes 0.1 s for 170 widths and 5 s for 9,999.
   Pieces that each use the next one twice take 10 s and gigabytes at 11 levels, if they all collide.
   The alternatives are a limit on a screen's controls, or a ruler that catches up in the background.
-- If something else replaces or removes the file after my last change was saved, should quitting say
-  so? Here it's only noticed at the next change, so I can quit with no warning and lose what I drew.
-  The alternative is to print the design then, even if I removed the file on purpose.
 - Is an export still an export once I've written in it? Here it is, so the next one replaces my
   remarks, unless they changed its first line. The alternative is a checksum in each export.
 - Should an export's pictures number their controls? Here they don't, so if two buttons on a screen
@@ -23,6 +20,11 @@
   the line below the ruler, and one of some 800 columns hides the end of its row in the report.
 - May a file that's edited by hand pin a control to itself? Here it may, if that makes no loop,
   though no key can. A loop through such a pin is worded as going by the control's width or height.
+- Should opening a file that isn't there create it? Here it doesn't, until the first change, since a
+  run that never changed the design writes nothing. So a folder that can't be written is only
+  noticed then.
+- Where should a design that can't be saved go when the terminal has been closed? Here it's printed
+  as usual, and nobody sees it. The alternative is a second file beside the first.
 
 ## Rules that must always hold
 1. **No loops.** A pin that would make a position depend on itself is refused, and I'm shown the
@@ -33,7 +35,8 @@
    label is clipped or two controls collide, and no other.
 5. **Drawn once.** A shared piece is the same wherever I use it, and a change to it shows everywhere.
 6. **My work is kept.** A change that's refused changes nothing, and what I drew is there the next
-   time that I open the file.
+   time that I open the file. When a run that changed my design ends, the design is in its file, or
+   it has been printed and I've been told.
 
 ## Other rules
 - An edge is pinned to an edge or the middle of the window, or of another control on its page. A
@@ -61,7 +64,12 @@
   controls collide, the one that was added later is on top.
 - Undo goes back to the start of the run. The preview's size isn't saved or undone.
 - A change is saved within about a quarter of a second. If something else has changed the file, it's
-  not overwritten until `S` is pressed. A design that can't be saved at the end is printed.
+  not overwritten until `S` is pressed.
+- A run that has changed the design, even if it undid that, looks at the file when it ends by `q`,
+  Ctrl-C or a signal that it handles. If the file is missing or empty, the design is written again.
+  If something else has changed it, it's left alone. A design that can't be saved at the end is
+  printed, with the reason, and the exit code is 1, unless a signal ended the run.
+- A run that never changed the design doesn't write or print it, whatever became of the file.
 - A file that isn't a valid design is refused and left alone. An empty one starts a new design.
 - An export has every screen at the preview's size, with its links and its breaks. It replaces only
   an empty file or an earlier export, which it knows by the whole of its first line.

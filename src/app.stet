@@ -73,6 +73,9 @@ fn App.commit(edit self, take design: Design, page: Size, selected: Size?) {
   @show(after)
 }
 
+// Whether this run has ever changed the design, even if that has been undone.
+pub fn App.has_changed(self) -> Bool { not @done.is_empty() or not @undone.is_empty() }
+
 // Returns false if there's nothing to undo.
 pub fn App.undo(edit self) -> Bool {
   change = @done.pop() else return false

@@ -4,7 +4,7 @@ import ./design { Design }
 import ./saved
 
 pub type DesignFile {
-  // What the file is known to hold. It's none for a new file, and after a save that failed.
+  // What the file held when it was last seen. It's none for a new file, and after a failed save.
   design: Frozen<Design>?,
   // The contents that this run read or wrote. A save that failed may still have replaced the file,
   // so there can be several.
@@ -17,9 +17,13 @@ pub ChangedElsewhere is Shown {
   fn text(self) -> LogLine { "something else has changed the file" }
 }
 
+fn read_or_empty(path: Path) -> List<u8> {
+  io.read(path) catch io.Error { reason: :missing, .. } { List<u8>() }
+}
+
 // A file that's missing or empty starts a new design.
 pub fn load(path: Path) -> (DesignFile, Design) {
-  bytes = io.read(path) catch io.Error { reason: :missing, .. } { List<u8>() }
+  bytes = read_or_empty(path)
   if bytes.is_empty() {
     return (DesignFile { design: none, own_contents: [] }, Design.new())
   }
@@ -30,6 +34,8 @@ pub fn load(path: Path) -> (DesignFile, Design) {
 
 pub fn DesignFile.holds(self, design: Frozen<Design>) -> Bool { @design == some(design) }
 
+fn DesignFile.is_own(self, bytes: [u8]) -> Bool { @own_contents.any(own => own.value == bytes) }
+
 // It won't replace what something else wrote, such as another run, unless `overwrites` is true.
 pub fn DesignFile.save(edit self, path: Path, design: Frozen<Design>, overwrites: Bool = false) {
   contents = Frozen.of(saved.encode(design.value).into_bytes())
@@ -37,11 +43,18 @@ pub fn DesignFile.save(edit self, path: Path, design: Frozen<Design>, overwrites
   @own_contents.push_unique(contents)
   io.update(path, wait: 1s, had => {
     if had is some(bytes) and not bytes.is_empty() and not overwrites {
-      if not @own_contents.any(own => own.value == bytes) { fail ChangedElsewhere {} }
+      if not @is_own(bytes) { fail ChangedElsewhere {} }
     }
 
     copy contents.value
   })
 
   (@design, @own_contents) = (design, [contents])
+}
+
+// Looks at the file, which something else may have removed or replaced, and saves the design unless
+// it's still there. So an intact file needs no disk that can be written.
+pub fn DesignFile.ensure_saved(edit self, path: Path, design: Frozen<Design>) {
+  if @holds(design) and @is_own(read_or_empty(path)) { return }
+  @save(path, design)
 }

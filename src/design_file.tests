@@ -28,6 +28,8 @@ fn open_design() -> HostProcess {
   app
 }
 
+fn write_blank_design() { write_file("design.json", saved.encode(Design.new())) }
+
 fn file_has(text: Str) -> Bool {
   read_file("design.json") is some(saved) and saved.contains(text)
 }
@@ -88,8 +90,8 @@ test "whatever fails in a save, the file is a whole design, with all that was sa
 test "a save that failed is tried again, even while a dialog is open" with scenarios {
   fault = each(scenarios.DiskFault.full, scenarios.DiskFault.error)
   scenarios.run(main.main, autostart: false, () => {
+    write_blank_design()
     app = open_design()
-    expect becomes_true(1s, () => file_has("Home"))
     set_disk_fault(fault)
     press(app, "bOne\r", "Not saved")
     press(app, "bTwo\rb", "Label of the new button")
@@ -128,8 +130,8 @@ test "a file that can't be read isn't taken for a new design" with scenarios {
 
 test "two runs don't overwrite each other unless they're told to" with scenarios {
   scenarios.run(main.main, autostart: false, () => {
+    write_blank_design()
     first = open_design()
-    expect becomes_true(1s, () => file_has("Home"))
     second = open_design()
     press(first, "bOne\r", "[ One ]")
     press(second, "bTwo\r", "[ Two ]")
@@ -137,9 +139,14 @@ test "two runs don't overwrite each other unless they're told to" with scenarios
 
     expect file_has("One") != file_has("Two")
     (loser, lost) = if file_has("One") { (second, "Two") } else { (first, "One") }
+    (winner, won) = if file_has("One") { (first, "One") } else { (second, "Two") }
     press(loser, "", "something else has changed the file")
     loser.type_text("S")
     expect becomes_true(1s, () => file_has(lost) and not screen(loser).contains("Not saved"))
+
+    // The run whose work was overwritten prints it.
+    expect end_run(winner, :quit) == 1 and printed(winner).contains(won)
+    expect end_run(loser, :quit) == 0 and labels_in_file() == [Text(lost)]
   })
 }
 
@@ -170,8 +177,8 @@ test "x exports the screens, and replaces only an earlier export" with scenarios
 
 test "an export can't replace the design" with scenarios {
   scenarios.run(main.main, autostart: false, () => {
+    write_blank_design()
     app = start_command("design.json --export design.json", has_terminal: true)
-    expect becomes_true(1s, () => file_has("Home"))
     press(app, "x", "Not exported")
     expect file_has("pages")
   })
@@ -205,6 +212,17 @@ test "quitting prints the design if something else has changed its file" with sc
     expect app.wait_for_exit(2s) == 1 and read_file("design.json") == "other"
     expect app.terminal_output().contains(`"label": "OK"`)
     expect app.terminal_output().contains("something else has changed the file")
+  })
+}
+
+test "a full disk at the end matters only if the design has to be written again" with scenarios {
+  is_removed = each(true, false)
+  scenarios.run(main.main, autostart: false, () => {
+    app = run_with_saved_button()
+    if is_removed { remove_file("design.json") }
+    set_disk_fault(:full, optional: not is_removed)
+    expect end_run(app, :quit) == if is_removed { 1 } else { 0 }
+    expect printed(app).contains(`"label": "OK"`) == is_removed
   })
 }
 
@@ -273,8 +291,9 @@ test "however a run ends, a changed design is in its file or printed, and no oth
   ending: Ending,
 ) with scenarios {
   scenarios.run(main.main, autostart: false, () => {
-    if not is_new { write_file("design.json", saved.encode(Design.new())) }
-    var left_by_others = read_file("design.json"), drawn = App.new(), has_changed = false
+    if not is_new { write_blank_design() }
+    opened = read_file("design.json")
+    var left_by_others = copy opened, drawn = App.new(), has_changed = false
     app = open_design()
     for event in events {
       match event {
@@ -297,7 +316,10 @@ test "however a run ends, a changed design is in its file or printed, and no oth
 
     code = end_run(app, ending)
     text = saved.encode(drawn.design.value)
-    if has_changed and left_by_others is some(theirs) and not theirs.is_empty() {
+    if has_changed
+        and left_by_others is some(theirs)
+        and not theirs.is_empty()
+        and opened != theirs {
       expect read_file("design.json") == theirs and printed(app).replace("\r", "").starts_with(text)
       expect printed(app).contains("something else has changed the file")
       expect code == if ending is :quit | :ctrl_c { 1 } else { ending.code }

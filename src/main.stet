@@ -28,11 +28,9 @@ const screen_options = ui.Options { uses_mouse: false, uses_alt: false }
 
 type Session { state: State, file: DesignFile }
 
-fn Session.is_saved(self) -> Bool { @file.holds(@state.app.design) }
-
 // The work goes on after a save has failed, and the save is tried again.
 fn autosave(path: Path, edit session: Session) {
-  if session.is_saved() { return }
+  if not session.state.app.has_changed() or session.file.holds(session.state.app.design) { return }
   overwrites = not session.state.alarm.is_empty() and ui.is_pressed(:char('S'))
   if not overwrites and not ui.every("save", save_interval) { return }
 
@@ -52,8 +50,9 @@ fn export_screens(path: Path, edit state: State) {
   }
 }
 
-// Takes over the terminal, runs the view until it ends, and then puts the terminal back.
-fn run_on_screen(path: Path, export_path: Path, edit session: Session) -> ui.Ending {
+// Takes over the terminal, runs the view until it ends, and then puts the terminal back. Returns
+// the exit code.
+fn run_on_screen(path: Path, export_path: Path, edit session: Session) -> u8 {
   (ending, received) = terminal.full_screen(time_to_stop, screen => with ScreenIo = screen.io() {
     ui.run(
       edit session,
@@ -68,7 +67,10 @@ fn run_on_screen(path: Path, export_path: Path, edit session: Session) -> ui.End
 
   // If a signal stopped the program, it exits by that signal once main has returned.
   if received is some(signal) { Signals.exit_with_signal(signal) }
-  ending
+  match ending {
+    :quit => 0
+    :interrupted => 130  // as a shell reports Ctrl-C
+  }
 }
 
 fn main() -> u8 {
@@ -86,19 +88,16 @@ fn main() -> u8 {
   }
 
   var session = Session { state: State.new(App.new(design)), file }
-  ending = run_on_screen(path, export_path, edit session) catch e {
-    return io.report(1, "mockups: can't use the terminal: {e}")
+  exit_code = run_on_screen(path, export_path, edit session) catch e {
+    io.report(1, "mockups: can't use the terminal: {e}")
   }
 
-  if not session.is_saved() {
-    session.file.save(path, session.state.app.design) catch e {
+  if session.state.app.has_changed() {
+    session.file.ensure_saved(path, session.state.app.design) catch e {
       Console.print(saved.encode(session.state.app.design.value))
       return io.report(1, "mockups: can't save the design, so it's printed above: {e}")
     }
   }
 
-  match ending {
-    :quit => 0
-    :interrupted => 130  // as a shell reports Ctrl-C
-  }
+  exit_code
 }
