@@ -329,3 +329,29 @@ test "however a run ends, a changed design is in its file or printed, and no oth
     }
   })
 }
+
+// ## Remarks in an export
+test "an earlier run's export is replaced, until it's edited" with scenarios {
+  is_remark = each(true, false)
+  scenarios.run(main.main, autostart: false, () => {
+    write_file("design.json", example)
+    first = open_design()
+    press(first, "x", "Exported")
+    expect end_run(first, :quit) == 0
+    earlier = read_file("mockups.txt")
+
+    second = open_design()
+    press(second, "\t\x1b[Bx", "Exported")
+    later = read_file("mockups.txt") else panic("the export is gone")
+    expect earlier != later
+
+    edited = if is_remark { "{later}Make Send bigger\n" } else { later.replace(" Send ", " Sand ") }
+    write_file("mockups.txt", edited)
+    press(second, "x", "move or delete mockups.txt")
+    expect read_file("mockups.txt") == edited
+
+    remove_file("mockups.txt")
+    press(second, "x", "Exported")
+    expect read_file("mockups.txt") == later
+  })
+}
