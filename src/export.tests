@@ -93,3 +93,31 @@ test "an export replaces any earlier one, and no file with another first line" (
   expect save("notes.txt", design, window) fails NotAnExport {}
   expect io.read_text("notes.txt") == notes
 }
+
+// An edit replaces some bytes with others, at any place in any line, or after the last.
+test "an export replaces an earlier one just if it's as it was written" (
+  seed: u64,
+  column: u8,
+  removed: u8,
+  typed: List<u8>,
+) with Fs, Disk, FileInfo, FileControl = FakeDisk.new() {
+  (design, window) = (Design.new(), Extent { width: 9, height: 1 })
+  save("fresh.txt", design, window)
+  save("mockups.txt", model.design_from(seed), window)
+  earlier = io.read("mockups.txt")
+
+  var line_start = 0
+  for line in earlier.split('\n') {
+    at = line_start + column % (line.size + 1)
+    line_start += line.size + 1
+    edited = concat([earlier[..at], typed, earlier[min(at + removed, earlier.size)..]])
+    io.save("mockups.txt", edited)
+    if edited == earlier or edited.is_empty() {
+      save("mockups.txt", design, window)
+      expect io.read("mockups.txt") == io.read("fresh.txt")
+    } else {
+      expect save("mockups.txt", design, window) fails NotAnExport {}
+      expect io.read("mockups.txt") == edited
+    }
+  }
+}
