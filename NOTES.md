@@ -12,8 +12,6 @@
   controls at every width. With 500 buttons, a key takes 0.1 s for 170 widths and 5 s for 9,999.
   Pieces that each use the next one twice take 10 s and gigabytes at 11 levels, if they all collide.
   The alternatives are a limit on a screen's controls, or a ruler that catches up in the background.
-- Is an export still an export once I've written in it? Here it is, so the next one replaces my
-  remarks, unless they changed its first line. The alternative is a checksum in each export.
 - Should an export's pictures number their controls? Here they don't, so if two buttons on a screen
   have one label, a reader can't tell which leads where.
 - Should a long label be shortened in messages? Here it isn't. So one as wide as the terminal fills
@@ -37,6 +35,7 @@
 6. **My work is kept.** A change that's refused changes nothing, and what I drew is there the next
    time that I open the file. When a run that changed my design ends, the design is in its file, or
    it has been printed and I've been told.
+7. **My remarks are kept.** An export never destroys anything that I wrote.
 
 ## Other rules
 - An edge is pinned to an edge or the middle of the window, or of another control on its page. A
@@ -72,4 +71,5 @@
 - A run that never changed the design doesn't write or print it, whatever became of the file.
 - A file that isn't a valid design is refused and left alone. An empty one starts a new design.
 - An export has every screen at the preview's size, with its links and its breaks. It replaces only
-  an empty file or an earlier export, which it knows by the whole of its first line.
+  an empty file, or an export that's exactly as some run wrote it. Otherwise I'm told to move or
+  delete the file.

@@ -1,5 +1,7 @@
 // The screens as plain text, each with where its buttons lead and where it breaks.
+import codec
 import io
+import sha256
 import extra/tui { Frame, Style }
 import ./control
 import ./design { Design }
@@ -8,15 +10,13 @@ import ./paint
 import ./report
 import ./scene { Placed }
 
+// The file holds something other than an export as it was written.
 pub data NotAnExport {}
 
-pub NotAnExport is Shown {
-  fn text(self) -> LogLine { "the file is there already, and isn't an export" }
-}
-
-// It only replaces an earlier export, so it can't destroy the design or someone's notes.
+// It only replaces an earlier export that hasn't been edited, so it can't destroy the design or
+// anything that someone wrote.
 pub fn save(path: Path, design: Design, window: Extent) {
-  text = as_text(design, window)
+  text = with_checksum(as_text(design, window))
   io.update(path, wait: 1s, had => {
     if had is some(bytes) and not bytes.is_empty() and not is_export(bytes) { fail NotAnExport {} }
 
@@ -24,17 +24,21 @@ pub fn save(path: Path, design: Design, window: Extent) {
   })
 }
 
-fn heading(width: Int, height: Int) -> Text { "Screen mock-ups, {width} wide and {height} high" }
+// An export ends with a checksum of all that's above it, so any run can tell if it was edited.
+fn checksum_line(above: [u8]) -> Text { "Checksum: {codec.hex(sha256.sha256(above))}\n" }
 
-// The whole first line has to match, since notes may well begin with the same words.
+fn with_checksum(take text: Text) -> Text {
+  line = checksum_line(text)
+  text + line
+}
+
 fn is_export(bytes: [u8]) -> Bool {
-  line = bytes.cut('\n').0.trim_end()
-  [width, height] = line.words().filter_map(word => word.to_int()) else return false
-  line == heading(width, height).bytes
+  end = Size.of(bytes.size - checksum_line("").size) else return false
+  bytes[end..] == checksum_line(bytes[..end]).bytes
 }
 
 fn as_text(design: Design, window: Extent) -> Text {
-  var text = "{heading(window.width, window.height)}\n"
+  var text = "Screen mock-ups, {window.width} wide and {window.height} high\n"
   range = design.range
   for page in design.indexes_of(:screen) {
     placed = scene.of(design, page, window)

@@ -73,6 +73,29 @@ test "notes that begin with an export's first words are left alone"
   expect io.read_text("mockups.txt") == notes
 }
 
+test "an export gains one line, and one from before that line is left alone"
+    with Fs, Disk, FileInfo, FileControl = FakeDisk.new() {
+  (design, window) = (Design.new(), Extent { width: 2, height: 1 })
+  older = """
+    Screen mock-ups, 2 wide and 1 high
+
+    Home
+    ┌──┐
+    │  │
+    └──┘
+    Widths 30 to 78, at height 14: nothing breaks.
+
+    """
+  io.save("mockups.txt", older)
+  expect save("mockups.txt", design, window) fails NotAnExport {}
+  expect io.read_text("mockups.txt") == older
+
+  io.save("mockups.txt", "")
+  save("mockups.txt", design, window)
+  expect io.read_text("mockups.txt")
+    == "{older}Checksum: 2ca309daf04f7dede130e5aac5505343e722e3e6d543bcdb21243f11000f7317\n"
+}
+
 // Someone's own first line may agree with an export's up to any point, and even go on as it does.
 test "an export replaces any earlier one, and no file with another first line" (
   width: Length,
@@ -82,10 +105,10 @@ test "an export replaces any earlier one, and no file with another first line" (
   goes_on: Bool,
 ) with Fs, Disk, FileInfo, FileControl = FakeDisk.new() {
   (design, window) = (Design.new(), Extent { width: 9, height: 1 })
-  earlier = as_text(design, Extent { width, height })
+  earlier = with_checksum(as_text(design, Extent { width, height }))
   io.save("earlier.txt", earlier)
   save("earlier.txt", design, window)
-  expect io.read_text("earlier.txt") == as_text(design, window)
+  expect io.read_text("earlier.txt") == with_checksum(as_text(design, window))
 
   at = agreeing % (earlier.lines()[0].size + 1)
   notes = "{earlier[..at]}!{words}{if goes_on { earlier[at..] } else { "" }}"

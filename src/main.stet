@@ -46,7 +46,12 @@ fn autosave(path: Path, edit session: Session) {
 fn export_screens(path: Path, edit state: State) {
   state.notice = "Exported the screens to {path.display()}."
   export.save(path, state.app.design.value, state.app.preview) catch e {
-    state.notice = "Not exported to {path.display()}: {e}"
+    state.notice = match e {
+      // The advice comes first, since a long path would push it off the line.
+      export.NotAnExport(_) =>
+        "Not exported: move or delete {path.display()}, which was edited or isn't an export."
+      io.Error(reason) => "Not exported to {path.display()}: {reason}"
+    }
   }
 }
 
