@@ -1,8 +1,10 @@
 import system { FakeDisk }
 import ./app { App }
+import ./control { Label }
 import ./design { Range }
-import ./geometry { Length }
+import ./geometry { Length, Offset }
 import ./model
+import ./saved
 import ./sheet { Target }
 
 test "every screen is drawn, with its pieces, its links and its breaks" {
@@ -37,6 +39,51 @@ test "every screen is drawn, with its pieces, its links and its breaks" {
     - at 30–31, #2 “What are you looking for?” has its label clipped
 
     """
+}
+
+fn links_in(design: Design) -> List<Text> {
+  text = as_text(design, Extent { width: 60, height: 14 })
+  text.lines().filter(line => line.contains("leads to")).map(line => Text(line))
+}
+
+// Home gets a button labeled Edit at column 20 of each row, which leads to a new screen.
+fn edit_buttons(buttons: [(Offset, Label)]) -> Design {
+  var app = App.new()
+  for (row, screen) in buttons {
+    app.add_page(screen, :screen)
+    app.open_page(0)
+    app.add_control(:button, "Edit")
+    app.pin(:left, Target { control: none, line: :start }, 20)
+    app.pin(:top, Target { control: none, line: :start }, row)
+    app.link(screen)
+  }
+
+  app.design.value
+}
+
+test "a link gives its button's place, so two with one label can be told apart" {
+  expect links_in(edit_buttons([(3, "Address"), (1, "Card")])) == [
+    "“Edit” at column 20, row 1 leads to “Card”.",
+    "“Edit” at column 20, row 3 leads to “Address”.",
+  ]
+}
+
+test "links at one place keep their order, and a place may be outside the window" {
+  expect links_in(edit_buttons([(1, "Card"), (1, "Address"), (-2, "Name")])) == [
+    "“Edit” at column 20, row -2 leads to “Name”.",
+    "“Edit” at column 20, row 1 leads to “Card”.",
+    "“Edit” at column 20, row 1 leads to “Address”.",
+  ]
+}
+
+const example: [u8] = embed "../examples/mail.json"
+
+test "links go by row and then by column, even in a piece" {
+  expect links_in(saved.decode(example))[..3] == [
+    "“Inbox” at column 37, row 0 leads to “Inbox”.",
+    "“Settings” at column 47, row 0 leads to “Settings”.",
+    "“Compose” at column 48, row 2 leads to “Compose”.",
+  ]
 }
 
 type Width = Int where 1 <= it <= 60
