@@ -89,7 +89,7 @@ test "links go by row and then by column, even in a piece" {
 type Width = Int where 1 <= it <= 60
 type Height = Int where 1 <= it <= 12
 
-test "an export shows each screen as the model sees it, and names just its breaks" (
+test "an export shows each screen as the model sees it, and names just its links and breaks" (
   seed: u64,
   width: Width,
   height: Height,
@@ -103,12 +103,15 @@ test "an export shows each screen as the model sees it, and names just its break
     expect lines[0] == design.pages[page].name
     expect lines[2..height + 2] == model.picture(design, page, window)
 
+    links = model.links(design, page, window)
+    expect lines[height + 3..][..links.size] == links
+
+    below = lines[height + 3 + links.size..]
     breaks = model.breaks(design, page)
     Range { narrowest, widest, height: tried } = design.range
     verdict = if breaks.is_empty() { " nothing breaks." } else { "" }
-    expect lines[height + 3] == "Widths {narrowest} to {widest}, at height {tried}:{verdict}"
-    expect model.read_breaks(lines[height + 4..].map(line => Text(line.trim_prefix("- "))))
-      == breaks
+    expect below[0] == "Widths {narrowest} to {widest}, at height {tried}:{verdict}"
+    expect model.read_breaks(below[1..].map(line => Text(line.trim_prefix("- ")))) == breaks
   }
 }
 

@@ -66,6 +66,10 @@ fn random_sheet(edit rng: random.Rng, pieces: [Label]) -> Sheet {
     )
   }
 
+  for edit control in controls {
+    if control.kind is :button and rng.chance(0.8) { control.goes_to = outline[rng.below(2)].0 }
+  }
+
   Sheet.of(
     controls,
     random_axis(edit rng, controls.size, 12),
@@ -178,6 +182,24 @@ pub fn visible_buttons(design: Design, page: Size, window: Extent) -> Set<Size> 
   Set.of(on_top.filter(at => all[at].control.kind is :button).map(at => Size(at)))
 }
 
+// Returns an export's links, as someone would list them who went along each row in turn.
+pub fn links(design: Design, page: Size, window: Extent) -> List<Text> {
+  all = seen(design, page, window)
+  var said = List<Text>()
+  for row in Set.of(all.map(each => each.area.down.start)).keys().sorted() {
+    for column in Set.of(all.map(each => each.area.across.start)).keys().sorted() {
+      for each in all {
+        screen = each.control.goes_to else continue
+        if each.area.across.start == column and each.area.down.start == row {
+          said.push("“{each.control.label}” at column {column}, row {row} leads to “{screen}”.")
+        }
+      }
+    }
+  }
+
+  said
+}
+
 // ## What breaks
 fn cells(area: Rect) -> List<(Int, Int)> {
   var found = List<(Int, Int)>()
@@ -258,12 +280,13 @@ pub fn read_widths(text: Str) -> List<Int> {
 }
 
 test "the random designs have what the tests that use them are for" {
-  var deep = 0, sound = 0, broken = 0, split = 0
+  var deep = 0, sound = 0, broken = 0, split = 0, linked = 0
   for seed in 0..100 {
     design = design_from(u64(seed))
     for page in design.indexes_of(:screen) {
       all = seen(design, page, Extent { width: design.range.widest, height: design.range.height })
       if all.any(each => each.depth >= 2) { deep += 1 }
+      if all.count(each => each.depth > 0 and each.control.goes_to is not none) >= 2 { linked += 1 }
       found = breaks(design, page)
       if found.is_empty() and not all.is_empty() { sound += 1 }
       if found.any((said, _) => said.contains("collides") and said.contains(" in #")) {
@@ -274,5 +297,5 @@ test "the random designs have what the tests that use them are for" {
     }
   }
 
-  expect deep >= 20 and broken >= 20 and sound > 0 and split >= 20
+  expect deep >= 20 and broken >= 20 and sound > 0 and split >= 20 and linked >= 10
 }
