@@ -12,8 +12,6 @@
   controls at every width. With 500 buttons, a key takes 0.1 s for 170 widths and 5 s for 9,999.
   Pieces that each use the next one twice take 10 s and gigabytes at 11 levels, if they all collide.
   The alternatives are a limit on a screen's controls, or a ruler that catches up in the background.
-- Should an export's pictures number their controls? Here they don't, so if two buttons on a screen
-  have one label, a reader can't tell which leads where.
 - Should a long label be shortened in messages? Here it isn't. So one as wide as the terminal fills
   the line below the ruler, and one of some 800 columns hides the end of its row in the report.
 - May a file that's edited by hand pin a control to itself? Here it may, if that makes no loop,
@@ -73,3 +71,6 @@
 - An export has every screen at the preview's size, with its links and its breaks. It replaces only
   an empty file, or an export that's exactly as some run wrote it. Otherwise I'm told to move or
   delete the file.
+- A link in an export gives its button's top left corner in the picture, counted from 0 inside the
+  frame, even if the button is in a piece or outside the window. Links go by row and then by column,
+  and those at one place go in the order in which they're drawn.

@@ -9,6 +9,7 @@ import ./geometry { Extent }
 import ./paint
 import ./report
 import ./scene { Placed }
+import ./wording
 
 // The file holds something other than an export as it was written.
 pub data NotAnExport {}
@@ -43,9 +44,10 @@ fn as_text(design: Design, window: Extent) -> Text {
   for page in design.indexes_of(:screen) {
     placed = scene.of(design, page, window)
     text.add("\n{design.pages[page].name}\n{picture(placed, window)}")
-    for each in placed {
+    for each in placed.sorted_by(each => each.area.reading_order()) {
       if each.control.goes_to is some(screen) {
-        text.add("“{each.control.label}” leads to “{screen}”.\n")
+        place = wording.place_text(each.area)
+        text.add("“{each.control.label}” at {place} leads to “{screen}”.\n")
       }
     }
 

@@ -34,7 +34,7 @@ test "every screen is drawn, with its pieces, its links and its breaks" {
     │            [ 首页 ]│
     │  What are you…: _  │
     └────────────────────┘
-    “首页” leads to “Home”.
+    “首页” at column 12, row 0 leads to “Home”.
     Widths 30 to 78, at height 14:
     - at 30–31, #2 “What are you looking for?” has its label clipped
 

@@ -51,6 +51,9 @@ pub fn Rect.width(self) -> Int { @across.length() }
 
 pub fn Rect.height(self) -> Int { @down.length() }
 
+// A key that sorts top left corners by row, and then by column.
+pub fn Rect.reading_order(self) -> (Int, Int) { (@down.start, @across.start) }
+
 pub fn Rect.is_empty(self) -> Bool { @across.end <= @across.start or @down.end <= @down.start }
 
 pub fn Rect.overlaps(self, other: Rect) -> Bool {

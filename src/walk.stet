@@ -31,7 +31,7 @@ fn buttons(app: App) -> List<Size> {
   List
     .filled_by(placed.size, at => Size(at))
     .filter(at => placed[at].control.kind is :button and can_be_seen(placed, at, window))
-    .sorted_by(at => (placed[at].area.down.start, placed[at].area.across.start))
+    .sorted_by(at => placed[at].area.reading_order())
 }
 
 // Later controls are drawn over earlier ones, but a piece's blank space hides nothing.

@@ -2,7 +2,7 @@
 import ./axis { Edge, Line }
 import ./check { Problem }
 import ./design { Design }
-import ./geometry { Direction, Extent, Interval }
+import ./geometry { Direction, Extent, Interval, Rect }
 import ./scene { Placed }
 import ./sheet { Border, Loop, Sheet, Target }
 
@@ -11,13 +11,14 @@ pub fn control_name(sheet: Sheet, index: Size) -> Text {
   "#{index + 1} “{sheet.controls[index].label}”"
 }
 
+pub fn place_text(area: Rect) -> Text { "column {area.across.start}, row {area.down.start}" }
+
 pub fn control_summary(sheet: Sheet, index: Size, window: Extent) -> Text {
   area = sheet.arrange(window)[index]
   size = "{max(area.width(), 0)}×{max(area.height(), 0)}"
-  place = "column {area.across.start}, row {area.down.start}"
   control = sheet.controls[index]
   link: Text = if control.goes_to is some(screen) { ", leads to “{screen}”" } else { "" }
-  "{control_name(sheet, index)}, a {control.kind.name}, {size} at {place}{link}"
+  "{control_name(sheet, index)}, a {control.kind.name}, {size} at {place_text(area)}{link}"
 }
 
 pub fn pin_summary(sheet: Sheet, index: Size, border: Border) -> Text {
