@@ -86,6 +86,18 @@ test "links go by row and then by column, even in a piece" {
   ]
 }
 
+test "an export names a control by the whole of a long label" {
+  label: Label = "By continuing you agree to our terms of service and confirm that you have read"
+    + " our privacy policy"
+  var app = App.new()
+  app.add_control(:text, label)
+  app.add_control(:button, label)
+  app.link("Home")
+  text = as_text(app.design.value, app.preview)
+  expect text.contains("\n- at 30–78, #1 “{label}” sticks out of the window\n")
+  expect text.contains("\n“{label}” at column 1, row 1 leads to “Home”.\n")
+}
+
 type Width = Int where 1 <= it <= 60
 type Height = Int where 1 <= it <= 12
 

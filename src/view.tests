@@ -577,3 +577,28 @@ test "a break with hundreds of separate widths can be read to its end" {
   expect model.read_breaks(run.read_report().get("Halves") else []) == model.breaks(drawn, 0)
   expect run.press("\r").contains(" 599×2 ")
 }
+
+// ## Long labels
+const sentence =
+  "By continuing you agree to our terms of service and confirm that you have read our"
+    + " privacy policy"
+
+test "a sentence as a label leaves room for what's wrong, and for its size and place" {
+  var run = Run()
+  lines = run.press("t{sentence}\r").lines().map(line => Text(line))
+  expect lines[19] == "#1 “By continuing you agree…” sticks out of the window"
+  expect lines[20] == "#1 “By continuing you agree…”, a text, 97×1 at column 1, row 0"
+  expect lines[2] == "│ {sentence[..59]}│"
+  expect saved.encode(run.state.app.design.value).contains(sentence)
+  expect run.press("e").contains("privacy policy") and run.state.typed == sentence
+}
+
+test "a label is cut only if it's wider than 24 columns, and between characters" {
+  (label, named) = each(
+    ("a".repeat(24), "a".repeat(24)),
+    ("a".repeat(25), "a".repeat(23) + "…"),
+    ("日".repeat(12), "日".repeat(12)),
+    ("日".repeat(13), "日".repeat(11) + "…"),
+  )
+  expect screen_after("t{label}\r").contains("#1 “{named}”, a text")
+}
