@@ -19,13 +19,13 @@ const outline: List<(Label, Role)> = [
   ("Logo", :piece),
 ]
 
-const labels: List<Label> = ["Go", "Search", "名前"]
+const short_labels: List<Label> = ["Go", "Search", "名前"]
 
-pub fn design_from(seed: u64) -> Design {
+pub fn design_from(seed: u64, labels: [Label] = short_labels) -> Design {
   var rng = random.new(seed), pages: List<Page> = [halves()]
   for at, (name, role) in outline {
     pieces = outline[max(at + 1, 2)..].map(((piece, _)) => copy piece)
-    pages.push(Page { name, role, sheet: Frozen.of(random_sheet(edit rng, pieces)) })
+    pages.push(Page { name, role, sheet: Frozen.of(random_sheet(edit rng, pieces, labels)) })
   }
 
   rng.shuffle(edit pages)
@@ -51,7 +51,7 @@ pub fn halves() -> Page {
   Page { name: "Halves", sheet: Frozen.of(Sheet.of(controls, across, down)) }
 }
 
-fn random_sheet(edit rng: random.Rng, pieces: [Label]) -> Sheet {
+fn random_sheet(edit rng: random.Rng, pieces: [Label], labels: [Label]) -> Sheet {
   var controls = List<Control>()
   for _ in 0..rng.below(5) {
     controls.push(
@@ -97,6 +97,24 @@ fn random_axis(edit rng: random.Rng, count: Size, scale: Int) -> Axis {
   }
 
   axis
+}
+
+// ## Long labels
+// Characters as a person sees them, each with its columns.
+const characters: List<(Text, Int)> = [("a", 1), ("e\u{301}", 1), ("日", 2), ("👩\u{200d}🚀", 2)]
+
+// Returns a label that's mostly too long, and what a message should call it.
+pub fn long_label(seed: u64) -> (Label, Text) {
+  var rng = random.new(seed), label = "", fitting = "", width = 0
+  wanted = rng.between(23, 32)
+  while width < wanted {
+    (character, columns) = characters[rng.below(characters.size)]
+    label += character
+    width += columns
+    if width <= 23 { fitting += character }
+  }
+
+  (label, if width > 24 { "{fitting}…" } else { label })
 }
 
 // ## What's seen

@@ -26,3 +26,15 @@ test "an entry leads to its control, at the widest width that it names" (seed: u
     }
   }
 }
+
+test "shortening a label changes nothing else in the report" (seed: u64) {
+  (label, named) = model.long_label(seed)
+  design = model.design_from(seed, [label])
+  entries = of_design(design)
+  for page in design.indexes_of(:screen) {
+    lines = entries.filter(entry => entry.page == page).map(entry => entry.text())
+    expected =
+      model.breaks(design, page).map((said, widths) => (said.replace(label, named), copy widths))
+    expect model.read_breaks(lines) == Map.of_pairs(expected)
+  }
+}
