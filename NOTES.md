@@ -12,8 +12,6 @@
   controls at every width. With 500 buttons, a key takes 0.1 s for 170 widths and 5 s for 9,999.
   Pieces that each use the next one twice take 10 s and gigabytes at 11 levels, if they all collide.
   The alternatives are a limit on a screen's controls, or a ruler that catches up in the background.
-- Should a long label be shortened in messages? Here it isn't. So one as wide as the terminal fills
-  the line below the ruler, and one of some 800 columns hides the end of its row in the report.
 - May a file that's edited by hand pin a control to itself? Here it may, if that makes no loop,
   though no key can. A loop through such a pin is worded as going by the control's width or height.
 - Should opening a file that isn't there create it? Here it doesn't, until the first change, since a
@@ -34,6 +32,8 @@
    time that I open the file. When a run that changed my design ends, the design is in its file, or
    it has been printed and I've been told.
 7. **My remarks are kept.** An export never destroys anything that I wrote.
+8. **Shortening is only for show.** Shortening a label in a message never changes my design, or
+   which breaks are found.
 
 ## Other rules
 - An edge is pinned to an edge or the middle of the window, or of another control on its page. A
@@ -52,6 +52,10 @@
 - If the range is too long for the ruler, a mark stands for several widths, and is × if any breaks.
 - The line below the ruler names one break at the preview's size: the selected control's, if it
   has one.
+- Where a message, the report or a dialog on the screen names a control, a label wider than 24
+  columns is cut to the whole characters that fit in 23, and "…". That goes for a use of a piece,
+  but not for a name that stands for a page. The preview, the box for editing a label, the saved
+  file and the export aren't shortened.
 - A label that the window's edge cuts off is reported as its control sticking out.
 - Inside a shared piece, "window" means the area of each use. A new use is pinned to both sides of
   the window. A piece may hold other pieces but not itself, and can't be deleted while it's used.

@@ -51,7 +51,7 @@ fn as_text(design: Design, window: Extent) -> Text {
       }
     }
 
-    entries = report.of_page(design, page)
+    entries = report.of_page(design, page, :whole)
     text.add("Widths {range.narrowest} to {range.widest}, at height {range.height}:")
     text.add(if entries.is_empty() { " nothing breaks.\n" } else { "\n" })
     for entry in entries { text.add("- {entry.text()}\n") }

@@ -3,7 +3,7 @@ import ./check { Problem, covers, is_present, is_tidy }
 import ./design { Design }
 import ./geometry { Extent, Interval, Length }
 import ./scene
-import ./wording
+import ./wording { Labels }
 
 pub data Entry {
   page: Size,
@@ -30,8 +30,8 @@ spec fn is_well_formed(entry: Entry) -> Bool {
 }
 
 // The problem that shows first as the window shrinks comes first.
-pub fn of_page(design: Design, page: Size) -> List<Entry> {
-  // **No missed break, and no false alarm.**
+pub fn of_page(design: Design, page: Size, labels: Labels = :shortened) -> List<Entry> {
+  // **No missed break, and no false alarm,** whether or not labels are shortened.
   claim every problem: Problem {
     every width: Length {
       names(result, page, problem, width)
@@ -51,7 +51,7 @@ pub fn of_page(design: Design, page: Size) -> List<Entry> {
     page,
     problem,
     widths: runs,
-    description: wording.problem_text(design, placed, problem),
+    description: wording.problem_text(design, placed, problem, labels),
     width: runs[runs.size - 1].end - 1,
     control: placed[problem.control()].owner,
   })

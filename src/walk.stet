@@ -3,6 +3,7 @@ import ./app { App }
 import ./control { Label }
 import ./geometry { Rect }
 import ./scene { Placed }
+import ./wording
 
 pub type Walk {
   // The screens that led here, each with the button that was pressed on it.
@@ -14,7 +15,7 @@ pub type Walk {
 pub data LeadsNowhere { label: Label }
 
 pub LeadsNowhere is Shown {
-  fn text(self) -> Text { "“{@label}” doesn't lead anywhere yet." }
+  fn text(self) -> Text { "{wording.quoted(@label)} doesn't lead anywhere yet." }
 }
 
 // Starts at the open screen, or at the first one if a piece is open.

@@ -1,14 +1,28 @@
 // How controls, pins, loops and problems are put into words.
+import extra/tui
 import ./axis { Edge, Line }
 import ./check { Problem }
+import ./control { Label }
 import ./design { Design }
 import ./geometry { Direction, Extent, Interval, Rect }
 import ./scene { Placed }
 import ./sheet { Border, Loop, Sheet, Target }
 
+// On the screen, a long label is shortened to leave room for what's said of it. An export has room.
+pub type Labels = shortened | whole
+
+const max_label_columns = 24
+
+pub fn quoted(label: Label, labels: Labels = :shortened) -> Text {
+  match labels {
+    :shortened => "“{tui.truncate(label, max_label_columns)}”"
+    :whole => "“{label}”"
+  }
+}
+
 // Two controls may have the same label, so the name has a number too.
-pub fn control_name(sheet: Sheet, index: Size) -> Text {
-  "#{index + 1} “{sheet.controls[index].label}”"
+pub fn control_name(sheet: Sheet, index: Size, labels: Labels = :shortened) -> Text {
+  "#{index + 1} {quoted(sheet.controls[index].label, labels)}"
 }
 
 pub fn place_text(area: Rect) -> Text { "column {area.across.start}, row {area.down.start}" }
@@ -61,12 +75,17 @@ fn edge_name(sheet: Sheet, direction: Direction, edge: Edge) -> Text {
 }
 
 // `placed` is the scene that has the problem, at any size.
-pub fn problem_text(design: Design, placed: [Placed], problem: Problem) -> Text {
+pub fn problem_text(
+  design: Design,
+  placed: [Placed],
+  problem: Problem,
+  labels: Labels = :shortened,
+) -> Text {
   first = problem.control()
-  name = placed_name(design, placed, first)
+  name = placed_name(design, placed, first, labels)
   match problem {
     :clipped(_) => "{name} has its label clipped"
-    :collision(_, other) => "{name} collides with {placed_name(design, placed, other)}"
+    :collision(_, other) => "{name} collides with {placed_name(design, placed, other, labels)}"
     :squeezed(_) => "{name} is squeezed to nothing"
     :sticks_out(_) =>
       "{name} sticks out of {if placed[first].holder is none { "the window" } else { "its piece" }}"
@@ -74,11 +93,11 @@ pub fn problem_text(design: Design, placed: [Placed], problem: Problem) -> Text 
 }
 
 // Names every piece that the control is in, since one piece may be used twice inside another.
-fn placed_name(design: Design, placed: [Placed], at: Size) -> Text {
+fn placed_name(design: Design, placed: [Placed], at: Size, labels: Labels) -> Text {
   each = placed[at]
-  name = control_name(design.pages[each.page].sheet, each.index)
+  name = control_name(design.pages[each.page].sheet, each.index, labels)
   holder = each.holder else return name
-  "{name} in {placed_name(design, placed, holder)}"
+  "{name} in {placed_name(design, placed, holder, labels)}"
 }
 
 // Returns text such as "30–41, 50".

@@ -41,11 +41,12 @@ fn walk_summary(app: App, walk: Walk) {
     ui.label("Walking: {walk.route(app).last_items(5).join(" → ")}", style: Style { bold: true })
     at = walk.focus(app) else return ui.label("There's no button to press.", style: muted)
     button = app.scene()[at].control
+    name = wording.quoted(button.label)
     ui.label(
       if button.goes_to is some(screen) {
-        "“{button.label}” leads to “{screen}”."
+        "{name} leads to “{screen}”."
       } else {
-        "“{button.label}” leads nowhere."
+        "{name} leads nowhere."
       }
     )
   })
