@@ -649,3 +649,28 @@ test "wherever the screen names a control, a long label is cut, and the design k
     )
   }
 }
+
+// ## Reading a loop
+// Returns a run in which each button hangs on the one before, and the first was refused a pin to
+// the last.
+fn run_with_loop(count: Size, label: Label, size: (Int, Int) = (80, 24)) -> Run {
+  var app = App.new()
+  for index in 0..count {
+    app.add_control(:button, label)
+    if index > 0 { app.pin(:left, Target { control: index - 1, line: :end }, 1) }
+  }
+
+  var run = run_of(app.design.value, 0, size)
+  _ = run.press("\tp{left}{shift_tab}1\r")
+  run
+}
+
+const scroll_keys = "↑↓ PgUp PgDn scroll  Esc close"
+
+test "the arrows reach both ends of a long loop, with the keys in view all the way" {
+  var run = run_with_loop(30, "A")
+  first = run.press("")
+  for _ in 0..60 { expect run.press(down).contains(scroll_keys) }
+  expect run.press("").contains("└─ depends, by its width, on left of #1 “A”")
+  expect run.press(up.repeat(60)) == first and first.contains(scroll_keys)
+}
