@@ -674,3 +674,32 @@ test "the arrows reach both ends of a long loop, with the keys in view all the w
   expect run.press("").contains("└─ depends, by its width, on left of #1 “A”")
   expect run.press(up.repeat(60)) == first and first.contains(scroll_keys)
 }
+
+type LoopSize = Int where 2 <= it <= 12
+type Rows = Int where 4 <= it <= 30
+
+// Four rows leave one for the message, between the border and the keys.
+test "on any terminal, every line of a loop or of the help can be reached, with the keys in view" (
+  count: LoopSize?,
+  rows: Rows,
+  by_page: Bool,
+) {
+  var run = Run((80, rows)), tall = Run((80, 99))
+  if count is some(buttons) {
+    (run, tall) =
+      (run_with_loop(buttons, sentence, (80, rows)), run_with_loop(buttons, sentence, (80, 99)))
+  }
+
+  opening = if count is none { "?" } else { "" }
+  whole = dialog_lines(tall.press(opening))
+  var shown = dialog_lines(run.press(opening)), read = Set.of(shown)
+  if whole.size + 2 <= rows { expect shown == whole }
+  for _ in whole {
+    expect shown.last() == if whole.size + 2 <= rows { "Esc close" } else { scroll_keys }
+    shown = dialog_lines(run.press(if by_page { page_down } else { down }))
+    read.extend(shown)
+  }
+
+  expect whole[..whole.size - 1].all(line => read.has(line))
+  expect dialog_lines(run.press(if by_page { "\r" } else { "\x1b" })).is_empty()
+}
