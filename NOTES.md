@@ -42,6 +42,8 @@
   gap may be negative. If none is typed, the edge stays where it is in the preview.
 - Two controls may be pinned to each other, so long as no edge depends on itself.
 - Freeing an edge makes it follow the opposite one. If that would make a loop, it's refused too.
+- A refused loop or the list of keys that's taller than the terminal scrolls with ↑, ↓, Page Up and
+  Page Down. A line that says how to scroll and close stays in view.
 - Moving or resizing a pinned control changes its gaps. One that's pinned only at its right or
   bottom grows away from that pin.
 - When a control is deleted, edges that were pinned to it are pinned to the same side of the window,

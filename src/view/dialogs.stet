@@ -52,14 +52,20 @@ fn show_dialog(edit state: State, dialog: Dialog) {
   }
 }
 
+const dialog_width = 72
+
 // Draws a dialog that Esc closes. `keys` says how to answer it.
 fn dialog_box(edit state: State, title: Str, keys: Str, children: fn(edit State)) {
-  ui.dialog(title, title, width: :fixed(72), () => {
+  ui.dialog(title, title, width: :fixed(dialog_width), () => {
     children(edit state)
-    if not state.notice.is_empty() { ui.text(state.notice, style: warning) }
-    ui.label("{keys}  Esc close".trim(), style: muted)
-    if ui.is_pressed(:escape) { state.dialog = none }
+    dialog_foot(edit state, keys)
   })
+}
+
+fn dialog_foot(edit state: State, keys: Str) {
+  if not state.notice.is_empty() { ui.text(state.notice, style: warning) }
+  ui.label("{keys}  Esc close".trim(), style: muted)
+  if ui.is_pressed(:escape) { state.dialog = none }
 }
 
 // Returns true when Enter is pressed. The answer is in `state.typed`.
@@ -91,12 +97,26 @@ fn choose(edit state: State, title: Str, rows: [Text]) -> Size? {
   chosen
 }
 
-// Draws a dialog that only has something to say.
+// Draws a dialog that only has something to say. If that's too tall, it scrolls above the keys.
 fn tell(edit state: State, title: Str, children: fn()) {
-  dialog_box(edit state, title, "", (edit inner) => {
-    children()
-    if ui.is_pressed(:enter) { inner.dialog = none }
+  ui.dialog(title, title, width: :fixed(dialog_width), () => {
+    is_cut_off = scroll_area(children)
+    dialog_foot(edit state, if is_cut_off { "↑↓ PgUp PgDn scroll" } else { "" })
+    if ui.is_pressed(:enter) { state.dialog = none }
   })
+}
+
+// Returns true if the children need more rows than there's room for.
+fn scroll_area(children: fn()) -> Bool {
+  var is_cut_off = false
+  ui.with_size(height: :fit, (_, room) => ui.scroll("message", height: :fit, () => {
+    ui.with_size(height: :fit, (_, needed) => {
+      is_cut_off = needed > room
+      children()
+    })
+  }))
+
+  is_cut_off
 }
 
 fn piece_dialog(edit state: State) {
