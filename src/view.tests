@@ -703,3 +703,21 @@ test "on any terminal, every line of a loop or of the help can be reached, with 
   expect whole[..whole.size - 1].all(line => read.has(line))
   expect dialog_lines(run.press(if by_page { "\r" } else { "\x1b" })).is_empty()
 }
+
+// Returns what each step of a refused loop goes by.
+fn reasons_in(screen: Str) -> List<Text> {
+  dialog_lines(screen).filter_map(line => some(Text((try line.cut_text("by ").1).cut(',').0)))
+}
+
+test "a step through a control's pin to itself goes by a pin" {
+  var app = App.new()
+  app.add_control(:button, "A")
+  app.pin(:left, Target { control: none, line: :start }, 1)
+  app.pin(:right, Target { control: 0, line: :start }, -5)  // Only a file can ask for this.
+  app.add_control(:button, "B")
+  app.pin(:left, Target { control: 0, line: :end }, 1)
+
+  var run = run_of(saved.decode(saved.encode(app.design.value)), 0)
+  expect reasons_in(run.press("\t{pin(left, 3, "1")}")) == ["a pin", "its width", "a pin", "a pin"]
+  expect reasons_in(run.press("\x1bo{left}")) == ["its width", "a pin"]
+}
