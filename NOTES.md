@@ -12,8 +12,6 @@
   controls at every width. With 500 buttons, a key takes 0.1 s for 170 widths and 5 s for 9,999.
   Pieces that each use the next one twice take 10 s and gigabytes at 11 levels, if they all collide.
   The alternatives are a limit on a screen's controls, or a ruler that catches up in the background.
-- May a file that's edited by hand pin a control to itself? Here it may, if that makes no loop,
-  though no key can. A loop through such a pin is worded as going by the control's width or height.
 - Should opening a file that isn't there create it? Here it doesn't, until the first change, since a
   run that never changed the design writes nothing. So a folder that can't be written is only
   noticed then.
@@ -41,6 +39,8 @@
 - A positive gap puts a left or top edge after its target, and a right or bottom edge before it. A
   gap may be negative. If none is typed, the edge stays where it is in the preview.
 - Two controls may be pinned to each other, so long as no edge depends on itself.
+- A file may pin a control to itself if that makes no loop, though no key can. A loop's step through
+  such a pin goes "by a pin".
 - Freeing an edge makes it follow the opposite one. If that would make a loop, it's refused too.
 - A refused loop or the list of keys that's taller than the terminal scrolls with ↑, ↓, Page Up and
   Page Down. A line that says how to scroll and close stays in view.

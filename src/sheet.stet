@@ -18,7 +18,8 @@ pub table Border | direction: Direction | side: Side {
 pub data Target { control: Size?, line: Line }
 
 // A change was refused because of this loop. It begins with the edge that was being changed.
-pub data Loop { direction: Direction, edges: List<Edge> }
+// `pin` is what that edge would have had, and is none if it was being freed.
+pub data Loop { direction: Direction, edges: List<Edge>, pin: Pin? }
 
 pub Loop is Shown {
   fn text(self) -> Text { "That would make a position depend on itself." }
@@ -200,6 +201,7 @@ pub spec fn Sheet.would_make(self, index: Size, border: Border, pin: Pin?, found
   found.direction == border.direction
     and is_loop(with_pin(@along(border.direction).spans, edge, pin), found.edges)
     and found.edges[0] == edge
+    and found.pin == pin
 }
 
 // Whether this has the controls and the pins of `before`, but for the pin of one edge.
@@ -227,7 +229,7 @@ pub fn Sheet.pin(edit self, index: Size, border: Border, pin: Pin) {
 
   edge = Edge { control: index, side: border.side }
   edit changed = if border.direction is :across { @across } else { @down }
-  changed.pin(edge, pin) catch found { fail loop_from(edge, border.direction, found) }
+  changed.pin(edge, pin) catch found { fail loop_from(edge, pin, border.direction, found) }
 }
 
 pub fn Sheet.unpin(edit self, index: Size, border: Border, window: Extent) {
@@ -238,18 +240,18 @@ pub fn Sheet.unpin(edit self, index: Size, border: Border, window: Extent) {
   edge = Edge { control: index, side: border.side }
   edit changed = if border.direction is :across { @across } else { @down }
   changed.unpin(edge, window.along(border.direction)) catch PinLoop(found) {
-    fail loop_from(edge, border.direction, found)
+    fail loop_from(edge, none, border.direction, found)
   }
 }
 
 // Returns the same loop, beginning with this edge.
-fn loop_from(edge: Edge, direction: Direction, found: PinLoop) -> Loop {
+fn loop_from(edge: Edge, pin: Pin?, direction: Direction, found: PinLoop) -> Loop {
   proved require found.edges.has(edge)
-  claim result.direction == direction and result.edges.first() == some(edge)
+  claim result.direction == direction and result.edges.first() == some(edge) and result.pin == pin
   claim every spans: List<Span> {
     if is_loop(spans, found.edges) { is_loop(spans, result.edges) }
   }
 
   at = found.edges.find(edge) else panic("there was no loop before this edge changed")
-  Loop { direction, edges: found.edges[at..] + found.edges[..at] }
+  Loop { direction, edges: found.edges[at..] + found.edges[..at], pin }
 }

@@ -56,12 +56,14 @@ pub fn target_name(sheet: Sheet, direction: Direction, target: Target) -> Text {
 
 // Draws a loop, with a line for each step and an arrow from the last back to the first.
 pub fn loop_lines(sheet: Sheet, found: Loop) -> List<Text> {
+  spans = sheet.along(found.direction).spans
   var lines: List<Text> = ["┌▶ {edge_name(sheet, found.direction, found.edges[0])}"]
   for step, edge in found.edges {
     is_last = step == found.edges.size - 1
     next = found.edges[if is_last { 0 } else { step + 1 }]
     length = if found.direction is :across { "width" } else { "height" }
-    reason: Text = if next.control == edge.control { "its {length}" } else { "a pin" }
+    pin = if step == 0 { found.pin } else { spans[edge.control].pin(edge.side) }
+    reason: Text = if pin is none { "its {length}" } else { "a pin" }
     margin = if is_last { "└─" } else { "│ " }
     lines.push("{margin} depends, by {reason}, on {edge_name(sheet, found.direction, next)}")
   }
