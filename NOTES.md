@@ -1,17 +1,6 @@
 # Notes
 
 ## Open questions
-- What is a size? Here it's counted in character cells, since the screens are exported as text.
-- When does a size "fit"? Here, when no control is squeezed to nothing or sticks out of its window.
-  The report lists those two as well as clipped labels and collisions.
-- The spec gives a range only for widths. Here they're all tried at one height, which is set with
-  the range. Other heights can be seen in the preview, but aren't in the report.
-- The spec gives no limits. Here a size, a place or a gap goes up to 9,999, since an export holds
-  every cell of a window.
-- How large may a design be? Here there's no limit, and each edit of a screen tries every pair of its
-  controls at every width. With 500 buttons, a key takes 0.1 s for 170 widths and 5 s for 9,999.
-  Pieces that each use the next one twice take 10 s and gigabytes at 11 levels, if they all collide.
-  The alternatives are a limit on a screen's controls, or a ruler that catches up in the background.
 - Should opening a file that isn't there create it? Here it doesn't, until the first change, since a
   run that never changed the design writes nothing. So a folder that can't be written is only
   noticed then.
@@ -34,6 +23,12 @@
    which breaks are found.
 
 ## Other rules
+- A size is counted in character cells. A size, a place or a gap goes up to 9,999. There's no limit
+  on the number of controls or pages.
+- A size "fits" when no control is squeezed to nothing or sticks out of its window. The report lists
+  those two as well as clipped labels and collisions.
+- The range's widths are all tried at one height, which is set with the range. Other heights can be
+  seen in the preview, but aren't in the report.
 - An edge is pinned to an edge or the middle of the window, or of another control on its page. A
   middle that falls inside a cell rounds to the left or up.
 - A positive gap puts a left or top edge after its target, and a right or bottom edge before it. A
