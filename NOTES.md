@@ -1,26 +1,29 @@
 # Notes
 
 ## Open questions
-- Should opening a file that isn't there create it? Here it doesn't, until the first change, since a
-  run that never changed the design writes nothing. So a folder that can't be written is only
-  noticed then.
-- Where should a design that can't be saved go when the terminal has been closed? Here it's printed
-  as usual, and nobody sees it. The alternative is a second file beside the first.
+- Does a use of a piece that's squeezed to no height, but is still wide, take the narrowest layout?
+  Here it does, since the report calls that "squeezed to nothing" too.
+- Does a hidden control still take up room when something is added? Here it does, since it keeps its
+  place: a new control isn't dropped on it, and a new use of its piece is tall enough for it.
 
 ## Rules that must always hold
-1. **No loops.** A pin that would make a position depend on itself is refused, and I'm shown the
-   loop. No other pin is refused as a loop.
-2. **Exact gaps.** Every gap that I pinned is exact at every size that fits.
+1. **No loops.** A pin that would make a position depend on itself in its layout is refused, and I'm
+   shown the loop. No other pin is refused as a loop.
+2. **Exact gaps.** In every layout, every gap that I pinned is exact at every size that fits.
 3. **Looking changes nothing.** Shrinking the preview and stretching it back never changes my design.
 4. **No missed break, and no false alarm.** The report names every width in my range at which a
-   label is clipped or two controls collide, and no other.
+   label is clipped or two controls collide, in that width's own layouts, and no other.
 5. **Drawn once.** A shared piece is the same wherever I use it, and a change to it shows everywhere.
 6. **My work is kept.** A change that's refused changes nothing, and what I drew is there the next
    time that I open the file. When a run that changed my design ends, the design is in its file, or
-   it has been printed and I've been told.
+   it has been printed and written to a rescue file, and I've been told which, or that it couldn't
+   be written.
 7. **My remarks are kept.** An export never destroys anything that I wrote.
 8. **Shortening is only for show.** Shortening a label in a message never changes my design, or
    which breaks are found.
+9. **One layout for each width.** Every width has exactly one layout of each page. Moving, sizing,
+   pinning, freeing or hiding in one never changes another.
+10. **Splitting changes nothing.** Splitting alone changes no picture and no break, at any size.
 
 ## Other rules
 - A size is counted in character cells. A size, a place or a gap goes up to 9,999. There's no limit
@@ -42,7 +45,27 @@
 - Moving or resizing a pinned control changes its gaps. One that's pinned only at its right or
   bottom grows away from that pin.
 - When a control is deleted, edges that were pinned to it are pinned to the same side of the window,
-  where they are in the preview. Later controls' numbers go down by one.
+  where they are in the preview. Later controls' numbers go down by one. It goes from every layout,
+  and each of the others is measured at whichever of its widths is nearest the preview's.
+- A page starts with one layout, for all widths. `L` splits the layout that has a width N, from 1 to
+  9,998, into two identical ones: up to N, and from N+1. It offers the preview's width, and the
+  preview goes to N. It's refused if a layout already ends there.
+- `K` removes the layout that's shown. Its widths go to the next wider one, or to the next narrower
+  if it was the widest. A page's only layout can't be removed.
+- A screen's layout goes by the window's width. A piece's goes by the width of each use, or by the
+  preview's on its own page. A use that's squeezed to nothing takes the narrowest.
+- A control's number, label and link are the same in every layout. A new control goes into them all,
+  with the place, size and pins that it gets in the one that's shown.
+- `z` hides the selected control in the layout that's shown, or shows it again. A hidden control
+  isn't drawn, has no breaks, covers nothing, isn't offered in a walk and has no link in an export
+  of that width. Hiding a use of a piece hides all that's in it.
+- A hidden control keeps its place, so pins to it hold. Tab still selects it, and then its area is
+  marked and it's said to be hidden.
+- If the open page has several layouts, the top row says which is shown, as "up to 35", "36 to 50"
+  or "from 51".
+- Where two of a screen's own layouts meet inside the range, its ruler has a │ between the marks. If
+  a mark stands for several widths, the │ follows the one that has the narrower layout's last width.
+- The same break in several layouts is one entry in the report.
 - Controls that only touch don't collide. A control may sit in a piece's blank space.
 - The report names a control in a piece by every piece that it's in, from the inside out.
 - On the screen, a break with more than 20 separate runs of widths takes several rows of the report.
@@ -67,11 +90,19 @@
   Ctrl-C or a signal that it handles. If the file is missing or empty, the design is written again.
   If something else has changed it, it's left alone. A design that can't be saved at the end is
   printed, with the reason, and the exit code is 1, unless a signal ended the run.
-- A run that never changed the design doesn't write or print it, whatever became of the file.
-- A file that isn't a valid design is refused and left alone. An empty one starts a new design.
+- That design is also written to a new file beside its own, with `.rescued` added to the name, or
+  `.rescued2` and so on if that's taken. The message names it, or says that it couldn't be written.
+- A run that never changed the design doesn't write or print it, whatever became of the file. So a
+  missing file is created at the first change.
+- A file that isn't a valid design, as with a flaw in any layout, is refused and left alone. An
+  empty one starts a new design.
 - An export has every screen at the preview's size, with its links and its breaks. It replaces only
   an empty file, or an export that's exactly as some run wrote it. Otherwise I'm told to move or
   delete the file.
+- If a screen, or a piece in it that isn't hidden, changes layout within the range, an export adds a
+  picture and links for each run of widths between changes. They follow the screen's breaks,
+  narrowest first. Each is drawn at the run's narrowest width and the range's height, under a
+  heading such as `Inbox, widths 30 to 34`.
 - A link in an export gives its button's top left corner in the picture, counted from 0 inside the
   frame, even if the button is in a piece or outside the window. Links go by row and then by column,
   and those at one place go in the order in which they're drawn.
