@@ -59,3 +59,21 @@ pub fn DesignFile.ensure_saved(edit self, path: Path, design: Frozen<Design>) {
   if is_file and @holds(design) and @is_own(read_or_empty(path)) { return }
   @save(path, design)
 }
+
+// Writes a design that couldn't be saved to a new file beside its own, and returns that file's
+// name.
+pub fn rescue(path: Path, contents: [u8]) -> Text {
+  // It can't replace or remove anything.
+  claim never uses files except [io.save_new]
+
+  var attempt = 1
+  loop {
+    rescued: Path = if attempt == 1 { "{path}.rescued" } else { "{path}.rescued{attempt}" }
+    io.save_new(rescued, contents, wait: 1s) catch io.Error { reason: :exists, .. } {
+      attempt += 1
+      continue
+    }
+
+    return rescued.display().trim_prefix("./")
+  }
+}

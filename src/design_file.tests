@@ -223,6 +223,8 @@ test "a full disk at the end matters only if the design has to be written again"
     set_disk_fault(:full, optional: not is_removed)
     expect end_run(app, :quit) == if is_removed { 1 } else { 0 }
     expect printed(app).contains(`"label": "OK"`) == is_removed
+    expect printed(app).contains("A rescue file couldn't be written") == is_removed
+    expect read_file("design.json.rescued") is none
   })
 }
 
@@ -323,11 +325,68 @@ test "however a run ends, a changed design is in its file or printed, and no oth
       expect read_file("design.json") == theirs and printed(app).replace("\r", "").starts_with(text)
       expect printed(app).contains("something else has changed the file")
       expect code == if ending is :quit | :ctrl_c { 1 } else { ending.code }
+      expect read_file("design.json.rescued") == text
+      expect printed(app).contains("It's also in design.json.rescued")
     } else {
       expect read_file("design.json") == if has_changed { some(text) } else { left_by_others }
       expect printed(app) == "" and code == ending.code
+      expect read_file("design.json.rescued") is none
     }
   })
+}
+
+// ## Rescue files
+test "a design that can't be saved is rescued, to a new file each time" with scenarios {
+  scenarios.run(main.main, autostart: false, () => {
+    first = run_with_saved_button()
+    write_file("design.json", "other")
+    _ = end_run(first, :hangup)
+    rescued = read_file("design.json.rescued")
+    expect read_file("design.json") == "other"
+    reopened = start_command("design.json.rescued", has_terminal: true)
+    press(reopened, "", "[ OK ]")
+    expect end_run(reopened, :quit) == 0
+
+    remove_file("design.json")
+    second = run_with_saved_button()
+    press(second, "bMore\r", "[ More ]")
+    write_file("design.json", "other")
+    expect end_run(second, :quit) == 1 and printed(second).contains(`"label": "OK"`)
+    expect printed(second).contains("It's also in design.json.rescued2")
+    expect read_file("design.json.rescued2") is some(text) and text.contains("More")
+    expect read_file("design.json.rescued") == rescued
+  })
+}
+
+test "runs that end together each get a rescue file of their own" with scenarios {
+  scenarios.run(main.main, autostart: false, () => {
+    write_file("design.json.rescued/notes", "my notes")
+    labels = ["One", "Two", "Three"]
+    runs = labels.map(_ => open_design())
+    write_file("design.json", "other")
+    for at, run in runs { press(run, "b{labels[at]}\r", "Not saved") }
+    for run in runs { run.type_text("q") }
+    for at, run in runs {
+      expect run.wait_for_exit(6s) == 1
+      name = printed(run).cut_text("It's also in ").1 else panic("no file is named")
+      expect read_file(name.trim()) is some(text) and text.contains(labels[at])
+    }
+
+    expect read_file("design.json.rescued/notes") == "my notes"
+  })
+}
+
+test "whatever fails in a rescue, a file that's named is whole, and an earlier one is kept"
+    with Fs, Disk, FileInfo, FileControl = FakeDisk.new() {
+  expect rescue("design.json", "first") == "design.json.rescued"
+  var name: Text? = none
+  simulate(() => {
+    name = rescue("design.json", "second") catch _ { none }
+  })
+
+  Disk.restart(0)
+  expect io.read_text("design.json.rescued") == "first"
+  if name is some(named) { expect io.read_text("./{named}") == "second" }
 }
 
 // ## Remarks in an export

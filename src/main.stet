@@ -78,7 +78,25 @@ fn run_on_screen(path: Path, export_path: Path, edit session: Session) -> u8 {
   }
 }
 
+// Returns what to tell the designer.
+fn rescue(path: Path, contents: [u8]) -> LogLine {
+  name = design_file.rescue(path, contents) catch e {
+    return "A rescue file couldn't be written: {e}"
+  }
+
+  "It's also in {system.unquoted_line(name)}"
+}
+
 fn main() -> u8 {
+  // The limits in package.stet can't name a rescue file, so these are the only ways to a file.
+  claim never uses files except [
+    design_file.load,
+    DesignFile.save,
+    DesignFile.ensure_saved,
+    design_file.rescue,
+    export.save,
+  ]
+
   options = cli.read<Options>("mockups") catch e { return cli.report(e) }
   path = options.file.path()
   export_path: Path = if options.export is some(named) { named.path() } else { "mockups.txt" }
@@ -99,8 +117,12 @@ fn main() -> u8 {
 
   if session.state.app.has_changed() {
     session.file.ensure_saved(path, session.state.app.design) catch e {
-      Console.print(saved.encode(session.state.app.design.value))
-      return io.report(1, "mockups: can't save the design, so it's printed above: {e}")
+      // The file comes first, since printing to a terminal that has been closed may end the
+      // program.
+      text = saved.encode(session.state.app.design.value)
+      outcome = rescue(path, text)
+      Console.print(text)
+      return io.report(1, "mockups: can't save the design, so it's printed above: {e}. {outcome}")
     }
   }
 
