@@ -4,8 +4,9 @@ import ./check { Findings }
 import ./control { Control, Kind, Label }
 import ./design { Design, Page, Range, Role }
 import ./geometry { Direction, Extent, Length, Offset, max_cells }
+import ./layout { Border, Layout, Loop, Target }
 import ./scene { Placed }
-import ./sheet { Border, Loop, Sheet, Target }
+import ./sheet { Sheet }
 
 const first_preview_width = 60
 
@@ -55,6 +56,8 @@ fn findings_for(design: Design, page: Size) -> Frozen<Findings> {
 
 pub fn App.sheet(self) -> read Sheet { @design.pages[@page].sheet }
 
+pub fn App.layout(self) -> read Layout { @sheet().layout }
+
 pub fn App.scene(self) -> List<Placed> { scene.of(@design.value, @page, @preview) }
 
 fn App.show(edit self, take version: Version) {
@@ -99,10 +102,13 @@ fn App.change<E>(edit self, selected: Size?, change: fn(edit Sheet) fails E) {
   @commit(@design.with_sheet(@page, sheet), @page, selected)
 }
 
-// Changes the selected control, whose index is passed to `change` along with the preview's size.
-fn App.change_selected<E>(edit self, change: fn(edit Sheet, Size, Extent) fails E) {
+// Changes where the selected control lies. Its index is passed to `change`, with the preview's
+// size.
+fn App.change_layout<E>(edit self, change: fn(edit Layout, Size, Extent) fails E) {
   (index, window) = (@selection(), @preview)
-  @change(index, (edit sheet) => change(edit sheet, index, window))
+  var layout = copy @layout()
+  change(edit layout, index, window)
+  @change(index, (edit sheet) => sheet.set_layout(layout))
 }
 
 // Stretches the preview, or shrinks it by negative amounts. It stops at the sizes that a window can
@@ -146,11 +152,10 @@ pub fn App.add_control(edit self, kind: Kind, label: Label) {
 pub fn App.add_piece(edit self, piece: Size) {
   (index, window) = (@sheet().controls.size, @preview)
   control = Control { kind: :piece, label: @design.pages[piece].name }
-  height = @design.pages[piece].sheet.least_height(window.height)
+  height = @design.pages[piece].sheet.layout.least_height(window.height)
   @change(index, (edit sheet) => {
     sheet.add(control, Extent { ..window, height }, window)
-    sheet.pin(index, :left, Pin { line: :start, gap: 0 })
-    sheet.pin(index, :right, Pin { line: :end, gap: 0 })
+    sheet.pin_to_sides(index)
   })
 }
 
@@ -163,19 +168,21 @@ pub NothingSelected is Shown {
 pub fn App.selection(self) -> Size { @selected else fail NothingSelected {} }
 
 pub fn App.move(edit self, direction: Direction, cells: Int) {
-  @change_selected((edit sheet, index, window) => sheet.move(index, direction, cells, window))
+  @change_layout((edit layout, index, window) => layout.move(index, direction, cells, window))
 }
 
 pub fn App.grow(edit self, direction: Direction, cells: Int) {
-  @change_selected((edit sheet, index, window) => sheet.grow(index, direction, cells, window))
+  @change_layout((edit layout, index, window) => layout.grow(index, direction, cells, window))
 }
 
 pub fn App.relabel(edit self, label: Label) {
-  @change_selected((edit sheet, index, _) => sheet.relabel(index, label))
+  index = @selection()
+  @change(index, (edit sheet) => sheet.relabel(index, label))
 }
 
 pub fn App.link(edit self, screen: Label?) {
-  @change_selected((edit sheet, index, _) => sheet.link(index, screen))
+  index = @selection()
+  @change(index, (edit sheet) => sheet.link(index, screen))
 }
 
 pub fn App.remove_control(edit self) {
@@ -188,7 +195,7 @@ pub fn App.pin(edit self, border: Border, target: Target, gap: Offset?) {
   // **Exact gaps.** The design gets the pin that was asked for.
   claim if succeeds {
     @selected is some(index)
-      and @sheet().pin_of(index, border) is some(kept)
+      and @layout().pin_of(index, border) is some(kept)
       and kept.control == target.control
       and kept.line == target.line
       and (gap is none or gap == kept.gap)
@@ -199,26 +206,26 @@ pub fn App.pin(edit self, border: Border, target: Target, gap: Offset?) {
     @selected is some(index) and any tried: Pin {
       tried.control == target.control
         and tried.line == target.line
-        and @sheet().would_make(index, border, tried, found)
+        and @layout().would_make(index, border, tried, found)
     }
   }
 
-  @change_selected((edit sheet, index, window) => {
-    chosen = gap else sheet.gap_to(index, border, target, window)
-    sheet.pin(index, border, Pin { control: target.control, line: target.line, gap: chosen })
+  @change_layout((edit layout, index, window) => {
+    chosen = gap else layout.gap_to(index, border, target, window)
+    layout.pin(index, border, Pin { control: target.control, line: target.line, gap: chosen })
   })
 }
 
 pub fn App.unpin(edit self, border: Border) {
   claim if succeeds {
-    @selected is some(index) and @sheet().pin_of(index, border) is none
+    @selected is some(index) and @layout().pin_of(index, border) is none
   }
 
   claim if fails Loop(found) {
-    @selected is some(index) and @sheet().would_make(index, border, none, found)
+    @selected is some(index) and @layout().would_make(index, border, none, found)
   }
 
-  @change_selected((edit sheet, index, window) => sheet.unpin(index, border, window))
+  @change_layout((edit layout, index, window) => layout.unpin(index, border, window))
 }
 
 pub fn App.open_page(edit self, page: Size) {

@@ -3,9 +3,10 @@ import ./axis { Line, Pin }
 import ./control { Control, Kind }
 import ./design { Page, Range }
 import ./geometry { Rect }
+import ./layout { Border }
 import ./model
 import ./paint
-import ./sheet { Border, Sheet }
+import ./sheet { Sheet }
 import ./wording
 
 const range = Range { narrowest: 1, widest: 40, height: 4 }
@@ -22,10 +23,12 @@ test "each problem is found at just its widths" {
   sheet.add(Control { kind: :text, label: "Title" }, Extent { width: 5, height: 1 }, window)
   sheet.add(Control { kind: :button, label: "OK" }, Extent { width: 6, height: 1 }, window)
   sheet.add(Control { kind: :field, label: "Name" }, Extent { width: 9, height: 1 }, window)
-  sheet.pin(1, :right, Pin { line: :end, gap: 0 })
-  sheet.pin(1, :top, Pin { line: :start, gap: 0 })
-  sheet.pin(2, :left, Pin { line: :start, gap: 2 })
-  sheet.pin(2, :right, Pin { line: :end, gap: 2 })
+  var layout = copy sheet.layout
+  layout.pin(1, :right, Pin { line: :end, gap: 0 })
+  layout.pin(1, :top, Pin { line: :start, gap: 0 })
+  layout.pin(2, :left, Pin { line: :start, gap: 2 })
+  layout.pin(2, :right, Pin { line: :end, gap: 2 })
+  sheet.set_layout(layout)
   expect sweep(design_of(sheet), 0) == Findings.of_pairs([
     (Problem.sticks_out(0), [run(1, 5)]),
     (Problem.sticks_out(1), [run(1, 5)]),
@@ -51,11 +54,13 @@ fn pinned(steps: [PinStep]) -> Design {
     sheet.add(Control { kind, label: "Label" }, Extent { width: 9, height: 2 }, window)
   }
 
+  var layout = copy sheet.layout
   for step in steps {
     pin = Pin { control: step.target.map(few => Size(few)), line: step.line, gap: step.gap }
-    sheet.pin(step.control, step.border, pin) catch _ {}
+    layout.pin(step.control, step.border, pin) catch _ {}
   }
 
+  sheet.set_layout(layout)
   design_of(sheet)
 }
 

@@ -3,9 +3,9 @@ import ./app { App }
 import ./control { Label }
 import ./design { Range }
 import ./geometry { Length, Offset }
+import ./layout { Target }
 import ./model
 import ./saved
-import ./sheet { Target }
 
 test "every screen is drawn, with its pieces, its links and its breaks" {
   var app = App.new()

@@ -7,6 +7,7 @@ import ./axis { Axis, Edge, Line, Pin, Side, Span }
 import ./control { Control, Kind, Label }
 import ./design { Design, Page, Range, Role }
 import ./geometry { Extent, Interval, Offset, Rect }
+import ./layout { Layout }
 import ./sheet { Sheet }
 
 // ## Designs
@@ -48,7 +49,7 @@ pub fn halves() -> Page {
     Span { ..span, start: Pin { line: :middle, gap: 0 } },
   ])
   down = Axis.of([Offset(1), 0, 0].map(position => Span { position, length: 1 }))
-  Page { name: "Halves", sheet: Frozen.of(Sheet.of(controls, across, down)) }
+  Page { name: "Halves", sheet: Frozen.of(Sheet.of(controls, Layout.of(across, down))) }
 }
 
 fn random_sheet(edit rng: random.Rng, pieces: [Label], labels: [Label]) -> Sheet {
@@ -72,8 +73,7 @@ fn random_sheet(edit rng: random.Rng, pieces: [Label], labels: [Label]) -> Sheet
 
   Sheet.of(
     controls,
-    random_axis(edit rng, controls.size, 12),
-    random_axis(edit rng, controls.size, 3),
+    Layout.of(random_axis(edit rng, controls.size, 12), random_axis(edit rng, controls.size, 3)),
   )
 }
 
@@ -129,8 +129,8 @@ fn seen_in(design: Design, page: Page, bounds: Rect, suffix: Str, depth: Size) -
   for index, control in page.sheet.controls {
     name = "#{index + 1} “{control.label}”{suffix}"
     area = Rect {
-      across: place(page.sheet.across.spans, index, bounds.across),
-      down: place(page.sheet.down.spans, index, bounds.down),
+      across: place(page.sheet.layout.across.spans, index, bounds.across),
+      down: place(page.sheet.layout.down.spans, index, bounds.down),
     }
 
     found.push(Seen { name, control, area, bounds, depth })

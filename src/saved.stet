@@ -4,6 +4,7 @@ import json { Json }
 import ./axis { Axis, Span }
 import ./control { Control, Kind, Label }
 import ./design { Design, Page, Range, Role }
+import ./layout { Layout }
 import ./sheet { Sheet }
 
 data SavedDesign { range: Range, pages: List<SavedPage> }
@@ -26,8 +27,8 @@ fn saved_page(page: Page) -> SavedPage {
       kind: control.kind,
       label: control.label,
       goes_to: control.goes_to,
-      across: page.sheet.across.spans[index],
-      down: page.sheet.down.spans[index],
+      across: page.sheet.layout.across.spans[index],
+      down: page.sheet.layout.down.spans[index],
     }
   })
 
@@ -47,8 +48,10 @@ fn read_page(page: SavedPage) -> Page {
       label: each.label,
       goes_to: each.goes_to,
     }),
-    read_axis(page.name, page.controls.map(each => each.across)),
-    read_axis(page.name, page.controls.map(each => each.down)),
+    Layout.of(
+      read_axis(page.name, page.controls.map(each => each.across)),
+      read_axis(page.name, page.controls.map(each => each.down)),
+    ),
   )
   Page { name: page.name, role: page.role, sheet: Frozen.of(sheet) }
 }

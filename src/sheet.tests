@@ -1,3 +1,5 @@
+import ./geometry { Length }
+
 const window = Extent { width: 40, height: 6 }
 
 // Returns a sheet with a button of each height, ten columns wide.
@@ -11,5 +13,5 @@ fn buttons(heights: [Length]) -> Sheet {
 }
 
 test "a new control goes below the others, or at the top if there's no room" {
-  expect buttons([1, 3, 3, 2]).arrange(window).map(area => area.down.start) == [0, 1, 0, 4]
+  expect buttons([1, 3, 3, 2]).layout.arrange(window).map(area => area.down.start) == [0, 1, 0, 4]
 }

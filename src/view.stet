@@ -9,11 +9,12 @@ import ./check
 import ./control { Kind, Label }
 import ./design { Range, Role }
 import ./geometry { Extent, Interval, Length, Offset, Rect, max_cells }
+import ./layout { Border, Layout, Loop, Target }
 import ./paint
 import ./report
 import ./ruler
 import ./scene { Placed }
-import ./sheet { Border, Loop, Sheet, Target }
+import ./sheet { Sheet }
 import ./walk { Walk }
 import ./wording
 

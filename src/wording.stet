@@ -5,8 +5,9 @@ import ./check { Problem }
 import ./control { Label }
 import ./design { Design }
 import ./geometry { Direction, Extent, Interval, Rect }
+import ./layout { Border, Layout, Loop, Target }
 import ./scene { Placed }
-import ./sheet { Border, Loop, Sheet, Target }
+import ./sheet { Sheet }
 
 // On the screen, a long label is shortened to leave room for what's said of it. An export has room.
 pub type Labels = shortened | whole
@@ -28,15 +29,15 @@ pub fn control_name(sheet: Sheet, index: Size, labels: Labels = :shortened) -> T
 pub fn place_text(area: Rect) -> Text { "column {area.across.start}, row {area.down.start}" }
 
 pub fn control_summary(sheet: Sheet, index: Size, window: Extent) -> Text {
-  area = sheet.arrange(window)[index]
+  area = sheet.layout.arrange(window)[index]
   size = "{max(area.width(), 0)}×{max(area.height(), 0)}"
   control = sheet.controls[index]
   link: Text = if control.goes_to is some(screen) { ", leads to “{screen}”" } else { "" }
   "{control_name(sheet, index)}, a {control.kind.name}, {size} at {place_text(area)}{link}"
 }
 
-pub fn pin_summary(sheet: Sheet, index: Size, border: Border) -> Text {
-  pin = sheet.pin_of(index, border) else return "{border.name}: free"
+pub fn pin_summary(sheet: Sheet, layout: Layout, index: Size, border: Border) -> Text {
+  pin = layout.pin_of(index, border) else return "{border.name}: free"
   target = target_name(sheet, border.direction, Target { control: pin.control, line: pin.line })
   "{border.name}: {pin.gap} from {target}"
 }
@@ -55,8 +56,8 @@ pub fn target_name(sheet: Sheet, direction: Direction, target: Target) -> Text {
 }
 
 // Draws a loop, with a line for each step and an arrow from the last back to the first.
-pub fn loop_lines(sheet: Sheet, found: Loop) -> List<Text> {
-  spans = sheet.along(found.direction).spans
+pub fn loop_lines(sheet: Sheet, layout: Layout, found: Loop) -> List<Text> {
+  spans = layout.along(found.direction).spans
   var lines: List<Text> = ["┌▶ {edge_name(sheet, found.direction, found.edges[0])}"]
   for step, edge in found.edges {
     is_last = step == found.edges.size - 1

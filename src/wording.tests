@@ -2,8 +2,8 @@ import ./axis { Pin }
 import ./model
 
 // Returns the loop, if this pin is refused. With no pin, it tries to free the edge.
-fn refusal(sheet: Sheet, index: Size, border: Border, tried: Pin?) -> Loop? {
-  var changed = copy sheet
+fn refusal(layout: Layout, index: Size, border: Border, tried: Pin?) -> Loop? {
+  var changed = copy layout
   {
     if tried is some(pin) {
       changed.pin(index, border, pin)
@@ -18,11 +18,11 @@ fn refusal(sheet: Sheet, index: Size, border: Border, tried: Pin?) -> Loop? {
 }
 
 // Reads each step of the refusal, and looks for it in the design as it would have been.
-fn expect_true_steps(sheet: Sheet, index: Size, border: Border, tried: Pin?) {
-  found = refusal(sheet, index, border, tried) else return
-  var spans = copy sheet.along(border.direction).spans
+fn expect_true_steps(sheet: Sheet, layout: Layout, index: Size, border: Border, tried: Pin?) {
+  found = refusal(layout, index, border, tried) else return
+  var spans = copy layout.along(border.direction).spans
   spans[index] = spans[index].with_pin(border.side, tried)
-  for step, line in loop_lines(sheet, found)[1..] {
+  for step, line in loop_lines(sheet, layout, found)[1..] {
     (edge, next) = (found.edges[step], found.edges[(step + 1) % found.edges.size])
     pin = spans[edge.control].pin(edge.side)
     if line.contains("by a pin") {
@@ -41,7 +41,9 @@ test "each step of any refused loop goes by what it says" (seed: u64, line: Line
     tries = List.filled_by(count, control => some(Pin { control, line, gap: 0 })) + [none]
     for index in 0..count {
       for border in Border.all {
-        for tried in tries { expect_true_steps(page.sheet.value, index, border, tried) }
+        for tried in tries {
+          expect_true_steps(page.sheet.value, page.sheet.layout, index, border, tried)
+        }
       }
     }
   }

@@ -47,10 +47,10 @@ spec fn is_as_drawn(each: Placed, design: Design) -> Bool {
   page.sheet.controls.get(each.index) == some(each.control)
     and each.bounds.width() returns _
     and each.bounds.height() returns _
-    and page.sheet.arrange_in(each.bounds.width(), each.bounds.height()) returns _
+    and page.sheet.layout.arrange_in(each.bounds.width(), each.bounds.height()) returns _
     and is_shifted(
       each.area,
-      page.sheet.arrange_in(each.bounds.width(), each.bounds.height())[each.index],
+      page.sheet.layout.arrange_in(each.bounds.width(), each.bounds.height())[each.index],
       each.bounds.across.start,
       each.bounds.down.start,
     )

@@ -8,8 +8,9 @@ fn inspector(app: App) {
     for borders in [[Border.left, Border.right], [Border.top, Border.bottom]] {
       ui.row(gap: 1, () => {
         for border in borders {
-          style = if app.sheet().pin_of(index, border) is none { muted } else { pin_style }
-          ui.label(wording.pin_summary(app.sheet(), index, border), style: style, width: :fill)
+          style = if app.layout().pin_of(index, border) is none { muted } else { pin_style }
+          summary = wording.pin_summary(app.sheet(), app.layout(), index, border)
+          ui.label(summary, style: style, width: :fill)
         }
       })
     }

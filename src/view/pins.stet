@@ -19,7 +19,7 @@ fn edge_to_pin_dialog(edit state: State, index: Size) {
   border = ask_border(edit state, "Pin which edge of {name}?") else return
 
   // The list opens at the pin that's there, so that it's quick to give it another gap.
-  current = state.app.sheet()
+  current = state.app.layout()
     .pin_of(index, border)
     .map(pin => Target { control: pin.control, line: pin.line })
   choice =
@@ -63,7 +63,7 @@ fn target_list(sheet: Sheet, border: Border, targets: [Target], choice: Size) ->
 }
 
 fn gap_hint(app: App, index: Size, border: Border, target: Target) -> Text {
-  gap = app.sheet().gap_to(index, border, target, app.preview) catch _ { return "type one" }
+  gap = app.layout().gap_to(index, border, target, app.preview) catch _ { return "type one" }
   "{gap}, as it is now (or type another)"
 }
 
@@ -79,7 +79,7 @@ fn pin_as_typed(edit state: State, border: Border, target: Target) {
 }
 
 fn loop_dialog(edit state: State, found: Loop) {
-  lines = wording.loop_lines(state.app.sheet(), found)
+  lines = wording.loop_lines(state.app.sheet(), state.app.layout(), found)
   tell(edit state, "Refused", () => {
     ui.text("{found}", style: warning)
     for line in lines { ui.text(line) }

@@ -59,10 +59,9 @@ fn draw_preview(edit frame: Frame, state: State, x: Int, y: Int) {
 
 // Draws the window's contents with their top left corner at this column and row.
 fn draw_controls(edit frame: Frame, state: State, column: Int, row: Int) {
-  sheet = state.app.sheet()
   if state.app.selected is some(index) {
     for border in Border.all {
-      draw_gap(edit frame, sheet, index, border, state.app.preview, (column, row))
+      draw_gap(edit frame, state.app.layout(), index, border, state.app.preview, (column, row))
     }
   }
 
@@ -94,14 +93,14 @@ fn layer(placed: Placed, is_selected: Bool) -> Int {
 // Dots the cells of a pinned gap, out from the middle of the edge.
 fn draw_gap(
   edit frame: Frame,
-  sheet: Sheet,
+  layout: Layout,
   index: Size,
   border: Border,
   window: Extent,
   corner: (Int, Int),
 ) {
-  pin = sheet.pin_of(index, border) else return
-  area = sheet.arrange(window)[index].shifted(corner.0, corner.1)
+  pin = layout.pin_of(index, border) else return
+  area = layout.arrange(window)[index].shifted(corner.0, corner.1)
   edge = axis.position_of(border.side, area.along(border.direction))
   first = if border.side is :start { edge - pin.gap } else { edge }
   for cell in first..first + max(pin.gap, 0) {

@@ -1,0 +1,217 @@
+// Where a page's controls lie, in both directions. A control is known by its index.
+import ./axis {
+  Axis, Edge, Line, Pin, PinLoop, Side, Span, has_same_pins, is_exact, is_loop, is_regapped,
+  is_without, with_pin,
+}
+import ./geometry { Direction, Extent, Length, Offset, Rect }
+
+// One of a control's four edges.
+pub table Border | direction: Direction | side: Side {
+  left           | :across              | :start
+  right          | :across              | :end
+  top            | :down                | :start
+  bottom         | :down                | :end
+}
+
+// Something to pin an edge to. `control` is none for the window.
+pub data Target { control: Size?, line: Line }
+
+// A change was refused because of this loop. It begins with the edge that was being changed.
+// `pin` is what that edge would have had, and is none if it was being freed.
+pub data Loop { direction: Direction, edges: List<Edge>, pin: Pin? }
+
+pub Loop is Shown {
+  fn text(self) -> Text { "That would make a position depend on itself." }
+}
+
+pub type Layout { pub readonly across: Axis, pub readonly down: Axis }
+  claim @down.spans.size == @across.spans.size
+
+pub fn Layout.new() -> Layout { Layout { across: Axis.new(), down: Axis.new() } }
+
+pub fn Layout.of(take across: Axis, take down: Axis) -> Layout {
+  require down.spans.size == across.spans.size
+
+  Layout { across, down }
+}
+
+// How many controls it has.
+pub fn Layout.size(self) -> Size { @across.spans.size }
+
+pub fn Layout.along(self, direction: Direction) -> read Axis {
+  if direction is :across { @across } else { @down }
+}
+
+// Returns the area of each control in a window of this size.
+pub fn Layout.arrange(self, window: Extent) -> List<Rect> {
+  @arrange_in(window.width, window.height)
+}
+
+// The same for any size at all, since a shared piece may itself be squeezed to less than nothing.
+pub fn Layout.arrange_in(self, width: Int, height: Int) -> List<Rect> {
+  // **Exact gaps,** in both directions.
+  claim result.size == @size()
+  claim every index, area in result {
+    is_exact(@across.spans[index], area.across, result.map(each => each.across), width)
+      and is_exact(@down.spans[index], area.down, result.map(each => each.down), height)
+  }
+
+  across = @across.solve(width)
+  down = @down.solve(height)
+  List.filled_by(@size(), index => Rect { across: across[index], down: down[index] })
+}
+
+// Returns the least height that holds every control, or `limit` if none below it does.
+pub fn Layout.least_height(self, limit: Length) -> Length {
+  for height in 1..limit {
+    if @down.solve(height).all(place => 0 <= place.start < place.end <= height) { return height }
+  }
+
+  limit
+}
+
+// A new control starts near the left of the window.
+const first_column = 1
+
+// Returns the highest row that's free for a new control, or the top one if none is.
+pub fn Layout.free_row(self, size: Extent, window: Extent) -> Offset {
+  areas = @arrange(window)
+  free_rows = ([0] + areas.map(area => area.down.end)).filter(row => {
+    0 <= row <= window.height - size.height
+      and not areas.any(area => area.overlaps(Rect.at(first_column, row, size.width, size.height)))
+  })
+
+  free_rows.min() else 0
+}
+
+// Whether this is `before` with one more control.
+pub spec fn Layout.extends(self, before: Layout) -> Bool {
+  @size() == before.size() + 1
+    and before.across.spans.is_prefix_of(@across.spans)
+    and before.down.spans.is_prefix_of(@down.spans)
+}
+
+pub fn Layout.add(edit self, row: Offset, size: Extent) {
+  claim @extends(old self)
+
+  @across.add(first_column, size.width)
+  @down.add(row, size.height)
+}
+
+// Whether this has the other controls of `before`, each still pinned as it was.
+pub spec fn Layout.lacks_only(self, before: Layout, removed: Size) -> Bool {
+  is_without(@across.spans, before.across.spans, removed)
+    and is_without(@down.spans, before.down.spans, removed)
+}
+
+pub fn Layout.without(self, index: Size, window: Extent) -> Layout {
+  claim if succeeds { result.lacks_only(self, index) }
+
+  var across = copy @across, down = copy @down
+  across.remove(index, window.width)
+  down.remove(index, window.height)
+  Layout { across, down }
+}
+
+// Whether this is `before`, but for one control's place, size and gaps.
+pub spec fn Layout.is_adjusted(self, before: Layout, index: Size) -> Bool {
+  is_regapped(@across.spans, before.across.spans, index)
+    and is_regapped(@down.spans, before.down.spans, index)
+}
+
+pub fn Layout.move(edit self, index: Size, direction: Direction, cells: Int, window: Extent) {
+  claim if succeeds { @is_adjusted(old self, index) }
+
+  match direction {
+    :across => @across.shift(index, cells, cells, window.width)
+    :down => @down.shift(index, cells, cells, window.height)
+  }
+}
+
+pub fn Layout.grow(edit self, index: Size, direction: Direction, cells: Int, window: Extent) {
+  claim if succeeds { @is_adjusted(old self, index) }
+
+  match direction {
+    :across => @across.grow(index, cells, window.width)
+    :down => @down.grow(index, cells, window.height)
+  }
+}
+
+pub fn Layout.pin_of(self, index: Size, border: Border) -> Pin? {
+  @along(border.direction).spans[index].pin(border.side)
+}
+
+// Returns the gap at which a pin would leave the edge where it is.
+pub fn Layout.gap_to(self, index: Size, border: Border, target: Target, window: Extent) -> Offset {
+  length = window.along(border.direction)
+  places = @along(border.direction).solve(length)
+  anchor = axis.line_at(target.control, target.line, places, length)
+  axis.gap_between(border.side, axis.position_of(border.side, places[index]), anchor)
+}
+
+// Whether giving this edge this pin, or freeing it if that's none, would make just this loop.
+pub spec fn Layout.would_make(self, index: Size, border: Border, pin: Pin?, found: Loop) -> Bool {
+  edge = Edge { control: index, side: border.side }
+  found.direction == border.direction
+    and is_loop(with_pin(@along(border.direction).spans, edge, pin), found.edges)
+    and found.edges[0] == edge
+    and found.pin == pin
+}
+
+// Whether this has the pins of `before`, but for the pin of one edge.
+pub spec fn Layout.is_repinned(
+  self,
+  before: Layout,
+  index: Size,
+  border: Border,
+  pin: Pin?,
+) -> Bool {
+  edge = Edge { control: index, side: border.side }
+  every direction: Direction {
+    spans = before.along(direction).spans
+    has_same_pins(
+      @along(direction).spans,
+      if direction == border.direction { with_pin(spans, edge, pin) } else { spans },
+    )
+  }
+}
+
+pub fn Layout.pin(edit self, index: Size, border: Border, pin: Pin) {
+  claim if succeeds { @pin_of(index, border) == some(pin) }
+  claim if succeeds { @is_repinned(old self, index, border, pin) }
+
+  // **No loops.** A pin is only refused for a loop that it would really make.
+  claim if fails {
+    fails Loop(found) and (old self).would_make(index, border, pin, found)
+  }
+
+  claim if fails { self == old self }
+
+  edge = Edge { control: index, side: border.side }
+  edit changed = if border.direction is :across { @across } else { @down }
+  changed.pin(edge, pin) catch found { fail loop_from(edge, pin, border.direction, found) }
+}
+
+pub fn Layout.unpin(edit self, index: Size, border: Border, window: Extent) {
+  claim if succeeds { @is_repinned(old self, index, border, none) }
+  claim if fails Loop(found) { (old self).would_make(index, border, none, found) }
+  claim if fails { self == old self }
+
+  edge = Edge { control: index, side: border.side }
+  edit changed = if border.direction is :across { @across } else { @down }
+  changed.unpin(edge, window.along(border.direction)) catch PinLoop(found) {
+    fail loop_from(edge, none, border.direction, found)
+  }
+}
+
+// Returns the same loop, beginning with this edge.
+fn loop_from(edge: Edge, pin: Pin?, direction: Direction, found: PinLoop) -> Loop {
+  proved require found.edges.has(edge)
+  claim result.direction == direction and result.edges.first() == some(edge) and result.pin == pin
+  claim every spans: List<Span> {
+    if is_loop(spans, found.edges) { is_loop(spans, result.edges) }
+  }
+
+  at = found.edges.find(edge) else panic("there was no loop before this edge changed")
+  Loop { direction, edges: found.edges[at..] + found.edges[..at], pin }
+}
