@@ -56,7 +56,8 @@ fn findings_for(design: Design, page: Size) -> Frozen<Findings> {
 
 pub fn App.sheet(self) -> read Sheet { @design.pages[@page].sheet }
 
-pub fn App.layout(self) -> read Layout { @sheet().layout }
+// Returns the layout that's shown.
+pub fn App.layout(self) -> read Layout { @sheet().layout_at(@preview.width) }
 
 pub fn App.scene(self) -> List<Placed> { scene.of(@design.value, @page, @preview) }
 
@@ -102,13 +103,13 @@ fn App.change<E>(edit self, selected: Size?, change: fn(edit Sheet) fails E) {
   @commit(@design.with_sheet(@page, sheet), @page, selected)
 }
 
-// Changes where the selected control lies. Its index is passed to `change`, with the preview's
-// size.
+// Changes the selected control in the layout that's shown. Its index is passed to `change`, with
+// the preview's size.
 fn App.change_layout<E>(edit self, change: fn(edit Layout, Size, Extent) fails E) {
   (index, window) = (@selection(), @preview)
   var layout = copy @layout()
   change(edit layout, index, window)
-  @change(index, (edit sheet) => sheet.set_layout(layout))
+  @change(index, (edit sheet) => sheet.set_layout(window.width, layout))
 }
 
 // Stretches the preview, or shrinks it by negative amounts. It stops at the sizes that a window can
@@ -152,7 +153,7 @@ pub fn App.add_control(edit self, kind: Kind, label: Label) {
 pub fn App.add_piece(edit self, piece: Size) {
   (index, window) = (@sheet().controls.size, @preview)
   control = Control { kind: :piece, label: @design.pages[piece].name }
-  height = @design.pages[piece].sheet.layout.least_height(window.height)
+  height = @design.pages[piece].sheet.layout_at(window.width).least_height(window.height)
   @change(index, (edit sheet) => {
     sheet.add(control, Extent { ..window, height }, window)
     sheet.pin_to_sides(index)

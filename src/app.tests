@@ -1,7 +1,15 @@
+import ./geometry { Rect }
 import ./model
 
 type Width = Int where 1 <= it <= 60
 type Height = Int where 1 <= it <= 12
+
+fn app_at(design: Design, page: Size, window: Extent) -> App {
+  var app = App.new(design)
+  app.stretch(window.width - app.preview.width, window.height - app.preview.height)
+  app.open_page(page)
+  app
+}
 
 // The claims of `App.pin` allow any gap when none is typed.
 test "a pin with no gap typed moves nothing in the preview" (
@@ -13,15 +21,50 @@ test "a pin with no gap typed moves nothing in the preview" (
   (design, window) = (model.design_from(seed), Extent { width, height })
   for page in 0..design.pages.size {
     // Each page starts afresh, since a piece's new pins may well move things in a use of it.
-    var app = App.new(design)
-    app.stretch(width - app.preview.width, height - app.preview.height)
-    app.open_page(page)
+    var app = app_at(design, page, window)
     for index in 0..app.sheet().controls.size {
       app.select_next(1)
       for target in app.sheet().targets(index, border) {
         app.pin(border, target, none) catch Loop(_) {}
         expect model.seen(app.design.value, page, window) == model.seen(design, page, window)
       }
+    }
+  }
+}
+
+test "a new control is in every layout as it is in the one that's shown" (
+  seed: u64,
+  width: Width,
+  is_piece: Bool,
+) {
+  design = model.design_from(seed)
+  var app = app_at(design, design.index_of("Home"), Extent { width, height: 12 })
+  if is_piece { app.add_piece(design.index_of("Header")) } else { app.add_control(:button, "New") }
+  for layout in app.sheet().layouts {
+    expect layout.across.spans.last() == app.layout().across.spans.last()
+    expect layout.down.spans.last() == app.layout().down.spans.last()
+    expect layout.across.spans[app.selection()].stretches() == is_piece
+  }
+}
+
+test "deleting moves nothing else, at each layout's width that's nearest the preview's" (
+  seed: u64,
+  width: Width,
+  height: Height,
+) {
+  design = model.design_from(seed)
+  for page, before in design.pages {
+    var app = app_at(design, page, Extent { width, height })
+    app.select_next(1)
+    app.remove_control() catch NothingSelected(_) { continue }
+    for at, layout in app.sheet().layouts {
+      nearest = List
+          .filled_by(60, below => Length(below + 1))
+          .filter(each => model.layout_number(before, Rect.at(0, 0, each, 1)) == at)
+          .min_by(each => (each - width).abs())
+        else panic("a layout has no width")
+      window = Extent { width: nearest, height }
+      expect layout.arrange(window) == before.sheet.layouts[at].arrange(window)[1..]
     }
   }
 }

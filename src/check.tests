@@ -23,12 +23,12 @@ test "each problem is found at just its widths" {
   sheet.add(Control { kind: :text, label: "Title" }, Extent { width: 5, height: 1 }, window)
   sheet.add(Control { kind: :button, label: "OK" }, Extent { width: 6, height: 1 }, window)
   sheet.add(Control { kind: :field, label: "Name" }, Extent { width: 9, height: 1 }, window)
-  var layout = copy sheet.layout
+  var layout = copy sheet.layouts[0]
   layout.pin(1, :right, Pin { line: :end, gap: 0 })
   layout.pin(1, :top, Pin { line: :start, gap: 0 })
   layout.pin(2, :left, Pin { line: :start, gap: 2 })
   layout.pin(2, :right, Pin { line: :end, gap: 2 })
-  sheet.set_layout(layout)
+  sheet.set_layout(window.width, layout)
   expect sweep(design_of(sheet), 0) == Findings.of_pairs([
     (Problem.sticks_out(0), [run(1, 5)]),
     (Problem.sticks_out(1), [run(1, 5)]),
@@ -54,13 +54,13 @@ fn pinned(steps: [PinStep]) -> Design {
     sheet.add(Control { kind, label: "Label" }, Extent { width: 9, height: 2 }, window)
   }
 
-  var layout = copy sheet.layout
+  var layout = copy sheet.layouts[0]
   for step in steps {
     pin = Pin { control: step.target.map(few => Size(few)), line: step.line, gap: step.gap }
     layout.pin(step.control, step.border, pin) catch _ {}
   }
 
-  sheet.set_layout(layout)
+  sheet.set_layout(window.width, layout)
   design_of(sheet)
 }
 

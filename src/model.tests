@@ -8,7 +8,7 @@ import ./control { Control, Kind, Label }
 import ./design { Design, Page, Range, Role }
 import ./geometry { Extent, Interval, Offset, Rect }
 import ./layout { Layout }
-import ./sheet { Sheet }
+import ./sheet { Sheet, Split }
 
 // ## Designs
 // A page may hold the pieces that come after it here.
@@ -49,7 +49,7 @@ pub fn halves() -> Page {
     Span { ..span, start: Pin { line: :middle, gap: 0 } },
   ])
   down = Axis.of([Offset(1), 0, 0].map(position => Span { position, length: 1 }))
-  Page { name: "Halves", sheet: Frozen.of(Sheet.of(controls, Layout.of(across, down))) }
+  Page { name: "Halves", sheet: Frozen.of(Sheet.of(controls, [Layout.of(across, down)])) }
 }
 
 fn random_sheet(edit rng: random.Rng, pieces: [Label], labels: [Label]) -> Sheet {
@@ -71,10 +71,12 @@ fn random_sheet(edit rng: random.Rng, pieces: [Label], labels: [Label]) -> Sheet
     if control.kind is :button and rng.chance(0.8) { control.goes_to = outline[rng.below(2)].0 }
   }
 
-  Sheet.of(
-    controls,
-    Layout.of(random_axis(edit rng, controls.size, 12), random_axis(edit rng, controls.size, 3)),
-  )
+  splits = Set.of(List.filled_by(rng.below(3), _ => Split(rng.between(1, 35)))).keys().sorted()
+  layouts = List.filled_by(splits.size + 1, _ => {
+    Layout.of(random_axis(edit rng, controls.size, 12), random_axis(edit rng, controls.size, 3))
+  })
+
+  Sheet.of(controls, layouts, splits)
 }
 
 // `scale` is a typical length.
@@ -124,13 +126,20 @@ pub fn seen(design: Design, page: Size, window: Extent) -> List<Seen> {
   seen_in(design, design.pages[page], Rect.at(0, 0, window.width, window.height), "", 0)
 }
 
+// Which of its layouts a page has in this area, counted from 0.
+pub fn layout_number(page: Page, area: Rect) -> Size {
+  if area.width() <= 0 or area.height() <= 0 { return 0 }
+  page.sheet.splits.count(last => last < area.width())
+}
+
 fn seen_in(design: Design, page: Page, bounds: Rect, suffix: Str, depth: Size) -> List<Seen> {
+  layout = page.sheet.layouts[layout_number(page, bounds)]
   var found = List<Seen>()
   for index, control in page.sheet.controls {
     name = "#{index + 1} “{control.label}”{suffix}"
     area = Rect {
-      across: place(page.sheet.layout.across.spans, index, bounds.across),
-      down: place(page.sheet.layout.down.spans, index, bounds.down),
+      across: place(layout.across.spans, index, bounds.across),
+      down: place(layout.down.spans, index, bounds.down),
     }
 
     found.push(Seen { name, control, area, bounds, depth })

@@ -5,13 +5,27 @@ import ./axis { Axis, Span }
 import ./control { Control, Kind, Label }
 import ./design { Design, Page, Range, Role }
 import ./layout { Layout }
-import ./sheet { Sheet }
+import ./sheet { Sheet, Split, is_rising }
 
 data SavedDesign { range: Range, pages: List<SavedPage> }
-data SavedPage { name: Label, role: Role, controls: List<SavedControl> }
+
+// The controls have their places in the narrowest layout, so a page with no other is saved as it
+// was before there were layouts.
+data SavedPage {
+  name: Label,
+  role: Role,
+  controls: List<SavedControl>,
+  wider_layouts: List<SavedLayout> = [],
+}
+
 data SavedControl { kind: Kind, label: Label, goes_to: Label? = none, across: Span, down: Span }
 
+// A layout for the widths above `above`, up to the next one's. It has a place for each control.
+data SavedLayout { above: Split, places: List<SavedPlace> }
+data SavedPlace { across: Span, down: Span }
+
 SavedDesign is Json { is_saved = true }
+SavedPage is Json { omits_defaults = true }
 
 pub data Invalid { reason: Text }
 
@@ -21,18 +35,23 @@ pub fn encode(design: Design) -> Text {
 }
 
 fn saved_page(page: Page) -> SavedPage {
-  controls = List.filled_by(page.sheet.controls.size, index => {
-    control = page.sheet.controls[index]
-    SavedControl {
-      kind: control.kind,
-      label: control.label,
-      goes_to: control.goes_to,
-      across: page.sheet.layout.across.spans[index],
-      down: page.sheet.layout.down.spans[index],
-    }
+  sheet = page.sheet
+  controls = List.filled_by(sheet.controls.size, index => {
+    Control { kind, label, goes_to } = sheet.controls[index]
+    SavedPlace { across, down } = saved_place(sheet.layouts[0], index)
+    SavedControl { kind, label, goes_to, across, down }
   })
 
-  SavedPage { name: page.name, role: page.role, controls }
+  wider_layouts = List.filled_by(sheet.splits.size, at => SavedLayout {
+    above: sheet.splits[at],
+    places: List.filled_by(controls.size, index => saved_place(sheet.layouts[at + 1], index)),
+  })
+
+  SavedPage { name: page.name, role: page.role, controls, wider_layouts }
+}
+
+fn saved_place(layout: Layout, index: Size) -> SavedPlace {
+  SavedPlace { across: layout.across.spans[index], down: layout.down.spans[index] }
 }
 
 pub fn decode(bytes: [u8]) -> Design {
@@ -42,18 +61,28 @@ pub fn decode(bytes: [u8]) -> Design {
 }
 
 fn read_page(page: SavedPage) -> Page {
-  sheet = Sheet.of(
-    page.controls.map(each => Control {
-      kind: each.kind,
-      label: each.label,
-      goes_to: each.goes_to,
-    }),
-    Layout.of(
-      read_axis(page.name, page.controls.map(each => each.across)),
-      read_axis(page.name, page.controls.map(each => each.down)),
-    ),
+  splits = page.wider_layouts.map(wider => wider.above)
+  if not is_rising(splits) {
+    fail Invalid { reason: "“{page.name}” has layouts that don't go from narrow to wide." }
+  }
+
+  narrowest = page.controls.map(each => SavedPlace { across: each.across, down: each.down })
+  layouts = [read_layout(page, narrowest)]
+    + page.wider_layouts.map(wider => read_layout(page, wider.places))
+  controls =
+    page.controls.map(each => Control { kind: each.kind, label: each.label, goes_to: each.goes_to })
+  Page { name: page.name, role: page.role, sheet: Frozen.of(Sheet.of(controls, layouts, splits)) }
+}
+
+fn read_layout(page: SavedPage, places: [SavedPlace]) -> Layout {
+  if places.size != page.controls.size {
+    fail Invalid { reason: "“{page.name}” has a layout without one place for each control." }
+  }
+
+  Layout.of(
+    read_axis(page.name, places.map(each => each.across)),
+    read_axis(page.name, places.map(each => each.down)),
   )
-  Page { name: page.name, role: page.role, sheet: Frozen.of(sheet) }
 }
 
 fn read_axis(page: Str, spans: [Span]) -> Axis {

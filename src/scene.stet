@@ -6,7 +6,7 @@ import ./axis { Line }
 import ./control { Control }
 import ./design { Design }
 import ./geometry { Extent, Rect }
-import ./layout { Border }
+import ./layout { Border, Layout }
 
 pub data Placed {
   control: Control,
@@ -38,7 +38,8 @@ fn add_page(edit scene: List<Placed>, design: Design, page: Size, bounds: Rect, 
 
   spec first = scene.size
   sheet = design.pages[page].sheet
-  for index, inner in sheet.layout.arrange_in(bounds.width(), bounds.height()) {
+  layout = sheet.layout_in(bounds.width(), bounds.height())
+  for index, inner in layout.arrange_in(bounds.width(), bounds.height()) {
     // Each of the page's controls so far is in the scene.
     invariant has_controls(scene, holder, index)
     invariant every at in first..scene.size {

@@ -1,39 +1,115 @@
-// One drawing: its controls, and where they lie. A control is known by its index.
+// One drawing: its controls, and where they lie at each width. A control is known by its index.
 import ./axis { Line, Pin }
 import ./control { Control, Label }
-import ./geometry { Extent }
+import ./geometry { Extent, Length, max_cells }
 import ./layout { Border, Layout, Target }
 
-pub type Sheet { pub readonly controls: List<Control>, pub readonly layout: Layout }
-  claim @layout.size() == @controls.size
+// The last width of a layout that has a wider one after it.
+pub type Split = Int where 1 <= it < max_cells
 
-pub fn Sheet.new() -> Sheet { Sheet { controls: [], layout: Layout.new() } }
+// The layouts go from the narrowest to the widest, with a split between each two.
+pub type Sheet {
+  pub readonly controls: List<Control>,
+  pub readonly layouts: List<Layout>,
+  pub readonly splits: List<Split>,
+}
+  claim @layouts.size == @splits.size + 1 and is_rising(@splits)
+  claim every layout in @layouts { layout.size() == @controls.size }
 
-pub fn Sheet.of(take controls: List<Control>, take layout: Layout) -> Sheet {
-  require layout.size() == controls.size
+pub fn is_rising(splits: [Split]) -> Bool {
+  claim result == every later, split in splits {
+    every earlier in 0..later { splits[earlier] < split }
+  }
 
-  Sheet { controls, layout }
+  every later in 1..splits.size { splits[later - 1] < splits[later] }
 }
 
-pub fn Sheet.set_layout(edit self, take layout: Layout) {
+pub fn Sheet.new() -> Sheet { Sheet { controls: [], layouts: [Layout.new()], splits: [] } }
+
+pub fn Sheet.of(
+  take controls: List<Control>,
+  take layouts: List<Layout>,
+  take splits: List<Split> = [],
+) -> Sheet {
+  require layouts.size == splits.size + 1, is_rising(splits)
+  require layouts.all(layout => layout.size() == controls.size)
+
+  Sheet { controls, layouts, splits }
+}
+
+// Whether a width is one of those that a layout is for.
+pub spec fn Sheet.is_for(self, at: Int, width: Int) -> Bool {
+  0 <= at <= @splits.size
+    and (at == 0 or @splits[at - 1] < width)
+    and (at == @splits.size or width <= @splits[at])
+}
+
+// Returns the position of a width's layout.
+pub fn Sheet.position_at(self, width: Int) -> Size {
+  // **One layout for each width.**
+  claim result < @layouts.size
+  claim every at: Int { @is_for(at, width) == (at == result) }
+
+  @splits.partition_point(split => split < width)
+}
+
+pub fn Sheet.layout_at(self, width: Int) -> read Layout { @layouts[@position_at(width)] }
+
+// Returns the position of the layout for an area, which may be a use that's squeezed to nothing.
+pub fn Sheet.position_in(self, width: Int, height: Int) -> Size {
+  claim result < @layouts.size
+  claim if width > 0 and height > 0 { @is_for(result, width) } else { result == 0 }
+
+  if height > 0 { @position_at(width) } else { 0 }
+}
+
+pub fn Sheet.layout_in(self, width: Int, height: Int) -> read Layout {
+  @layouts[@position_in(width, height)]
+}
+
+// Returns whichever of a layout's widths is nearest to `width`.
+fn Sheet.nearest_width(self, at: Size, width: Length) -> Length {
+  require at < @layouts.size
+  claim @is_for(at, result)
+  claim every other: Int {
+    if @is_for(at, other) { (result - width).abs() <= (other - width).abs() }
+  }
+
+  if at > 0 and width <= @splits[at - 1] { return @splits[at - 1] + 1 }
+  if at < @splits.size and width > @splits[at] { return @splits[at] }
+  width
+}
+
+// Whether this is `before`, but for the layout that has this width.
+pub spec fn Sheet.differs_only_at(self, before: Sheet, width: Int) -> Bool {
+  @controls == before.controls and @splits == before.splits and every at, was in before.layouts {
+    before.is_for(at, width) or @layouts.get(at) == some(was)
+  }
+}
+
+pub fn Sheet.set_layout(edit self, width: Length, take layout: Layout) {
   require layout.size() == @controls.size
+  claim @layout_at(width) == old layout and @differs_only_at(old self, width)
 
-  @layout = layout
+  @layouts[@position_at(width)] = layout
 }
 
-// Adds a control at the left of the window, in the highest place that's free. If none is, it goes
-// at the top.
+// Adds a control to every layout, at the place that's free in the one for this window.
 pub fn Sheet.add(edit self, take control: Control, size: Extent, window: Extent) {
-  claim @controls == old @controls + [old control] and @layout.extends(old @layout)
+  claim @controls == old @controls + [old control] and @splits == old @splits
+  claim every at, was in old @layouts { @layouts[at].extends(was) }
 
-  @layout.add(@layout.free_row(size, window), size)
+  row = @layout_at(window.width).free_row(size, window)
+  for edit layout in @layouts { layout.add(row, size) }
   @controls.push(control)
 }
 
-// Makes a control as wide as the window.
+// Makes a control as wide as the window, in every layout.
 pub fn Sheet.pin_to_sides(edit self, index: Size) {
-  @layout.pin(index, :left, Pin { line: :start, gap: 0 })
-  @layout.pin(index, :right, Pin { line: :end, gap: 0 })
+  for edit layout in @layouts {
+    layout.pin(index, :left, Pin { line: :start, gap: 0 })
+    layout.pin(index, :right, Pin { line: :end, gap: 0 })
+  }
 }
 
 // The control keeps its size, even if the new label doesn't fit.
@@ -43,7 +119,8 @@ pub fn Sheet.link(edit self, index: Size, take screen: Label?) { @controls[index
 
 // Whether this is `before` with the new name in each use of the old one, and no other change.
 pub spec fn Sheet.is_renamed(self, before: Sheet, old_name: Label, name: Label) -> Bool {
-  @layout == before.layout
+  @layouts == before.layouts
+    and @splits == before.splits
     and @controls.size == before.controls.size
     and every index, was in before.controls {
       control = @controls[index]
@@ -70,12 +147,23 @@ pub fn Sheet.unlink_from(edit self, screen: Label) {
   }
 }
 
+// Removes a control from every layout. Each is measured as near to this window as its widths go.
 pub fn Sheet.remove(edit self, index: Size, window: Extent) {
   claim if succeeds {
-    @controls == (old @controls).without(index) and @layout.lacks_only(old @layout, index)
+    @controls == (old @controls).without(index)
+      and @splits == old @splits
+      and every at, was in old @layouts { @layouts[at].lacks_only(was, index) }
   }
 
-  @layout = @layout.without(index, window)
+  var layouts = List<Layout>()
+  for at, layout in @layouts {
+    layouts.push(layout.without(index, Extent {
+      ..window,
+      width: @nearest_width(at, window.width),
+    }))
+  }
+
+  @layouts = layouts
   _ = @controls.remove(index)
 }
 

@@ -13,5 +13,6 @@ fn buttons(heights: [Length]) -> Sheet {
 }
 
 test "a new control goes below the others, or at the top if there's no room" {
-  expect buttons([1, 3, 3, 2]).layout.arrange(window).map(area => area.down.start) == [0, 1, 0, 4]
+  expect buttons([1, 3, 3, 2]).layouts[0].arrange(window).map(area => area.down.start)
+    == [0, 1, 0, 4]
 }

@@ -462,7 +462,9 @@ test "after any edits, each pinned gap in the scene is exact" (steps: List<Step>
   placed = app.scene()
   for each in placed {
     for border in Border.all {
-      set = app.design.pages[each.page].sheet.layout.pin_of(each.index, border) else continue
+      page = app.design.pages[each.page]
+      set = page.sheet.layouts[model.layout_number(page, each.bounds)].pin_of(each.index, border)
+        else continue
       siblings = placed.filter(other => other.page == each.page and other.bounds == each.bounds)
       target = siblings.first_where(other => set.control == other.index).map(other => other.area)
         else each.bounds

@@ -29,7 +29,7 @@ pub fn control_name(sheet: Sheet, index: Size, labels: Labels = :shortened) -> T
 pub fn place_text(area: Rect) -> Text { "column {area.across.start}, row {area.down.start}" }
 
 pub fn control_summary(sheet: Sheet, index: Size, window: Extent) -> Text {
-  area = sheet.layout.arrange(window)[index]
+  area = sheet.layout_at(window.width).arrange(window)[index]
   size = "{max(area.width(), 0)}×{max(area.height(), 0)}"
   control = sheet.controls[index]
   link: Text = if control.goes_to is some(screen) { ", leads to “{screen}”" } else { "" }

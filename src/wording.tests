@@ -39,10 +39,12 @@ test "each step of any refused loop goes by what it says" (seed: u64, line: Line
   for page in model.design_from(seed).pages {
     count = page.sheet.controls.size
     tries = List.filled_by(count, control => some(Pin { control, line, gap: 0 })) + [none]
-    for index in 0..count {
-      for border in Border.all {
-        for tried in tries {
-          expect_true_steps(page.sheet.value, page.sheet.layout, index, border, tried)
+    for layout in page.sheet.layouts {
+      for index in 0..count {
+        for border in Border.all {
+          for tried in tries {
+            expect_true_steps(page.sheet.value, layout, index, border, tried)
+          }
         }
       }
     }

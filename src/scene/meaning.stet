@@ -41,16 +41,22 @@ spec fn belongs(
     }
 }
 
+// Returns the layout that a control's page has in its bounds.
+spec fn layout_of(each: Placed, design: Design) -> Layout? {
+  page = try design.pages.get(each.page)
+  if not (each.bounds.width() returns _ and each.bounds.height() returns _) { return none }
+  page.sheet.layout_in(each.bounds.width(), each.bounds.height())
+}
+
 // Whether this is a control of its page, at the place that the page's pins give it in its bounds.
 spec fn is_as_drawn(each: Placed, design: Design) -> Bool {
   page = design.pages.get(each.page) else return false
+  layout = layout_of(each, design) else return false
   page.sheet.controls.get(each.index) == some(each.control)
-    and each.bounds.width() returns _
-    and each.bounds.height() returns _
-    and page.sheet.layout.arrange_in(each.bounds.width(), each.bounds.height()) returns _
+    and layout.arrange_in(each.bounds.width(), each.bounds.height()) returns _
     and is_shifted(
       each.area,
-      page.sheet.layout.arrange_in(each.bounds.width(), each.bounds.height())[each.index],
+      layout.arrange_in(each.bounds.width(), each.bounds.height())[each.index],
       each.bounds.across.start,
       each.bounds.down.start,
     )

@@ -19,8 +19,8 @@ pub proof fn gaps_are_exact(design: Design, page: Size, window: Extent) {
 }
 
 spec fn has_exact_gap(scene: [Placed], design: Design, each: Placed, border: Border) -> Bool {
-  page = design.pages.get(each.page) else return false
-  span = page.sheet.layout.along(border.direction).spans.get(each.index) else return false
+  layout = layout_of(each, design) else return false
+  span = layout.along(border.direction).spans.get(each.index) else return false
   pin = span.pin(border.side) else return true
   target = pin.control else return gap(each.area, border, pin.line, each.bounds) == pin.gap
   any other in scene {
