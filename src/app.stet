@@ -6,7 +6,7 @@ import ./design { Design, Page, Range, Role }
 import ./geometry { Direction, Extent, Length, Offset, max_cells }
 import ./layout { Border, Layout, Loop, Target }
 import ./scene { Placed }
-import ./sheet { Sheet }
+import ./sheet { Sheet, Split }
 
 const first_preview_width = 60
 
@@ -227,6 +227,18 @@ pub fn App.unpin(edit self, border: Border) {
   }
 
   @change_layout((edit layout, index, window) => layout.unpin(index, border, window))
+}
+
+// Splits the layout that has the width `last`, and shows the narrower of the two.
+pub fn App.split(edit self, last: Split) {
+  @change(@selected, (edit sheet) => sheet.split(last))
+  @preview.width = last
+}
+
+// Removes the layout that's shown.
+pub fn App.remove_layout(edit self) {
+  width = @preview.width
+  @change(@selected, (edit sheet) => sheet.remove_layout(width))
 }
 
 pub fn App.open_page(edit self, page: Size) {

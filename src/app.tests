@@ -1,5 +1,6 @@
 import ./geometry { Rect }
 import ./model
+import ./sheet { AlreadySplit }
 
 type Width = Int where 1 <= it <= 60
 type Height = Int where 1 <= it <= 12
@@ -65,6 +66,30 @@ test "deleting moves nothing else, at each layout's width that's nearest the pre
         else panic("a layout has no width")
       window = Extent { width: nearest, height }
       expect layout.arrange(window) == before.sheet.layouts[at].arrange(window)[1..]
+    }
+  }
+}
+
+type Last = Int where 1 <= it <= 40
+
+test "splitting changes nothing that's seen, on any page and at any width" (
+  seed: u64,
+  last: Last,
+  height: Height,
+) {
+  design = model.design_from(seed)
+  var app = App.new(design)
+  for page in 0..design.pages.size {
+    app.open_page(page)
+    app.split(last) catch AlreadySplit(_) {}
+    expect app.sheet().splits.has(last)
+  }
+
+  for page in 0..design.pages.size {
+    expect check.sweep(app.design.value, page) == check.sweep(design, page)
+    for width in 1..=45 {
+      window = Extent { width, height }
+      expect scene.of(app.design.value, page, window) == scene.of(design, page, window)
     }
   }
 }

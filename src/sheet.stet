@@ -94,6 +94,66 @@ pub fn Sheet.set_layout(edit self, width: Length, take layout: Layout) {
   @layouts[@position_at(width)] = layout
 }
 
+pub data AlreadySplit { last: Split }
+
+pub AlreadySplit is Shown {
+  fn text(self) -> Text { "A layout already ends at {@last}." }
+}
+
+// The layout that has the width `last` becomes two identical ones, and the narrower ends there.
+pub fn Sheet.split(edit self, last: Split) {
+  claim fails == (old @splits).has(last)
+  claim if succeeds {
+    every split: Split {
+      @splits.has(split) == (split == last or (old @splits).has(split))
+    }
+  }
+
+  // **Splitting changes nothing,** at any size.
+  claim @controls == old @controls
+  claim every width: Int {
+    every height: Int {
+      @layout_in(width, height) == (old self).layout_in(width, height)
+    }
+  }
+
+  at = @position_at(last)
+  if @splits.get(at) == last { fail AlreadySplit { last } }
+  @layouts.insert(at, @layouts[at])
+  @splits.insert(at, last)
+}
+
+pub data OnlyLayout {}
+
+pub OnlyLayout is Shown {
+  fn text(self) -> Text { "A page's only layout can't be removed." }
+}
+
+// Removes a width's layout. Its widths go to the next wider one, or else to the next narrower.
+pub fn Sheet.remove_layout(edit self, width: Length) {
+  claim fails == (old @layouts.size == 1)
+  claim @controls == old @controls
+
+  // Every other width keeps its layout.
+  spec removed = old @position_at(width)
+  spec heir = if removed == old @splits.size { removed - 1 } else { removed + 1 }
+  claim if succeeds {
+    @layouts.size == old @layouts.size - 1 and every other: Int {
+      @layout_at(other)
+        == if (old self).is_for(removed, other) {
+          (old @layouts)[heir]
+        } else {
+          (old self).layout_at(other)
+        }
+    }
+  }
+
+  if @splits.is_empty() { fail OnlyLayout {} }
+  at = @position_at(width)
+  _ = @layouts.remove(at)
+  _ = @splits.remove(min(at, @splits.size - 1))
+}
+
 // Adds a control to every layout, at the place that's free in the one for this window.
 pub fn Sheet.add(edit self, take control: Control, size: Extent, window: Extent) {
   claim @controls == old @controls + [old control] and @splits == old @splits

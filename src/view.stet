@@ -1,5 +1,6 @@
 // What the screen shows, and what each key does.
-part view/stage, view/inspector, view/dialogs, view/pins, view/breaks, view/walking, view/help
+part view/stage, view/inspector, view/dialogs, view/pins, view/layouts, view/breaks
+part view/walking, view/help
 
 import extra/term_ui as ui
 import extra/tui { Frame, Style }
@@ -14,7 +15,7 @@ import ./paint
 import ./report
 import ./ruler
 import ./scene { Placed }
-import ./sheet { Sheet }
+import ./sheet { Sheet, Split }
 import ./walk { Walk }
 import ./wording
 
@@ -58,7 +59,11 @@ pub fn show(edit state: State) {
     false
   })
 
-  page_tabs(state.app)
+  ui.row(height: :fixed(1), () => {
+    page_tabs(state.app)
+    layout_tag(state.app)
+  })
+
   stage(edit state)
   ruler_line(state.app)
   problem_line(state.app)
@@ -73,6 +78,7 @@ pub fn show(edit state: State) {
 fn handle_keys(edit state: State) {
   if state.walk is none {
     drawing_keys(edit state)
+    layout_keys(edit state)
     page_keys(edit state)
     design_keys(edit state)
   } else {

@@ -381,11 +381,13 @@ type Step =
   | move(Arrow)
   | grow(Arrow)
   | link(Few)
+  | split(Few)
   | key(OneKey)
 
 table OneKey  | keys: Str {
   select      | "\t"
   delete      | "d"
+  unsplit     | "K"
   next_page   | "."
   delete_page | "D"
   undo        | "u"
@@ -412,6 +414,7 @@ fn keys_for(step: Step) -> Text {
     :move(arrow) => Text(arrow_keys(arrow))
     :grow(arrow) => "{arrow.letter}"
     :link(row) => "g{up.repeat(row)}\r"
+    :split(tens) => "L{clear}{10 * (tens + 1)}\r"
     :key(key) => Text(key.keys)
   }
 }
@@ -722,4 +725,122 @@ test "a step through a control's pin to itself goes by a pin" {
   var run = run_of(saved.decode(saved.encode(app.design.value)), 0)
   expect reasons_in(run.press("\t{pin(left, 3, "1")}")) == ["a pin", "its width", "a pin", "a pin"]
   expect reasons_in(run.press("\x1bo{left}")) == ["its width", "a pin"]
+}
+
+// ## Layouts
+const example: [u8] = embed "../examples/mail.json"
+
+fn split(last: Int) -> Text { "L{clear}{last}\r" }
+
+fn Run.at_width(edit self, width: Length) -> Text {
+  by = width - @state.app.preview.width
+  @press((if by < 0 { "[" } else { "]" }).repeat(by.abs()))
+}
+
+// Selects a control by its number on the screen.
+fn Run.select(edit self, number: Int) -> Text {
+  while @state.app.selected != number - 1 { _ = @press("\t") }
+  @press("")
+}
+
+// Returns the whole report. It's read in another run, where no selected control is highlighted too.
+fn Run.breaks(self) -> List<Text> {
+  var reader = run_of(@state.app.design.value, 0), found = List<Text>()
+  for screen, lines in reader.read_report() { found.append(lines.map(line => "{screen}: {line}")) }
+  found
+}
+
+const send_collision = "Compose: at 30–35, #4 “Send” collides with #5 “Discard this draft”"
+
+// Returns the example with Compose open, and its buttons stacked up to 35.
+fn stacked_mail() -> Run {
+  var run = run_of(saved.decode(example), 1)
+  before = run.breaks()
+  expect run.press(split(35)).contains(" 35×14 ")
+  expect run.breaks() == before and before.has(send_collision)
+  _ = run.select(5)
+  _ = run.press("p{down}\t\t\t\t0\r")
+  _ = run.select(6)
+  expect run.press("p{down}\t1\r").contains("bottom: 1 from top of #5")
+  run
+}
+
+test "buttons are stacked where the screen is narrow, and only there" {
+  var run = stacked_mail()
+  narrow = run.select(5)
+  expect narrow.contains("at column 1, row 8") and narrow.lines()[0].ends_with("up to 35")
+  wide = run.press("]")
+  expect wide.contains("at column 1, row 11") and wide.lines()[0].ends_with("from 36")
+  expect not run.breaks().any(line => line.contains("Send"))
+}
+
+test "a split is refused where a layout ends, or at what isn't a width from 1 to 9,998" {
+  var run = stacked_mail()
+  _ = run.press("}")
+  before = copy run.state.app
+  expect run.press(split(35)).contains("A layout already ends at 35.")
+  for typed in ["0", "9999", "wide", ""] {
+    expect run.press("{clear}{typed}\r").contains("Type a width from 1 to 9,998.")
+  }
+
+  expect run.state.app == before
+}
+
+test "a split offers the preview's width, and the top row always says which layout is shown" {
+  var run = Run()
+  expect run.press("").lines()[0] == " Home"
+  expect run.press("L\r").lines()[0].ends_with("up to 60")
+  expect run.press(split(9998)).lines()[0].ends_with("61 to 9998")
+  expect run.press("]>>v").lines()[0].ends_with("from 9999")
+  expect run.press(split(1)).lines()[0].ends_with("up to 1")
+  expect run.press("]\r").lines()[0].ends_with("2 to 60")
+  expect run.press("LK?").lines()[0].ends_with("2 to 60")
+
+  piece = run.press("\x1b\x1bN{"Long ".repeat(20)}\rL\r")
+  expect piece.lines()[0].ends_with("up to 2") and piece.lines()[0].contains("Long")
+  expect not run.press("u").contains("up to")
+}
+
+test "a removed layout's widths go to the next wider one, or else to the next narrower" {
+  var run = stacked_mail()
+  expect not run.press("K").contains("up to") and run.breaks().has(send_collision)
+  expect run.press("u").contains("up to 35")
+  _ = run.press("]K")
+  _ = run.select(5)
+  for width in [Length(30), 35, 36, 78] { expect run.at_width(width).contains("column 1, row 8") }
+  expect run.press("K").contains("A page's only layout can't be removed.")
+
+  expect screen_after("{split(20)}{split(60)}{split(40)}K").lines()[0].ends_with("21 to 60")
+}
+
+test "a loop is judged within one layout, and a label is the same in all" {
+  var run = Run()
+  expect run.press("bA\rbB\r{split(40)}]{pin(left, 3, "")}").contains("from right of #1 “A”")
+  expect run.press("[\t{pin(left, 3, "")}").contains("from right of #2 “B”")
+  expect dialog_lines(run.press("\t{pin(left, 3, "")}"))[1..3]
+    == ["┌▶ left of #2 “B”", "│  depends, by a pin, on right of #1 “A”"]
+  expect run.press("\x1b\te{clear}Yes\r]").contains("[Yes]")
+}
+
+test "deleting a control repins each layout at its nearest width, and one undo brings all back" {
+  var run = Run()
+  _ = run.press("bA\rWWWWW{pin(right, 0, "0")}bB\r{pin(left, 4, "0")}{split(40)}{split(60)}")
+  before = copy run.state.app.design
+  _ = run.at_width(50)
+  _ = run.press("\td\t")
+  for (width, gap) in [(Length(1), 30), (40, 30), (41, 40), (60, 40), (61, 51), (70, 51)] {
+    expect run.at_width(width).contains("left: {gap} from left of window")
+  }
+
+  _ = run.press("u")
+  expect run.state.app.design == before
+}
+
+test "a piece goes by the width of each use, and one that's squeezed takes the narrowest" {
+  var run = Run()
+  _ = run.press("NLogo\rtHi\r{split(20)}{right}{right}.i\r")
+  expect run.at_width(21).contains("│ Hi ")
+  expect run.press("w").contains("│   Hi ")
+  expect run.press("W{pin(up, 0, "0")}{pin(down, 0, "13")}").contains("│ Hi ")
+  expect run.press("-").contains("│   Hi ")
 }

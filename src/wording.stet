@@ -4,7 +4,7 @@ import ./axis { Edge, Line }
 import ./check { Problem }
 import ./control { Label }
 import ./design { Design }
-import ./geometry { Direction, Extent, Interval, Rect }
+import ./geometry { Direction, Extent, Interval, Length, Rect }
 import ./layout { Border, Layout, Loop, Target }
 import ./scene { Placed }
 import ./sheet { Sheet }
@@ -108,4 +108,15 @@ pub fn widths_text(runs: [Interval]) -> Text {
   runs
     .map(run => if run.length() == 1 { "{run.start}" } else { "{run.start}–{run.end - 1}" })
     .join(", ")
+}
+
+// Returns the widths of the layout that has this one, or none if it's the page's only layout.
+pub fn layout_name(sheet: Sheet, width: Length) -> Text? {
+  at = sheet.position_at(width)
+  match (sheet.splits.get(at - 1), sheet.splits.get(at)) {
+    (none, none) => none
+    (none, some(last)) => "up to {last}"
+    (some(below), some(last)) => "{below + 1} to {last}"
+    (some(below), none) => "from {below + 1}"
+  }
 }

@@ -12,6 +12,7 @@ type Dialog =
   | edge_to_free(control: Size)
   | pin_target(control: Size, Border)
   | refused_loop(Loop)
+  | split
   | help
   | range
   | report(Frozen<List<report.Entry>>)
@@ -46,6 +47,7 @@ fn show_dialog(edit state: State, dialog: Dialog) {
     :edge_to_free(index) => edge_to_free_dialog(edit state, index)
     :pin_target(index, border) => pin_target_dialog(edit state, index, border)
     :refused_loop(found) => loop_dialog(edit state, found)
+    :split => split_dialog(edit state)
     :help => help_dialog(edit state)
     :range => range_dialog(edit state)
     :report(entries) => report_dialog(edit state, entries)
