@@ -543,14 +543,21 @@ test "the ruler marks what the model sees, even with several widths to a mark" (
     (marks, last) = (rest else "").cut(' ')
     expect first == "{narrowest}" and last == "{widest} wide, {height} high"
 
-    (count, size) = (widest - narrowest + 1, marks.char_count())
-    expect size == min(count, columns - "{narrowest}  {widest} wide, {height} high".size)
-    var expected = List.filled(size, '─')
+    // The marks have all the room but what's kept for the bars, which is at most half.
+    splits = drawn.pages[page].sheet.splits.filter(split => narrowest <= split < widest)
+    room = columns - "{narrowest}  {widest} wide, {height} high".size
+    (count, size) = (widest - narrowest + 1, marks.replace("│", "").char_count())
+    expect size == min(count, max(room - splits.size, room.ceil_div(2)))
+    var expected = List.filled(size, Text("─"))
     for _, widths in model.breaks(drawn, page) {
-      for width in widths { expected[((width - narrowest + 1) * size - 1) / count] = '×' }
+      for width in widths { expected[((width - narrowest + 1) * size - 1) / count] = "×" }
     }
 
-    expect marks.char_list() == expected
+    for at in Set.of(splits.map(split => ((split - narrowest + 1) * size - 1) / count)) {
+      expected[at].add("│")
+    }
+
+    expect marks == expected.join("")
   }
 }
 
@@ -843,4 +850,18 @@ test "a piece goes by the width of each use, and one that's squeezed takes the n
   expect run.press("w").contains("│   Hi ")
   expect run.press("W{pin(up, 0, "0")}{pin(down, 0, "13")}").contains("│ Hi ")
   expect run.press("-").contains("│   Hi ")
+}
+
+test "the ruler shows where a screen's own layouts meet, and still has every mark" {
+  var run = Run()
+  expect run.press("r{clear}10 20 14\rbSave\r{pin(left, 0, "5")}{split(11)}")
+    .contains("10 ×●│×──────── 20")
+  expect run.press("{split(9)}{split(20)}{split(15)}]").contains("10 ××│×───│●──── 20")
+  expect run.press("NPiece\r{split(18)}.i\r").contains("10 ××│×───│──●── 20")
+}
+
+test "a ruler with more layouts than room still reaches the end of the range" {
+  var run = Run((each(40, 41), 24))
+  for last in 30..78 { _ = run.press(split(last)) }
+  expect run.press("").lines()[18].contains("─│●│ 78 wide, 14 hi")
 }

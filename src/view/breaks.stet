@@ -4,7 +4,8 @@ part of view
 const sound = Style { color: :green }
 const broken = Style { color: :red }
 
-// Draws the range of widths, with those that break in red and the preview's as a dot.
+// Draws the range of widths, with those that break in red and the preview's as a dot. Where two
+// layouts meet there's a bar, which has a cell of its own so that it conceals no mark.
 fn ruler_line(app: App) {
   if app.design.pages[app.page].role is :piece {
     return ui.label("A shared piece is checked on each screen that uses it.", style: muted)
@@ -12,17 +13,26 @@ fn ruler_line(app: App) {
 
   range = app.design.range
   (before, after) = ("{range.narrowest} ", " {range.widest} wide, {range.height} high")
+  splits = app.sheet().splits.filter(last => range.narrowest <= last < range.widest)
   ui.canvas(height: :fixed(1), (edit frame) => {
     room = max(frame.columns - before.size - after.size, 0)
-    marks = ruler.marks(range, app.findings.value, room)
+
+    // A mark has at most one bar after it, so the marks keep at least half of the room.
+    marks = ruler.marks(range, app.findings.value, room - min(splits.size, room / 2))
     frame.put(0, 0, before, muted)
-    for at, mark in marks {
+    var column = before.size
+    for mark in marks {
       is_shown = mark.widths.has(app.preview.width)
       glyph = if is_shown { "●" } else if mark.is_broken { "×" } else { "─" }
-      frame.put(before.size + at, 0, glyph, if mark.is_broken { broken } else { sound })
+      frame.put(column, 0, glyph, if mark.is_broken { broken } else { sound })
+      column += 1
+      if splits.any(last => mark.widths.has(last)) {
+        frame.put(column, 0, "│", layout_style)
+        column += 1
+      }
     }
 
-    frame.put(before.size + marks.size, 0, after, muted)
+    frame.put(column, 0, after, muted)
   })
 }
 

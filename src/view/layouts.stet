@@ -1,11 +1,13 @@
 // Splitting a page's layouts, removing them, and saying which is shown.
 part of view
 
+const layout_style = Style { color: :cyan, bold: true }
+
 // This shares a row with the tabs, where no size of the preview and no message can push it away.
 fn layout_tag(app: App) {
   name = wording.layout_name(app.sheet(), app.preview.width) else return
   tag = " layout {name}"
-  ui.label(tag, style: Style { color: :cyan, bold: true }, width: :fixed(tag.size))
+  ui.label(tag, style: layout_style, width: :fixed(tag.size))
 }
 
 fn layout_keys(edit state: State) {
