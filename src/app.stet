@@ -176,6 +176,10 @@ pub fn App.grow(edit self, direction: Direction, cells: Int) {
   @change_layout((edit layout, index, window) => layout.grow(index, direction, cells, window))
 }
 
+pub fn App.toggle_hidden(edit self) {
+  @change_layout((edit layout, index, _) => layout.toggle_hidden(index))
+}
+
 pub fn App.relabel(edit self, label: Label) {
   index = @selection()
   @change(index, (edit sheet) => sheet.relabel(index, label))

@@ -18,8 +18,10 @@ pub fn Problem.controls(self) -> List<Size> {
 }
 
 // What each problem means. A piece has no ink of its own, so only the controls in it can collide.
+// A hidden control has no problems.
 pub spec fn is_present(placed: [Placed], problem: Problem) -> Bool {
   each = placed.get(problem.control()) else return false
+  if each.is_hidden { return false }
   (across, down) = (each.area.across, each.area.down)
   has_cells = across.start < across.end and down.start < down.end
   match problem {
@@ -28,6 +30,7 @@ pub spec fn is_present(placed: [Placed], problem: Problem) -> Bool {
     :collision(at, other) => at < other < placed.size
       and each.control.kind is not :piece
       and placed[other].control.kind is not :piece
+      and not placed[other].is_hidden
       and across.overlaps(placed[other].area.across)
       and down.overlaps(placed[other].area.down)
     :squeezed(_) => not has_cells
@@ -50,6 +53,7 @@ pub fn problems(placed: [Placed]) -> List<Problem> {
       found.has(problem) == (problem.control() < at and is_present(placed, problem))
     }
 
+    if each.is_hidden { continue }
     if each.area.is_empty() {
       found.push(:squeezed(at))
     } else if not each.area.is_inside(each.bounds) {
@@ -66,7 +70,7 @@ pub fn problems(placed: [Placed]) -> List<Problem> {
 
 // Returns the collisions of one control with those after it.
 fn collisions(placed: [Placed], at: Size) -> List<Problem> {
-  require at < placed.size, placed[at].control.kind is not :piece
+  require at < placed.size, placed[at].is_drawn()
   claim every problem: Problem {
     result.has(problem)
       == (problem is :collision(first, _) and first == at and is_present(placed, problem))
@@ -74,7 +78,7 @@ fn collisions(placed: [Placed], at: Size) -> List<Problem> {
 
   var found = List<Problem>()
   for other in at + 1..placed.size {
-    if placed[at].area.overlaps(placed[other].area) and placed[other].control.kind is not :piece {
+    if placed[at].area.overlaps(placed[other].area) and placed[other].is_drawn() {
       found.push(:collision(at, other))
     }
   }

@@ -45,7 +45,7 @@ fn as_text(design: Design, window: Extent) -> Text {
     placed = scene.of(design, page, window)
     text.add("\n{design.pages[page].name}\n{picture(placed, window)}")
     for each in placed.sorted_by(each => each.area.reading_order()) {
-      if each.control.goes_to is some(screen) {
+      if each.control.goes_to is some(screen) and not each.is_hidden {
         place = wording.place_text(each.area)
         text.add("“{each.control.label}” at {place} leads to “{screen}”.\n")
       }
@@ -67,7 +67,7 @@ fn picture(placed: [Placed], window: Extent) -> Text {
   for row in 0..window.height {
     var frame = Frame.new((window.width, 1))
     for each in placed {
-      if each.control.kind is not :piece {
+      if each.is_drawn() {
         paint.control(edit frame, each.control, each.area.shifted(0, -row), Style {})
       }
     }

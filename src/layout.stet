@@ -24,15 +24,22 @@ pub Loop is Shown {
   fn text(self) -> Text { "That would make a position depend on itself." }
 }
 
-pub type Layout { pub readonly across: Axis, pub readonly down: Axis }
-  claim @down.spans.size == @across.spans.size
+// A hidden control keeps its place, so pins to it still hold.
+pub type Layout {
+  pub readonly across: Axis,
+  pub readonly down: Axis,
+  pub readonly is_hidden: List<Bool>,
+}
+  claim @down.spans.size == @across.spans.size and @is_hidden.size == @across.spans.size
 
-pub fn Layout.new() -> Layout { Layout { across: Axis.new(), down: Axis.new() } }
+pub fn Layout.new() -> Layout {
+  Layout { across: Axis.new(), down: Axis.new(), is_hidden: [] }
+}
 
-pub fn Layout.of(take across: Axis, take down: Axis) -> Layout {
-  require down.spans.size == across.spans.size
+pub fn Layout.of(take across: Axis, take down: Axis, take is_hidden: List<Bool>) -> Layout {
+  require down.spans.size == across.spans.size, is_hidden.size == across.spans.size
 
-  Layout { across, down }
+  Layout { across, down, is_hidden }
 }
 
 // How many controls it has.
@@ -84,9 +91,9 @@ pub fn Layout.free_row(self, size: Extent, window: Extent) -> Offset {
   free_rows.min() else 0
 }
 
-// Whether this is `before` with one more control.
+// Whether this is `before` with one more control, which isn't hidden.
 pub spec fn Layout.extends(self, before: Layout) -> Bool {
-  @size() == before.size() + 1
+  @is_hidden == before.is_hidden + [false]
     and before.across.spans.is_prefix_of(@across.spans)
     and before.down.spans.is_prefix_of(@down.spans)
 }
@@ -96,26 +103,39 @@ pub fn Layout.add(edit self, row: Offset, size: Extent) {
 
   @across.add(first_column, size.width)
   @down.add(row, size.height)
+  @is_hidden.push(false)
 }
 
-// Whether this has the other controls of `before`, each still pinned as it was.
+// Whether this has the other controls of `before`, each still pinned and hidden as it was.
 pub spec fn Layout.lacks_only(self, before: Layout, removed: Size) -> Bool {
   is_without(@across.spans, before.across.spans, removed)
     and is_without(@down.spans, before.down.spans, removed)
+    and removed < before.is_hidden.size
+    and @is_hidden == before.is_hidden.without(removed)
 }
 
 pub fn Layout.without(self, index: Size, window: Extent) -> Layout {
   claim if succeeds { result.lacks_only(self, index) }
 
-  var across = copy @across, down = copy @down
+  var across = copy @across, down = copy @down, is_hidden = copy @is_hidden
   across.remove(index, window.width)
   down.remove(index, window.height)
-  Layout { across, down }
+  _ = is_hidden.remove(index)
+  Layout { across, down, is_hidden }
+}
+
+// Hides a control, or shows it again.
+pub fn Layout.toggle_hidden(edit self, index: Size) {
+  claim @across == old @across and @down == old @down
+  claim every other, was in old @is_hidden { @is_hidden[other] == (was != (other == index)) }
+
+  @is_hidden[index] = not @is_hidden[index]
 }
 
 // Whether this is `before`, but for one control's place, size and gaps.
 pub spec fn Layout.is_adjusted(self, before: Layout, index: Size) -> Bool {
-  is_regapped(@across.spans, before.across.spans, index)
+  @is_hidden == before.is_hidden
+    and is_regapped(@across.spans, before.across.spans, index)
     and is_regapped(@down.spans, before.down.spans, index)
 }
 
@@ -167,7 +187,7 @@ pub spec fn Layout.is_repinned(
   pin: Pin?,
 ) -> Bool {
   edge = Edge { control: index, side: border.side }
-  every direction: Direction {
+  @is_hidden == before.is_hidden and every direction: Direction {
     spans = before.along(direction).spans
     has_same_pins(
       @along(direction).spans,

@@ -49,7 +49,10 @@ pub fn halves() -> Page {
     Span { ..span, start: Pin { line: :middle, gap: 0 } },
   ])
   down = Axis.of([Offset(1), 0, 0].map(position => Span { position, length: 1 }))
-  Page { name: "Halves", sheet: Frozen.of(Sheet.of(controls, [Layout.of(across, down)])) }
+  Page {
+    name: "Halves",
+    sheet: Frozen.of(Sheet.of(controls, [Layout.of(across, down, List.filled(3, false))])),
+  }
 }
 
 fn random_sheet(edit rng: random.Rng, pieces: [Label], labels: [Label]) -> Sheet {
@@ -73,7 +76,11 @@ fn random_sheet(edit rng: random.Rng, pieces: [Label], labels: [Label]) -> Sheet
 
   splits = Set.of(List.filled_by(rng.below(3), _ => Split(rng.between(1, 35)))).keys().sorted()
   layouts = List.filled_by(splits.size + 1, _ => {
-    Layout.of(random_axis(edit rng, controls.size, 12), random_axis(edit rng, controls.size, 3))
+    Layout.of(
+      random_axis(edit rng, controls.size, 12),
+      random_axis(edit rng, controls.size, 3),
+      List.filled_by(controls.size, _ => rng.chance(0.15)),
+    )
   })
 
   Sheet.of(controls, layouts, splits)
@@ -120,7 +127,14 @@ pub fn long_label(seed: u64) -> (Label, Text) {
 }
 
 // ## What's seen
-pub data Seen { name: Text, control: Control, area: Rect, bounds: Rect, depth: Size }
+pub data Seen {
+  name: Text,
+  control: Control,
+  area: Rect,
+  bounds: Rect,
+  depth: Size,
+  is_hidden: Bool,
+}
 
 pub fn seen(design: Design, page: Size, window: Extent) -> List<Seen> {
   seen_in(design, design.pages[page], Rect.at(0, 0, window.width, window.height), "", 0)
@@ -130,6 +144,10 @@ pub fn seen(design: Design, page: Size, window: Extent) -> List<Seen> {
 pub fn layout_number(page: Page, area: Rect) -> Size {
   if area.width() <= 0 or area.height() <= 0 { return 0 }
   page.sheet.splits.count(last => last < area.width())
+}
+
+fn shown(design: Design, page: Size, window: Extent) -> List<Seen> {
+  seen(design, page, window).filter(each => not each.is_hidden)
 }
 
 fn seen_in(design: Design, page: Page, bounds: Rect, suffix: Str, depth: Size) -> List<Seen> {
@@ -142,10 +160,13 @@ fn seen_in(design: Design, page: Page, bounds: Rect, suffix: Str, depth: Size) -
       down: place(layout.down.spans, index, bounds.down),
     }
 
-    found.push(Seen { name, control, area, bounds, depth })
+    is_hidden = layout.is_hidden[index]
+    found.push(Seen { name, control, area, bounds, depth, is_hidden })
     for piece in design.pages {
       if control.kind is :piece and piece.name == control.label {
-        found.append(seen_in(design, piece, area, " in {name}", depth + 1))
+        for inner in seen_in(design, piece, area, " in {name}", depth + 1) {
+          found.push(Seen { ..inner, is_hidden: is_hidden or inner.is_hidden })
+        }
       }
     }
   }
@@ -185,7 +206,7 @@ fn target_at(spans: [Span], pin: Pin, window: Interval) -> Int {
 // Returns the rows of the window, between its left and right borders.
 pub fn picture(design: Design, page: Size, window: Extent) -> List<Text> {
   var frame = Frame.new((window.width, window.height))
-  for each in seen(design, page, window) {
+  for each in shown(design, page, window) {
     if each.control.kind is :piece or cells(each.area).is_empty() { continue }
     for row in 0..each.area.height() {
       text = each.control.picture_row(each.area.width(), each.area.height(), row)
@@ -203,7 +224,9 @@ pub fn picture(design: Design, page: Size, window: Extent) -> List<Text> {
 pub fn visible_buttons(design: Design, page: Size, window: Extent) -> Set<Size> {
   all = seen(design, page, window)
   on_top = cells(Rect.at(0, 0, window.width, window.height)).filter_map(cell => {
-    all.find_last_where(each => each.control.kind is not :piece and is_in(cell, each.area))
+    all.find_last_where(
+      each => each.control.kind is not :piece and not each.is_hidden and is_in(cell, each.area)
+    )
   })
 
   Set.of(on_top.filter(at => all[at].control.kind is :button).map(at => Size(at)))
@@ -211,7 +234,7 @@ pub fn visible_buttons(design: Design, page: Size, window: Extent) -> Set<Size> 
 
 // Returns an export's links, as someone would list them who went along each row in turn.
 pub fn links(design: Design, page: Size, window: Extent) -> List<Text> {
-  all = seen(design, page, window)
+  all = shown(design, page, window)
   var said = List<Text>()
   for row in Set.of(all.map(each => each.area.down.start)).keys().sorted() {
     for column in Set.of(all.map(each => each.area.across.start)).keys().sorted() {
@@ -241,7 +264,7 @@ fn is_in(cell: (Int, Int), area: Rect) -> Bool { area.across.has(cell.0) and are
 
 // Returns what someone would say who looked at each cell.
 pub fn breaks_at(design: Design, page: Size, window: Extent) -> List<Text> {
-  all = seen(design, page, window)
+  all = shown(design, page, window)
   var said = List<Text>()
   for at, each in all {
     own = cells(each.area)
@@ -307,11 +330,13 @@ pub fn read_widths(text: Str) -> List<Int> {
 }
 
 test "the random designs have what the tests that use them are for" {
-  var deep = 0, sound = 0, broken = 0, split = 0, linked = 0
+  var deep = 0, sound = 0, broken = 0, split = 0, linked = 0, hidden = 0
   for seed in 0..100 {
     design = design_from(u64(seed))
     for page in design.indexes_of(:screen) {
-      all = seen(design, page, Extent { width: design.range.widest, height: design.range.height })
+      window = Extent { width: design.range.widest, height: design.range.height }
+      all = shown(design, page, window)
+      if seen(design, page, window).any(each => each.is_hidden and each.depth > 0) { hidden += 1 }
       if all.any(each => each.depth >= 2) { deep += 1 }
       if all.count(each => each.depth > 0 and each.control.goes_to is not none) >= 2 { linked += 1 }
       found = breaks(design, page)
@@ -325,4 +350,5 @@ test "the random designs have what the tests that use them are for" {
   }
 
   expect deep >= 20 and broken >= 20 and sound > 0 and split >= 20 and linked >= 10
+  expect hidden >= 20
 }

@@ -18,14 +18,23 @@ data SavedPage {
   wider_layouts: List<SavedLayout> = [],
 }
 
-data SavedControl { kind: Kind, label: Label, goes_to: Label? = none, across: Span, down: Span }
+data SavedControl {
+  kind: Kind,
+  label: Label,
+  goes_to: Label? = none,
+  across: Span,
+  down: Span,
+  hidden: Bool = false,
+}
 
 // A layout for the widths above `above`, up to the next one's. It has a place for each control.
 data SavedLayout { above: Split, places: List<SavedPlace> }
-data SavedPlace { across: Span, down: Span }
+data SavedPlace { across: Span, down: Span, hidden: Bool = false }
 
 SavedDesign is Json { is_saved = true }
 SavedPage is Json { omits_defaults = true }
+SavedControl is Json { omits_defaults = true }
+SavedPlace is Json { omits_defaults = true }
 
 pub data Invalid { reason: Text }
 
@@ -38,8 +47,8 @@ fn saved_page(page: Page) -> SavedPage {
   sheet = page.sheet
   controls = List.filled_by(sheet.controls.size, index => {
     Control { kind, label, goes_to } = sheet.controls[index]
-    SavedPlace { across, down } = saved_place(sheet.layouts[0], index)
-    SavedControl { kind, label, goes_to, across, down }
+    SavedPlace { across, down, hidden } = saved_place(sheet.layouts[0], index)
+    SavedControl { kind, label, goes_to, across, down, hidden }
   })
 
   wider_layouts = List.filled_by(sheet.splits.size, at => SavedLayout {
@@ -51,7 +60,11 @@ fn saved_page(page: Page) -> SavedPage {
 }
 
 fn saved_place(layout: Layout, index: Size) -> SavedPlace {
-  SavedPlace { across: layout.across.spans[index], down: layout.down.spans[index] }
+  SavedPlace {
+    across: layout.across.spans[index],
+    down: layout.down.spans[index],
+    hidden: layout.is_hidden[index],
+  }
 }
 
 pub fn decode(bytes: [u8]) -> Design {
@@ -66,7 +79,12 @@ fn read_page(page: SavedPage) -> Page {
     fail Invalid { reason: "“{page.name}” has layouts that don't go from narrow to wide." }
   }
 
-  narrowest = page.controls.map(each => SavedPlace { across: each.across, down: each.down })
+  narrowest = page.controls.map(each => SavedPlace {
+    across: each.across,
+    down: each.down,
+    hidden: each.hidden,
+  })
+
   layouts = [read_layout(page, narrowest)]
     + page.wider_layouts.map(wider => read_layout(page, wider.places))
   controls =
@@ -82,6 +100,7 @@ fn read_layout(page: SavedPage, places: [SavedPlace]) -> Layout {
   Layout.of(
     read_axis(page.name, places.map(each => each.across)),
     read_axis(page.name, places.map(each => each.down)),
+    places.map(each => each.hidden),
   )
 }
 

@@ -20,9 +20,15 @@ pub data Placed {
   holder: Size?,
   // The scene's own control that this is, or is inside of.
   owner: Size,
+  // Whether its layout hides it, or it's inside a use that's hidden.
+  is_hidden: Bool,
 }
 
-// The controls come in the same order at every size, with a piece before what's in it.
+// A piece has no ink of its own, and a hidden control has none at all.
+pub fn Placed.is_drawn(self) -> Bool { @control.kind is not :piece and not @is_hidden }
+
+// The controls come in the same order at every size, with a piece before what's in it. Those that
+// are hidden are there too.
 pub fn of(design: Design, page: Size, window: Extent) -> List<Placed> {
   claim is_scene(result, design, page, window)
 
@@ -56,7 +62,8 @@ fn add_page(edit scene: List<Placed>, design: Design, page: Size, bounds: Rect, 
     control = sheet.controls[index]
     area = inner.shifted(bounds.across.start, bounds.down.start)
     owner = if holder is some(use) { scene[use].owner } else { index }
-    scene.push(Placed { control, area, bounds, page, index, holder, owner })
+    is_hidden = layout.is_hidden[index] or holder is some(use) and scene[use].is_hidden
+    scene.push(Placed { control, area, bounds, page, index, holder, owner, is_hidden })
     if control.kind is :piece {
       add_page(edit scene, design, design.index_of(control.label), area, scene.size - 1)
     }

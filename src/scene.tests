@@ -10,7 +10,9 @@ test "a scene has what the model sees, on a screen or a piece" (
 ) {
   (design, window) = (model.design_from(seed), Extent { width, height })
   for page in 0..design.pages.size {
-    expect of(design, page, window).map(each => (copy each.control, each.area, each.bounds))
-      == model.seen(design, page, window).map(each => (copy each.control, each.area, each.bounds))
+    expect of(design, page, window)
+        .map(each => (copy each.control, each.area, each.bounds, each.is_hidden))
+      == model.seen(design, page, window)
+        .map(each => (copy each.control, each.area, each.bounds, each.is_hidden))
   }
 }

@@ -35,11 +35,12 @@ fn buttons(app: App) -> List<Size> {
     .sorted_by(at => placed[at].area.reading_order())
 }
 
-// Later controls are drawn over earlier ones, but a piece's blank space hides nothing.
+// Later controls are drawn over earlier ones, but a piece's blank space covers nothing.
 fn can_be_seen(placed: [Placed], at: Size, window: Rect) -> Bool {
+  if placed[at].is_hidden { return false }
   var showing: List<Rect> = [placed[at].area]
   for later in placed[at + 1..] {
-    if later.area.overlaps(placed[at].area) and later.control.kind is not :piece {
+    if later.area.overlaps(placed[at].area) and later.is_drawn() {
       showing = showing.flat_map(area => area.without(later.area))
     }
   }

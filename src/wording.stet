@@ -29,11 +29,13 @@ pub fn control_name(sheet: Sheet, index: Size, labels: Labels = :shortened) -> T
 pub fn place_text(area: Rect) -> Text { "column {area.across.start}, row {area.down.start}" }
 
 pub fn control_summary(sheet: Sheet, index: Size, window: Extent) -> Text {
-  area = sheet.layout_at(window.width).arrange(window)[index]
+  layout = sheet.layout_at(window.width)
+  area = layout.arrange(window)[index]
   size = "{max(area.width(), 0)}×{max(area.height(), 0)}"
   control = sheet.controls[index]
+  hidden = if layout.is_hidden[index] { ", hidden" } else { "" }
   link: Text = if control.goes_to is some(screen) { ", leads to “{screen}”" } else { "" }
-  "{control_name(sheet, index)}, a {control.kind.name}, {size} at {place_text(area)}{link}"
+  "{control_name(sheet, index)}, a {control.kind.name}, {size} at {place_text(area)}{hidden}{link}"
 }
 
 pub fn pin_summary(sheet: Sheet, layout: Layout, index: Size, border: Border) -> Text {

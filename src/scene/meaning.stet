@@ -34,6 +34,7 @@ spec fn belongs(
   each = scene.get(at) else return false
   is_as_drawn(each, design)
     and has_owner(each, scene)
+    and is_hidden_as_drawn(each, scene, design)
     and if each.holder == holder {
       each.page == page and each.bounds == bounds
     } else {
@@ -72,6 +73,14 @@ spec fn is_shifted(area: Rect, from: Rect, columns: Int, rows: Int) -> Bool {
 spec fn has_owner(each: Placed, scene: [Placed]) -> Bool {
   use = each.holder else return each.owner == each.index
   use < scene.size and each.owner == scene[use].owner
+}
+
+// A control is hidden just if its own layout hides it, or the use that it's in is hidden.
+spec fn is_hidden_as_drawn(each: Placed, scene: [Placed], design: Design) -> Bool {
+  layout = layout_of(each, design) else return false
+  by_layout = layout.is_hidden.get(each.index) else return false
+  use = each.holder else return each.is_hidden == by_layout
+  use < scene.size and each.is_hidden == (by_layout or scene[use].is_hidden)
 }
 
 // Whether a control is from the piece that `use` names, and has that use's area as its window.

@@ -10,6 +10,7 @@ const key_list: List<(Text, Text)> = [
   ("e  d", "edit its label, or open its piece; delete it"),
   ("g", "choose the screen that a button goes to"),
   ("L  K", "split the layout at a width; remove this layout"),
+  ("z", "hide the control in this layout, or show it again"),
   ("n  N", "start a new screen; a new shared piece"),
   ("i", "insert a shared piece"),
   (", .  R  D", "previous, next page; rename it; delete it"),

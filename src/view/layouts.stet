@@ -1,4 +1,4 @@
-// Splitting a page's layouts, removing them, and saying which is shown.
+// Splitting a page's layouts, removing them, hiding controls in them, and saying which is shown.
 part of view
 
 const layout_style = Style { color: :cyan, bold: true }
@@ -11,6 +11,7 @@ fn layout_tag(app: App) {
 }
 
 fn layout_keys(edit state: State) {
+  if pressed('z') { state.app.toggle_hidden() }
   if pressed('L') { state.open(:split, "{state.app.preview.width}") }
   if pressed('K') {
     state.app.remove_layout()

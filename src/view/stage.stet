@@ -72,10 +72,15 @@ fn draw_controls(edit frame: Frame, state: State, column: Int, row: Int) {
     List.filled_by(placed.size, at => Size(at)).sorted_by(at => layer(placed[at], selected.has(at)))
   for at in layered {
     each = placed[at]
-    if each.control.kind is :piece and not selected.has(at) { continue }
+    if each.is_hidden or each.control.kind is :piece and not selected.has(at) { continue }
     color = ink(in_trouble.has(at), each.page != state.app.page and state.walk is none)
     style = Style { color, reverse: selected.has(at) }
     paint.control(edit frame, each.control, each.area.shifted(column, row), style)
+  }
+
+  if state.app.selected is some(index) and state.app.layout().is_hidden[index] {
+    area = state.app.layout().arrange(state.app.preview)[index]
+    paint.stipple(edit frame, area.shifted(column, row), Style { dim: true, reverse: true })
   }
 }
 
