@@ -6,6 +6,7 @@ import ./geometry { Length, Offset }
 import ./layout { Target }
 import ./model
 import ./saved
+import ./sheet { Split }
 
 test "every screen is drawn, with its pieces, its links and its breaks" {
   var app = App.new()
@@ -101,6 +102,20 @@ test "an export names a control by the whole of a long label" {
 type Width = Int where 1 <= it <= 60
 type Height = Int where 1 <= it <= 12
 
+// Returns what the model would add after a screen's breaks.
+fn run_sections(design: Design, page: Size) -> List<Text> {
+  changes = model.changes(design, page)
+  if changes.is_empty() { return [] }
+  starts = [Int(design.range.narrowest)] + changes + [design.range.widest + 1]
+  List.filled_by(changes.size + 1, at => {
+    window = Extent { width: starts[at], height: design.range.height }
+    heading = "{design.pages[page].name}, widths {starts[at]} to {starts[at + 1] - 1}"
+    line = "─".repeat(window.width)
+    picture = ["┌{line}┐"] + model.picture(design, page, window) + ["└{line}┘"]
+    ([heading] + picture + model.links(design, page, window)).join("\n")
+  })
+}
+
 test "an export shows each screen as the model sees it, and names just its links and breaks" (
   seed: u64,
   width: Width,
@@ -108,9 +123,8 @@ test "an export shows each screen as the model sees it, and names just its links
 ) {
   (design, window) = (model.design_from(seed), Extent { width, height })
   sections = as_text(design, window).trim_end().split_text("\n\n").list()[1..]
-  screens = design.indexes_of(:screen)
-  expect sections.size == screens.size
-  for at, page in screens {
+  var at = 0
+  for page in design.indexes_of(:screen) {
     lines = sections[at].lines().map(line => Text(line))
     expect lines[0] == design.pages[page].name
     expect lines[2..height + 2] == model.picture(design, page, window)
@@ -124,7 +138,55 @@ test "an export shows each screen as the model sees it, and names just its links
     verdict = if breaks.is_empty() { " nothing breaks." } else { "" }
     expect below[0] == "Widths {narrowest} to {widest}, at height {tried}:{verdict}"
     expect model.read_breaks(below[1..].map(line => Text(line.trim_prefix("- ")))) == breaks
+
+    runs = run_sections(design, page)
+    expect sections[at + 1..][..runs.size].map(section => Text(section)) == runs
+    at += 1 + runs.size
   }
+
+  expect at == sections.size
+}
+
+test "the example gains a picture and links for each run of widths between changes" {
+  var app = App.new(saved.decode(example))
+  for (page, last) in [(Size(0), Split(35)), (1, 35), (3, 34)] {
+    app.open_page(page)
+    app.split(last)
+  }
+
+  app.select_next(-1)
+  app.toggle_hidden()
+  text = as_text(saved.decode(saved.encode(app.design.value)), Extent { width: 60, height: 5 })
+  expect text.lines().filter(line => line.contains(", widths ")).map(line => Text(line)) == [
+    "Inbox, widths 30 to 34",
+    "Inbox, widths 35 to 35",
+    "Inbox, widths 36 to 78",
+    "Compose, widths 30 to 34",
+    "Compose, widths 35 to 35",
+    "Compose, widths 36 to 78",
+    "Settings, widths 30 to 34",
+    "Settings, widths 35 to 78",
+  ]
+  expect text.contains("""
+    └──────────────────────────────┘
+    “Settings” at column 17, row 0 leads to “Settings”.
+    “Compose” at column 18, row 2 leads to “Compose”.
+
+    Inbox, widths 35 to 35
+    """)
+}
+
+test "a split at the range's edge, or in a piece that's hidden, adds nothing to an export" {
+  var app = App.new()
+  app.add_page("Header", :piece)
+  app.split(50)
+  app.open_page(0)
+  app.add_piece(1)
+  app.split(29)
+  app.split(78)
+  expect as_text(app.design.value, app.preview).count(", widths ") == 2
+  app.toggle_hidden()
+  expect as_text(app.design.value, app.preview).count(", widths ") == 0
 }
 
 test "notes that begin with an export's first words are left alone"

@@ -23,7 +23,7 @@ const outline: List<(Label, Role)> = [
 const short_labels: List<Label> = ["Go", "Search", "名前"]
 
 pub fn design_from(seed: u64, labels: [Label] = short_labels) -> Design {
-  var rng = random.new(seed), pages: List<Page> = [halves()]
+  var rng = random.new(seed), pages: List<Page> = [halves(), stretched()]
   for at, (name, role) in outline {
     pieces = outline[max(at + 1, 2)..].map(((piece, _)) => copy piece)
     pages.push(Page { name, role, sheet: Frozen.of(random_sheet(edit rng, pieces, labels)) })
@@ -53,6 +53,19 @@ pub fn halves() -> Page {
     name: "Halves",
     sheet: Frozen.of(Sheet.of(controls, [Layout.of(across, down, List.filled(3, false))])),
   }
+}
+
+// A screen whose uses change width, which random pins seldom make them do. One is as wide as the
+// window, and the other shrinks to nothing as the window grows.
+fn stretched() -> Page {
+  controls = [Control { kind: :piece, label: "Header" }, Control { kind: :piece, label: "Logo" }]
+  span = Span { position: 0, length: 3 }
+  across = Axis.of([
+    Span { ..span, start: Pin { line: :start, gap: 0 }, end: Pin { line: :end, gap: 0 } },
+    Span { ..span, start: Pin { line: :end, gap: -5 }, end: Pin { line: :start, gap: -25 } },
+  ])
+  layout = Layout.of(across, Axis.of([span, Span { ..span, position: 3 }]), [false, false])
+  Page { name: "Stretched", sheet: Frozen.of(Sheet.of(controls, [layout])) }
 }
 
 fn random_sheet(edit rng: random.Rng, pieces: [Label], labels: [Label]) -> Sheet {
@@ -250,6 +263,28 @@ pub fn links(design: Design, page: Size, window: Extent) -> List<Text> {
   said
 }
 
+// Returns the widths in the range at which the screen, or a piece that's shown in it, has another
+// layout than it has one column narrower.
+pub fn changes(design: Design, page: Size) -> List<Int> {
+  Range { narrowest, widest, height } = design.range
+  var found = List<Int>()
+  for width in narrowest + 1..=widest {
+    before = seen(design, page, Extent { width: width - 1, height })
+    var has_changed = design.pages[page].sheet.splits.has(width - 1)
+    for at, use in seen(design, page, Extent { width, height }) {
+      if use.control.kind is not :piece or use.is_hidden or before[at].is_hidden { continue }
+      piece = design.pages[design.index_of(use.control.label)]
+      if layout_number(piece, use.area) != layout_number(piece, before[at].area) {
+        has_changed = true
+      }
+    }
+
+    if has_changed { found.push(width) }
+  }
+
+  found
+}
+
 // ## What breaks
 fn cells(area: Rect) -> List<(Int, Int)> {
   var found = List<(Int, Int)>()
@@ -330,7 +365,7 @@ pub fn read_widths(text: Str) -> List<Int> {
 }
 
 test "the random designs have what the tests that use them are for" {
-  var deep = 0, sound = 0, broken = 0, split = 0, linked = 0, hidden = 0
+  var deep = 0, sound = 0, broken = 0, split = 0, linked = 0, hidden = 0, by_piece = 0
   for seed in 0..100 {
     design = design_from(u64(seed))
     for page in design.indexes_of(:screen) {
@@ -339,6 +374,8 @@ test "the random designs have what the tests that use them are for" {
       if seen(design, page, window).any(each => each.is_hidden and each.depth > 0) { hidden += 1 }
       if all.any(each => each.depth >= 2) { deep += 1 }
       if all.count(each => each.depth > 0 and each.control.goes_to is not none) >= 2 { linked += 1 }
+      own = design.pages[page].sheet.splits
+      if changes(design, page).any(width => not own.has(width - 1)) { by_piece += 1 }
       found = breaks(design, page)
       if found.is_empty() and not all.is_empty() { sound += 1 }
       if found.any((said, _) => said.contains("collides") and said.contains(" in #")) {
@@ -350,5 +387,5 @@ test "the random designs have what the tests that use them are for" {
   }
 
   expect deep >= 20 and broken >= 20 and sound > 0 and split >= 20 and linked >= 10
-  expect hidden >= 20
+  expect hidden >= 20 and by_piece >= 20
 }
