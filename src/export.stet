@@ -41,6 +41,7 @@ fn is_export(bytes: [u8]) -> Bool {
 fn as_text(design: Design, window: Extent) -> Text {
   var text = "Screen mock-ups, {window.width} wide and {window.height} high\n"
   range = design.range
+  has_splits = design.pages.any(page => not page.sheet.splits.is_empty())
   for page in design.indexes_of(:screen) {
     name = design.pages[page].name
     text.add("\n{name}\n")
@@ -51,6 +52,7 @@ fn as_text(design: Design, window: Extent) -> Text {
     text.add(if entries.is_empty() { " nothing breaks.\n" } else { "\n" })
     for entry in entries { text.add("- {entry.text()}\n") }
 
+    if not has_splits { continue }  // This saves trying every width a second time.
     runs = runs_between_changes(design, page)
     if runs.size == 1 { continue }
     for run in runs {
