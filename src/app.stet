@@ -103,6 +103,18 @@ fn App.change<E>(edit self, selected: Size?, change: fn(edit Sheet) fails E) {
   @commit(@design.with_sheet(@page, sheet), @page, selected)
 }
 
+// Whether the design is that of `before`, but for the layout that was shown.
+spec fn App.keeps_other_layouts(self, before: App) -> Bool {
+  @design.pages.size == before.design.pages.size and every index, was in before.design.pages {
+    sheet = @design.pages[index].sheet.value
+    if index == before.page {
+      sheet.differs_only_at(was.sheet.value, before.preview.width)
+    } else {
+      sheet == was.sheet.value
+    }
+  }
+}
+
 // Changes the selected control in the layout that's shown. Its index is passed to `change`, with
 // the preview's size.
 fn App.change_layout<E>(edit self, change: fn(edit Layout, Size, Extent) fails E) {
@@ -169,14 +181,20 @@ pub NothingSelected is Shown {
 pub fn App.selection(self) -> Size { @selected else fail NothingSelected {} }
 
 pub fn App.move(edit self, direction: Direction, cells: Int) {
+  claim if succeeds { @keeps_other_layouts(old self) }
+
   @change_layout((edit layout, index, window) => layout.move(index, direction, cells, window))
 }
 
 pub fn App.grow(edit self, direction: Direction, cells: Int) {
+  claim if succeeds { @keeps_other_layouts(old self) }
+
   @change_layout((edit layout, index, window) => layout.grow(index, direction, cells, window))
 }
 
 pub fn App.toggle_hidden(edit self) {
+  claim if succeeds { @keeps_other_layouts(old self) }
+
   @change_layout((edit layout, index, _) => layout.toggle_hidden(index))
 }
 
@@ -197,6 +215,8 @@ pub fn App.remove_control(edit self) {
 
 // With no `gap`, the edge stays where it is in the preview.
 pub fn App.pin(edit self, border: Border, target: Target, gap: Offset?) {
+  claim if succeeds { @keeps_other_layouts(old self) }
+
   // **Exact gaps.** The design gets the pin that was asked for.
   claim if succeeds {
     @selected is some(index)
@@ -222,6 +242,8 @@ pub fn App.pin(edit self, border: Border, target: Target, gap: Offset?) {
 }
 
 pub fn App.unpin(edit self, border: Border) {
+  claim if succeeds { @keeps_other_layouts(old self) }
+
   claim if succeeds {
     @selected is some(index) and @layout().pin_of(index, border) is none
   }
@@ -235,6 +257,14 @@ pub fn App.unpin(edit self, border: Border) {
 
 // Splits the layout that has the width `last`, and shows the narrower of the two.
 pub fn App.split(edit self, last: Split) {
+  // **Splitting changes nothing,** on any page.
+  claim @design.range == (old self).design.range
+    and @design.pages.size == (old self).design.pages.size
+    and every index, was in (old self).design.pages {
+      page = @design.pages[index]
+      page.name == was.name and page.sheet.looks_like(was.sheet.value)
+    }
+
   @change(@selected, (edit sheet) => sheet.split(last))
   @preview.width = last
 }

@@ -100,6 +100,13 @@ pub AlreadySplit is Shown {
   fn text(self) -> Text { "A layout already ends at {@last}." }
 }
 
+// Whether the two have the same controls, and the same layout as each other at every size.
+pub spec fn Sheet.looks_like(self, other: Sheet) -> Bool {
+  @controls == other.controls and every width: Int {
+    every height: Int { @layout_in(width, height) == other.layout_in(width, height) }
+  }
+}
+
 // The layout that has the width `last` becomes two identical ones, and the narrower ends there.
 pub fn Sheet.split(edit self, last: Split) {
   claim fails == (old @splits).has(last)
@@ -109,13 +116,8 @@ pub fn Sheet.split(edit self, last: Split) {
     }
   }
 
-  // **Splitting changes nothing,** at any size.
-  claim @controls == old @controls
-  claim every width: Int {
-    every height: Int {
-      @layout_in(width, height) == (old self).layout_in(width, height)
-    }
-  }
+  // **Splitting changes nothing.**
+  claim @looks_like(old self)
 
   at = @position_at(last)
   if @splits.get(at) == last { fail AlreadySplit { last } }
@@ -166,6 +168,15 @@ pub fn Sheet.add(edit self, take control: Control, size: Extent, window: Extent)
 
 // Makes a control as wide as the window, in every layout.
 pub fn Sheet.pin_to_sides(edit self, index: Size) {
+  claim @controls == old @controls and @splits == old @splits
+  claim every at, was in old @layouts {
+    every other in 0..@controls.size {
+      other == index or every border: Border {
+        @layouts[at].pin_of(other, border) == was.pin_of(other, border)
+      }
+    }
+  }
+
   for edit layout in @layouts {
     layout.pin(index, :left, Pin { line: :start, gap: 0 })
     layout.pin(index, :right, Pin { line: :end, gap: 0 })
