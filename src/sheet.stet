@@ -53,7 +53,13 @@ pub fn Sheet.position_at(self, width: Int) -> Size {
   @splits.partition_point(split => split < width)
 }
 
-pub fn Sheet.layout_at(self, width: Int) -> read Layout { @layouts[@position_at(width)] }
+pub fn Sheet.layout_at(self, width: Int) -> read Layout {
+  claim every at, layout in @layouts {
+    if @is_for(at, width) { result == layout }
+  }
+
+  @layouts[@position_at(width)]
+}
 
 // Returns the position of the layout for an area, which may be a use that's squeezed to nothing.
 pub fn Sheet.position_in(self, width: Int, height: Int) -> Size {
@@ -64,6 +70,8 @@ pub fn Sheet.position_in(self, width: Int, height: Int) -> Size {
 }
 
 pub fn Sheet.layout_in(self, width: Int, height: Int) -> read Layout {
+  claim result == if width > 0 and height > 0 { @layout_at(width) } else { @layouts[0] }
+
   @layouts[@position_in(width, height)]
 }
 
