@@ -1,6 +1,8 @@
 # Notes
 
 ## Open questions
+- Is a rescue file beside a design in any folder worth `may edit anything` in package.stet? Here it
+  is. The only narrower line, `*.rescued*`, would rescue just the designs in the working folder.
 - Does a use of a piece that's squeezed to no height, but is still wide, take the narrowest layout?
   Here it does, since the report calls that "squeezed to nothing" too.
 - Does a hidden control still take up room when something is added? Here it does, since it keeps its
@@ -13,7 +15,8 @@
 3. **Looking changes nothing.** Shrinking the preview and stretching it back never changes my design.
 4. **No missed break, and no false alarm.** The report names every width in my range at which a
    label is clipped or two controls collide, in that width's own layouts, and no other.
-5. **Drawn once.** A shared piece is the same wherever I use it, and a change to it shows everywhere.
+5. **Drawn once.** A shared piece is the same wherever I use it at one size, and a change to it
+   shows everywhere.
 6. **My work is kept.** A change that's refused changes nothing, and what I drew is there the next
    time that I open the file. When a run that changed my design ends, the design is in its file, or
    it has been printed and written to a rescue file, and I've been told which, or that it couldn't
