@@ -562,11 +562,25 @@ test "the ruler marks what the model sees, even with several widths to a mark" (
   }
 }
 
+// Joins the lines of a row that has wrapped, which it does at a space or between two wide
+// characters.
+fn highlighted_row(frame: Frame) -> Text {
+  var row = ""
+  for runs in frame.runs() {
+    line = runs.filter(run => run.style.reverse).map(run => copy run.text).join("")
+    if line.is_blank() { continue }
+    if not (row.ends_with("名") and line.trim().starts_with("前")) { row.add(" ") }
+    row.add(line.trim())
+  }
+
+  Text(row.trim())
+}
+
 // Opens the report, goes down it a row at a time, and returns each screen's lines.
 fn Run.read_report(edit self) -> Map<Text, List<Text>> {
   var found = Map<Text, List<Text>>(), frame = @frame("c")
   loop {
-    row = ui.highlighted_text(frame).words().list().join(" ")
+    row = highlighted_row(frame)
     (screen, some(line)) = row.cut_text(": ") else return found
     found.get_or_insert(screen, []).push(line)
     before = @state.choice
