@@ -1,12 +1,7 @@
 # Notes
 
 ## Open questions
-- Is a rescue file beside a design in any folder worth `may edit anything` in package.stet? Here it
-  is. The only narrower line, `*.rescued*`, would rescue just the designs in the working folder.
-- Does a use of a piece that's squeezed to no height, but is still wide, take the narrowest layout?
-  Here it does, since the report calls that "squeezed to nothing" too.
-- Does a hidden control still take up room when something is added? Here it does, since it keeps its
-  place: a new control isn't dropped on it, and a new use of its piece is tall enough for it.
+None.
 
 ## Rules that must always hold
 1. **No loops.** A pin that would make a position depend on itself in its layout is refused, and I'm
@@ -27,6 +22,10 @@
 9. **One layout for each width.** Every width has exactly one layout of each page. Moving, sizing,
    pinning, freeing or hiding in one never changes another.
 10. **Splitting changes nothing.** Splitting alone changes no picture and no break, at any size.
+11. **Placing everywhere changes one control.** `A` changes no other control's pins, nothing's
+    hiding, no other page, and nothing in the layout that's shown.
+12. **Placed once, exact everywhere.** After `A` has done its work, each of that control's gaps is
+    exact in every layout, at every size that fits.
 
 ## Other rules
 - A size is counted in character cells. A size, a place or a gap goes up to 9,999. There's no limit
@@ -56,14 +55,26 @@
 - `K` removes the layout that's shown. Its widths go to the next wider one, or to the next narrower
   if it was the widest. A page's only layout can't be removed.
 - A screen's layout goes by the window's width. A piece's goes by the width of each use, or by the
-  preview's on its own page. A use that's squeezed to nothing takes the narrowest.
+  preview's on its own page. A use that's squeezed to no width or no height takes the narrowest.
 - A control's number, label and link are the same in every layout. A new control goes into them all,
   with the place, size and pins that it gets in the one that's shown.
+- `A` gives the selected control, even a hidden one, the place, size and pins that it has in the
+  layout that's shown, in every layout of the open page. Each pin keeps its target and its gap, and
+  a free edge becomes free in all. For a use of a piece, only that use changes. It's one change to
+  undo, and keeps the preview and the selection. I'm told how many layouts there are.
+- `A` is refused if nothing is selected, or else if the page has only one layout. It does nothing in
+  a walk.
+- If `A` would make a loop in any layout, no layout changes. I'm shown a loop in the narrowest such
+  layout, from an edge of the selected control, and told which layout that is. The control's four
+  edges are judged together, as they'd end up.
+- A control is already placed the same if it has the same pins, the same size where it doesn't
+  stretch, and the same place where it has no pin. Then `A` leaves undo and redo as they were.
 - `z` hides the selected control in the layout that's shown, or shows it again. A hidden control
   isn't drawn, has no breaks, covers nothing, isn't offered in a walk and has no link in an export
   of that width. Hiding a use of a piece hides all that's in it.
 - A hidden control keeps its place, so pins to it hold. Tab still selects it, and then its area is
-  marked and it's said to be hidden.
+  marked and it's said to be hidden. It still takes up room: a new control isn't dropped on it, and
+  a new use of its piece is tall enough for it.
 - If the open page has several layouts, the top row says which is shown, as "up to 35", "36 to 50"
   or "from 51".
 - Where two of a screen's own layouts meet inside the range, its ruler has a │ between the marks. If
@@ -93,8 +104,10 @@
   Ctrl-C or a signal that it handles. If the file is missing or empty, the design is written again.
   If something else has changed it, it's left alone. A design that can't be saved at the end is
   printed, with the reason, and the exit code is 1, unless a signal ended the run.
-- That design is also written to a new file beside its own, with `.rescued` added to the name, or
-  `.rescued2` and so on if that's taken. The message names it, or says that it couldn't be written.
+- That design is also written to a new file in the working folder, wherever its own file is. It has
+  that file's name with `.rescued` added, or `.rescued2` and so on if that's taken, so it never
+  replaces anything. The message names it, or says that it couldn't be written.
+- The program may edit only the design, the export, and rescue files in the working folder.
 - A run that never changed the design doesn't write or print it, whatever became of the file. So a
   missing file is created at the first change.
 - A file that isn't a valid design, as with a flaw in any layout, is refused and left alone. An
