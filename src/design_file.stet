@@ -60,15 +60,16 @@ pub fn DesignFile.ensure_saved(edit self, path: Path, design: Frozen<Design>) {
   @save(path, design)
 }
 
-// Writes a design that couldn't be saved to a new file beside its own, and returns that file's
-// name.
+// Writes a design that couldn't be saved to a new file in the working folder, and returns that
+// file's name. `path` is the design's own file.
 pub fn rescue(path: Path, contents: [u8]) -> Text {
   // It can't replace or remove anything.
   claim never uses files except [io.save_new]
 
+  name = path.name() else fail io.error(path, :invalid)
   var attempt = 1
   loop {
-    rescued: Path = if attempt == 1 { "{path}.rescued" } else { "{path}.rescued{attempt}" }
+    rescued: Path = if attempt == 1 { "./{name}.rescued" } else { "./{name}.rescued{attempt}" }
     io.save_new(rescued, contents, wait: 1s) catch io.Error { reason: :exists, .. } {
       attempt += 1
       continue

@@ -358,6 +358,28 @@ test "a design that can't be saved is rescued, to a new file each time" with sce
   })
 }
 
+test "a rescue file goes in the working folder, wherever the design is" with scenarios {
+  scenarios.run(main.main, autostart: false, () => {
+    write_file("sub/d.json", "")  // This makes the folder.
+    remove_file("sub/d.json")
+    app = start_command("sub/d.json", has_terminal: true)
+    press(app, "bOK\r", "[ OK ]")
+    expect becomes_true(1s, () => read_file("sub/d.json") is not none)
+    write_file("sub/d.json", "other")
+    expect end_run(app, :quit) == 1 and printed(app).contains(`"label": "OK"`)
+    expect printed(app).trim().ends_with("It's also in d.json.rescued")
+    expect read_file("sub/d.json") == "other" and read_file("sub/d.json.rescued") is none
+    press(start_command("d.json.rescued", has_terminal: true), "", "[ OK ]")
+  })
+}
+
+test "designs of one name in different folders don't share a rescue file"
+    with Fs, Disk, FileInfo, FileControl = FakeDisk.new() {
+  expect rescue("one/d.json", "first") == "d.json.rescued"
+  expect rescue("../two/d.json", "second") == "d.json.rescued2"
+  expect io.read_text("d.json.rescued") == "first" and io.read_text("d.json.rescued2") == "second"
+}
+
 test "runs that end together each get a rescue file of their own" with scenarios {
   scenarios.run(main.main, autostart: false, () => {
     write_file("design.json.rescued/notes", "my notes")

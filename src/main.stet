@@ -88,7 +88,7 @@ fn rescue(path: Path, contents: [u8]) -> LogLine {
 }
 
 fn main() -> u8 {
-  // The limits in package.stet can't name a rescue file, so these are the only ways to a file.
+  // The limits in package.stet say which files it may reach, and these are the only ways to one.
   claim never uses files except [
     design_file.load,
     DesignFile.save,
