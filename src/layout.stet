@@ -16,9 +16,9 @@ pub table Border | direction: Direction | side: Side {
 // Something to pin an edge to. `control` is none for the window.
 pub data Target { control: Size?, line: Line }
 
-// A change was refused because of this loop. It begins with the edge that was being changed.
-// `pin` is what that edge would have had, and is none if it was being freed.
-pub data Loop { direction: Direction, edges: List<Edge>, pin: Pin? }
+// A change was refused because of this loop. It begins with an edge of the control that was being
+// changed, and `span` has the pins that this control would have had.
+pub data Loop { direction: Direction, edges: List<Edge>, span: Span }
 
 pub Loop is Shown {
   fn text(self) -> Text { "That would make a position depend on itself." }
@@ -172,10 +172,11 @@ pub fn Layout.gap_to(self, index: Size, border: Border, target: Target, window: 
 // Whether giving this edge this pin, or freeing it if that's none, would make just this loop.
 pub spec fn Layout.would_make(self, index: Size, border: Border, pin: Pin?, found: Loop) -> Bool {
   edge = Edge { control: index, side: border.side }
+  spans = with_pin(@along(border.direction).spans, edge, pin)
   found.direction == border.direction
-    and is_loop(with_pin(@along(border.direction).spans, edge, pin), found.edges)
+    and is_loop(spans, found.edges)
     and found.edges[0] == edge
-    and found.pin == pin
+    and spans.get(index) == some(found.span)
 }
 
 // Whether this has the pins of `before`, but for the pin of one edge.
@@ -209,7 +210,8 @@ pub fn Layout.pin(edit self, index: Size, border: Border, pin: Pin) {
 
   edge = Edge { control: index, side: border.side }
   edit changed = if border.direction is :across { @across } else { @down }
-  changed.pin(edge, pin) catch found { fail loop_from(edge, pin, border.direction, found) }
+  span = changed.spans[index].with_pin(border.side, pin)
+  changed.pin(edge, pin) catch found { fail loop_from(edge, span, border.direction, found) }
 }
 
 pub fn Layout.unpin(edit self, index: Size, border: Border, window: Extent) {
@@ -219,19 +221,20 @@ pub fn Layout.unpin(edit self, index: Size, border: Border, window: Extent) {
 
   edge = Edge { control: index, side: border.side }
   edit changed = if border.direction is :across { @across } else { @down }
+  span = changed.spans[index].with_pin(border.side, none)
   changed.unpin(edge, window.along(border.direction)) catch PinLoop(found) {
-    fail loop_from(edge, none, border.direction, found)
+    fail loop_from(edge, span, border.direction, found)
   }
 }
 
 // Returns the same loop, beginning with this edge.
-fn loop_from(edge: Edge, pin: Pin?, direction: Direction, found: PinLoop) -> Loop {
+fn loop_from(edge: Edge, span: Span, direction: Direction, found: PinLoop) -> Loop {
   proved require found.edges.has(edge)
-  claim result.direction == direction and result.edges.first() == some(edge) and result.pin == pin
+  claim result.direction == direction and result.edges.first() == some(edge) and result.span == span
   claim every spans: List<Span> {
     if is_loop(spans, found.edges) { is_loop(spans, result.edges) }
   }
 
   at = found.edges.find(edge) else panic("there was no loop before this edge changed")
-  Loop { direction, edges: found.edges[at..] + found.edges[..at], pin }
+  Loop { direction, edges: found.edges[at..] + found.edges[..at], span }
 }

@@ -65,8 +65,8 @@ pub fn loop_lines(sheet: Sheet, layout: Layout, found: Loop) -> List<Text> {
     is_last = step == found.edges.size - 1
     next = found.edges[if is_last { 0 } else { step + 1 }]
     length = if found.direction is :across { "width" } else { "height" }
-    pin = if step == 0 { found.pin } else { spans[edge.control].pin(edge.side) }
-    reason: Text = if pin is none { "its {length}" } else { "a pin" }
+    span = if edge.control == found.edges[0].control { found.span } else { spans[edge.control] }
+    reason: Text = if span.pin(edge.side) is none { "its {length}" } else { "a pin" }
     margin = if is_last { "└─" } else { "│ " }
     lines.push("{margin} depends, by {reason}, on {edge_name(sheet, found.direction, next)}")
   }
