@@ -255,6 +255,12 @@ pub fn App.unpin(edit self, border: Border) {
   @change_layout((edit layout, index, window) => layout.unpin(index, border, window))
 }
 
+// Places the selected control in every layout of the open page as it is in the one that's shown.
+pub fn App.place_everywhere(edit self) {
+  (index, width) = (@selection(), @preview.width)
+  @change(index, (edit sheet) => sheet.place_everywhere(index, width))
+}
+
 // Splits the layout that has the width `last`, and shows the narrower of the two.
 pub fn App.split(edit self, last: Split) {
   // **Splitting changes nothing,** on any page.

@@ -227,6 +227,26 @@ pub fn Layout.unpin(edit self, index: Size, border: Border, window: Extent) {
   }
 }
 
+// Returns this layout, with one control's place, size and pins taken from `source`.
+pub fn Layout.with_place_from(self, source: Layout, index: Size) -> Layout {
+  Layout {
+    across: @axis_with_place_from(source, index, :across),
+    down: @axis_with_place_from(source, index, :down),
+    is_hidden: @is_hidden,
+  }
+}
+
+fn Layout.axis_with_place_from(self, source: Layout, index: Size, direction: Direction) -> Axis {
+  span = source.along(direction).spans[index]
+  var changed = copy @along(direction)
+  changed.place(index, span) catch found {
+    side: Side = if found.edges.has(Edge { control: index, side: :start }) { :start } else { :end }
+    fail loop_from(Edge { control: index, side }, span, direction, found)
+  }
+
+  changed
+}
+
 // Returns the same loop, beginning with this edge.
 fn loop_from(edge: Edge, span: Span, direction: Direction, found: PinLoop) -> Loop {
   proved require found.edges.has(edge)

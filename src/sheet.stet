@@ -164,6 +164,21 @@ pub fn Sheet.remove_layout(edit self, width: Length) {
   _ = @splits.remove(min(at, @splits.size - 1))
 }
 
+pub data NoOtherLayout {}
+
+pub NoOtherLayout is Shown {
+  fn text(self) -> Text { "This page has only one layout. Press L to split it." }
+}
+
+// Gives a control, in every layout, the place, size and pins that it has at this width.
+pub fn Sheet.place_everywhere(edit self, index: Size, width: Length) {
+  if @splits.is_empty() { fail NoOtherLayout {} }
+  source = @layout_at(width)
+  var layouts = List<Layout>()
+  for layout in @layouts { layouts.push(layout.with_place_from(source, index)) }
+  @layouts = layouts
+}
+
 // Adds a control to every layout, at the place that's free in the one for this window.
 pub fn Sheet.add(edit self, take control: Control, size: Extent, window: Extent) {
   claim @controls == old @controls + [old control] and @splits == old @splits

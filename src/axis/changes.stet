@@ -103,6 +103,28 @@ pub fn Axis.unpin(edit self, edge: Edge, window: Length) {
   self = Axis.of(spans)
 }
 
+// A pinned control still carries its old position, and one that stretches its old length. Those
+// don't place it, so they may differ.
+pub fn Span.is_placed_like(self, other: Span) -> Bool {
+  @start == other.start
+    and @end == other.end
+    and (@stretches() or @length == other.length)
+    and (@start is not none or @end is not none or @position == other.position)
+}
+
+// Places a control as `span` says. Its edges change together, since one new pin may make a loop
+// with the old pin of the other edge.
+pub fn Axis.place(edit self, control: Size, span: Span) {
+  require control < @spans.size,
+    is_within(span.start, @spans.size),
+    is_within(span.end, @spans.size)
+
+  if @spans[control].is_placed_like(span) { return }
+  var spans = copy @spans
+  spans[control] = span
+  self = Axis.of(spans)
+}
+
 // Whether only this control differs from `before`, and its edges are pinned to the same lines.
 pub spec fn is_regapped(spans: [Span], before: [Span], control: Size) -> Bool {
   spans.size == before.size and every index, was in before {

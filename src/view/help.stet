@@ -1,6 +1,7 @@
 // The list of keys.
 part of view
 
+// With another row, the list would cover the layout's name on a terminal of 24 rows.
 const key_list: List<(Text, Text)> = [
   ("b f l t", "add a button, a field, a list or some text"),
   ("Tab  Shift-Tab", "select the next control, or the previous one"),
@@ -11,8 +12,8 @@ const key_list: List<(Text, Text)> = [
   ("g", "choose the screen that a button goes to"),
   ("L  K", "split the layout at a width; remove this layout"),
   ("z", "hide the control in this layout, or show it again"),
-  ("n  N", "start a new screen; a new shared piece"),
-  ("i", "insert a shared piece"),
+  ("A", "give it this place, size and pins in all layouts"),
+  ("n  N  i", "start a new screen; a shared piece; insert a piece"),
   (", .  R  D", "previous, next page; rename it; delete it"),
   ("[ ]  \{ }  - +", "stretch the preview: by 1; by 10; in height"),
   ("< >  ^ v", "scroll a preview that doesn't fit"),

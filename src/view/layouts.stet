@@ -1,4 +1,5 @@
-// Splitting a page's layouts, removing them, hiding controls in them, and saying which is shown.
+// Splitting a page's layouts, removing them, hiding a control in one or placing it in all, and
+// saying which is shown.
 part of view
 
 const layout_style = Style { color: :cyan, bold: true }
@@ -17,6 +18,13 @@ fn layout_keys(edit state: State) {
     state.app.remove_layout()
     state.notice = "Removed that layout. Press u to bring it back."
   }
+
+  if pressed('A') { state.place_everywhere() }
+}
+
+fn State.place_everywhere(edit self) {
+  @app.place_everywhere()
+  @notice = "It's now placed the same in all {@app.sheet().layouts.size.with_commas()} layouts."
 }
 
 fn split_dialog(edit state: State) {
