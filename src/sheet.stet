@@ -2,7 +2,7 @@
 import ./axis { Line, Pin }
 import ./control { Control, Label }
 import ./geometry { Extent, Length, max_cells }
-import ./layout { Border, Layout, Target }
+import ./layout { Border, Layout, Loop, Target }
 
 // The last width of a layout that has a wider one after it.
 pub type Split = Int where 1 <= it < max_cells
@@ -170,12 +170,23 @@ pub NoOtherLayout is Shown {
   fn text(self) -> Text { "This page has only one layout. Press L to split it." }
 }
 
+// A change to all layouts was refused, because of a loop in the one at this position.
+pub data LoopInLayout { at: Size, found: Loop }
+
+pub LoopInLayout is Shown {
+  fn text(self) -> Text { "{@found}" }
+}
+
 // Gives a control, in every layout, the place, size and pins that it has at this width.
 pub fn Sheet.place_everywhere(edit self, index: Size, width: Length) {
   if @splits.is_empty() { fail NoOtherLayout {} }
   source = @layout_at(width)
   var layouts = List<Layout>()
-  for layout in @layouts { layouts.push(layout.with_place_from(source, index)) }
+  for at, layout in @layouts {
+    placed = layout.with_place_from(source, index) catch found { fail LoopInLayout { at, found } }
+    layouts.push(placed)
+  }
+
   @layouts = layouts
 }
 

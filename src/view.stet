@@ -15,7 +15,7 @@ import ./paint
 import ./report
 import ./ruler
 import ./scene { Placed }
-import ./sheet { Sheet, Split }
+import ./sheet { LoopInLayout, Sheet, Split }
 import ./walk { Walk }
 import ./wording
 

@@ -1060,3 +1060,37 @@ test "A has nothing to do for a control that came to the same pins by different 
   expect run.press("A").contains(placed_in_two) and run.state.app == before
   expect run.press("U").contains(", hidden")
 }
+
+test "A is refused whole if it would make a loop in another layout, and that loop is shown" {
+  var run = Run()
+  _ = run.press("bA\rbB\r{split(20)}{split(40)}]{pin(up, 3, "0")}")
+  _ = run.press("[\t{right}{pin(up, 3, "0")}")
+  before = copy run.state.app
+  expect dialog_lines(run.press("A")) == [
+    "That would make a position depend on itself.",
+    "In the layout from 41:",
+    "┌▶ top of #1 “A”",
+    "│  depends, by a pin, on bottom of #2 “B”",
+    "│  depends, by its height, on top of #2 “B”",
+    "│  depends, by a pin, on bottom of #1 “A”",
+    "└─ depends, by its height, on top of #1 “A”",
+    "Esc close",
+  ]
+  expect run.state.app == before
+}
+
+test "a loop that A would make goes by the pins that the control would have" {
+  var run = Run()
+  _ = run.press("bA\rbB\r{split(40)}{pin(left, 3, "1")}\t{pin(right, 0, "9")}]{pin(left, 3, "1")}")
+  screen = run.press("A")
+  expect screen.contains("In the layout up to 40:")
+  expect reasons_in(screen) == ["a pin", "its width", "a pin", "its width"]
+}
+
+test "A isn't refused for a loop that only one of its pins alone would make" {
+  var run = Run()
+  _ = run.press("bA\rbB\r{split(40)}{pin(left, 3, "-20")}\t")
+  expect run.press(pin(left, 3, "1")).contains("depend on itself")
+  expect run.press("\x1b]{pin(left, 3, "1")}{pin(right, 0, "0")}A").contains(placed_in_two)
+  expect run.press("[").contains("14×1 at column 26")
+}

@@ -112,9 +112,8 @@ pub fn widths_text(runs: [Interval]) -> Text {
     .join(", ")
 }
 
-// Returns the widths of the layout that has this one, or none if it's the page's only layout.
-pub fn layout_name(sheet: Sheet, width: Length) -> Text? {
-  at = sheet.position_at(width)
+// Returns the widths of the layout at this position, or none if it's the page's only layout.
+pub fn layout_name(sheet: Sheet, at: Size) -> Text? {
   match (sheet.splits.get(at - 1), sheet.splits.get(at)) {
     (none, none) => none
     (none, some(last)) => "up to {last}"

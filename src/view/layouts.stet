@@ -6,7 +6,7 @@ const layout_style = Style { color: :cyan, bold: true }
 
 // This shares a row with the tabs, where no size of the preview and no message can push it away.
 fn layout_tag(app: App) {
-  name = wording.layout_name(app.sheet(), app.preview.width) else return
+  name = wording.layout_name(app.sheet(), app.sheet().position_at(app.preview.width)) else return
   tag = " layout {name}"
   ui.label(tag, style: layout_style, width: :fixed(tag.size))
 }
@@ -23,7 +23,10 @@ fn layout_keys(edit state: State) {
 }
 
 fn State.place_everywhere(edit self) {
-  @app.place_everywhere()
+  @app.place_everywhere() catch LoopInLayout { at, found } {
+    return @open(:refused_loop(found, at))
+  }
+
   @notice = "It's now placed the same in all {@app.sheet().layouts.size.with_commas()} layouts."
 }
 

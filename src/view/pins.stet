@@ -31,7 +31,7 @@ fn edge_to_free_dialog(edit state: State, index: Size) {
   name = wording.control_name(state.app.sheet(), index)
   border = ask_border(edit state, "Free which edge of {name}?") else return
   state.dialog = none
-  state.app.unpin(border) catch Loop(found) { state.open(:refused_loop(found)) }
+  state.app.unpin(border) catch Loop(found) { state.open(:refused_loop(found, none)) }
 }
 
 fn pin_target_dialog(edit state: State, index: Size, border: Border) {
@@ -74,14 +74,22 @@ fn pin_as_typed(edit state: State, border: Border, target: Target) {
     gap = Offset.of(number) else fail axis.OutOfRange {}
   }
 
-  state.app.pin(border, target, gap) catch Loop(found) { return state.open(:refused_loop(found)) }
+  state.app.pin(border, target, gap) catch Loop(found) {
+    return state.open(:refused_loop(found, none))
+  }
+
   state.dialog = none
 }
 
-fn loop_dialog(edit state: State, found: Loop) {
-  lines = wording.loop_lines(state.app.sheet(), state.app.layout(), found)
+// The loop is in the layout that's shown, unless the position of another is given.
+fn loop_dialog(edit state: State, found: Loop, other_layout: Size?) {
+  sheet = state.app.sheet()
+  at = other_layout else sheet.position_at(state.app.preview.width)
+  lines = wording.loop_lines(sheet, sheet.layouts[at], found)
+  other_name = if other_layout is none { none } else { wording.layout_name(sheet, at) }
   tell(edit state, "Refused", () => {
     ui.text("{found}", style: warning)
+    if other_name is some(name) { ui.text("In the layout {name}:") }
     for line in lines { ui.text(line) }
   })
 }
