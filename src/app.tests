@@ -1,6 +1,7 @@
+import ./axis { Axis, Span }
 import ./geometry { Rect }
 import ./model
-import ./sheet { AlreadySplit }
+import ./sheet { AlreadySplit, LoopInLayout, NoOtherLayout }
 
 type Width = Int where 1 <= it <= 60
 type Height = Int where 1 <= it <= 12
@@ -91,5 +92,87 @@ test "splitting changes nothing that's seen, on any page and at any width" (
       window = Extent { width, height }
       expect scene.of(app.design.value, page, window) == scene.of(design, page, window)
     }
+  }
+}
+
+// Returns each layout's spans, with the selected control's taken from the layout that's shown.
+fn wanted_spans(app: App, direction: Direction) -> List<List<Span>> {
+  index = app.selection()
+  shown = model.layout_number(app.design.pages[app.page], Rect.at(0, 0, app.preview.width, 1))
+  app.sheet().layouts.map(layout => {
+    var spans = copy layout.along(direction).spans
+    spans[index] = app.sheet().layouts[shown].along(direction).spans[index]
+    spans
+  })
+}
+
+// Does what A does, and compares that with the model. Returns how it ended.
+fn try_placing(before: App) -> Str {
+  var app = copy before
+  sheet = before.sheet()
+  if sheet.layouts.size == 1 {
+    expect app.place_everywhere() fails NoOtherLayout {}
+    return "one layout"
+  }
+
+  (across, down) = (wanted_spans(before, :across), wanted_spans(before, :down))
+  var layouts = List<Layout>()
+  for at, layout in sheet.layouts {
+    if model.has_loop(across[at]) or model.has_loop(down[at]) {
+      app.place_everywhere() catch LoopInLayout(refusal) {
+        expect refusal.at == at and app == before
+        return "loop"
+      }
+
+      panic("a loop wasn't refused")
+    }
+
+    layouts.push(Layout.of(Axis.of(across[at]), Axis.of(down[at]), layout.is_hidden))
+  }
+
+  wanted = before.design.with_sheet(before.page, Sheet.of(sheet.controls, layouts, sheet.splits))
+  app.place_everywhere()
+  for width in 1..=40 {
+    window = Extent { width, height: 8 }
+    expect model.seen(app.design.value, app.page, window) == model.seen(wanted, app.page, window)
+  }
+
+  // There's now nothing to do, from any layout.
+  for last in sheet.splits {
+    app.stretch(last - app.preview.width, 0)
+    app.place_everywhere()
+  }
+
+  _ = app.undo()
+  expect app.design == before.design and not app.undo()
+  "placed"
+}
+
+// Tries A on each control of a random design, and returns how each try ended.
+fn place_each(seed: u64, width: Width) -> List<Text> {
+  design = model.design_from(seed)
+  var endings = List<Text>()
+  for page in 0..design.pages.size {
+    var app = app_at(design, page, Extent { width, height: 8 })
+    for _ in 0..app.sheet().controls.size {
+      app.select_next(1)
+      endings.push(try_placing(app))
+    }
+  }
+
+  endings
+}
+
+test "A places any control as the model does, or is refused for the narrowest loop" (
+  seed: u64,
+  width: Width,
+) {
+  _ = place_each(seed, width)
+}
+
+test "the random designs have each way in which A can end" {
+  endings = List.filled_by(20, seed => place_each(u64(seed), 20)).join([])
+  for ending in ["one layout", "loop", "placed"] {
+    expect endings.count(each => each == ending) >= 5
   }
 }

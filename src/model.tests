@@ -216,6 +216,26 @@ fn target_at(spans: [Span], pin: Pin, window: Interval) -> Int {
   }
 }
 
+// Whether working out some edge would take more steps than there are edges.
+pub fn has_loop(spans: [Span]) -> Bool {
+  any index in 0..spans.size {
+    Side.all.any(side => goes_on(spans, index, side, 2 * spans.size))
+  }
+}
+
+fn goes_on(spans: [Span], index: Size, side: Side, steps: Int) -> Bool {
+  if steps == 0 { return true }
+  span = spans[index]
+  pin = (if side is :start { span.start } else { span.end }) else {
+    if side is :end { return goes_on(spans, index, :start, steps - 1) }
+    return span.end is not none and goes_on(spans, index, :end, steps - 1)
+  }
+
+  target = pin.control else return false
+  pin.line is not :end and goes_on(spans, target, :start, steps - 1)
+    or pin.line is not :start and goes_on(spans, target, :end, steps - 1)
+}
+
 // Returns the rows of the window, between its left and right borders.
 pub fn picture(design: Design, page: Size, window: Extent) -> List<Text> {
   var frame = Frame.new((window.width, window.height))
