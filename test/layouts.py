@@ -37,6 +37,7 @@ try:
     press("K", "Removed")
     press("\tz", "hidden")
     press("x", "Exported")
+    press("A", "9,998")
     os.write(terminal, b"q")
     while child.poll() is None:
         if select.select([terminal], [], [], 0.1)[0]:
@@ -51,4 +52,5 @@ assert text.count("\nMany, widths ") == WIDEST - 1 and "\nMany, widths 60 to 61\
 assert text.count("leads to") == WIDEST - 2 and f"“OK” at column {WIDEST - 6}," in text
 assert "- at 1–5, #1 “OK” sticks out of the window\n\n" in text
 with open("many.json") as file:
-    assert len(json.load(file)["pages"][0]["wider_layouts"]) == 9997
+    places = [layout["places"][0] for layout in json.load(file)["pages"][0]["wider_layouts"]]
+assert [each["across"]["position"] for each in places] == [61 - 6] * 9997
