@@ -6,7 +6,7 @@ import ./design { Design, Page, Range, Role }
 import ./geometry { Direction, Extent, Length, Offset, max_cells }
 import ./layout { Border, Layout, Loop, Target }
 import ./scene { Placed }
-import ./sheet { Sheet, Split }
+import ./sheet { LoopInLayout, Sheet, Split }
 
 const first_preview_width = 60
 
@@ -257,6 +257,24 @@ pub fn App.unpin(edit self, border: Border) {
 
 // Places the selected control in every layout of the open page as it is in the one that's shown.
 pub fn App.place_everywhere(edit self) {
+  claim @page == old @page and @selected == old @selected and @preview == old @preview
+
+  // **Placing everywhere changes one control.**
+  claim if succeeds {
+    @selected is some(index)
+      and @sheet().is_placed_everywhere((old self).sheet(), index, @preview.width)
+  }
+
+  claim @design.pages.size == (old self).design.pages.size
+    and every index, was in (old self).design.pages {
+      index == @page or @design.pages[index] == was
+    }
+
+  // **No loops.** This is the loop that the designer is shown.
+  claim if fails LoopInLayout(refusal) {
+    @selected is some(index) and @sheet().would_make(index, @preview.width, refusal)
+  }
+
   (index, width) = (@selection(), @preview.width)
   @change(index, (edit sheet) => sheet.place_everywhere(index, width))
 }

@@ -1,7 +1,7 @@
 // Where a page's controls lie, in both directions. A control is known by its index.
 import ./axis {
   Axis, Edge, Line, Pin, PinLoop, Side, Span, has_same_pins, is_exact, is_loop, is_regapped,
-  is_without, with_pin,
+  is_replaced, is_without, with_pin, with_span,
 }
 import ./geometry { Direction, Extent, Length, Offset, Rect }
 
@@ -227,8 +227,27 @@ pub fn Layout.unpin(edit self, index: Size, border: Border, window: Extent) {
   }
 }
 
+// Whether this is `before`, but that one control is placed as it is in `source`.
+pub spec fn Layout.has_place_from(self, before: Layout, source: Layout, index: Size) -> Bool {
+  @is_hidden == before.is_hidden and every direction: Direction {
+    source.along(direction).spans.get(index) is some(span)
+      and is_replaced(@along(direction).spans, before.along(direction).spans, index, span)
+  }
+}
+
+// Whether placing this control as it is in `source` would make just this loop.
+pub spec fn Layout.would_make_from(self, source: Layout, index: Size, found: Loop) -> Bool {
+  source.along(found.direction).spans.get(index) == some(found.span)
+    and is_loop(with_span(@along(found.direction).spans, index, found.span), found.edges)
+    and found.edges[0].control == index
+}
+
 // Returns this layout, with one control's place, size and pins taken from `source`.
 pub fn Layout.with_place_from(self, source: Layout, index: Size) -> Layout {
+  claim if succeeds { result.has_place_from(self, source, index) }
+  claim if self == source { succeeds and result == self }
+  claim if fails Loop(found) { @would_make_from(source, index, found) }
+
   Layout {
     across: @axis_with_place_from(source, index, :across),
     down: @axis_with_place_from(source, index, :down),

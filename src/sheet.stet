@@ -1,7 +1,7 @@
 // One drawing: its controls, and where they lie at each width. A control is known by its index.
-import ./axis { Line, Pin }
+import ./axis { Line, Pin, is_exact }
 import ./control { Control, Label }
-import ./geometry { Extent, Length, max_cells }
+import ./geometry { Direction, Extent, Length, max_cells }
 import ./layout { Border, Layout, Loop, Target }
 
 // The last width of a layout that has a wider one after it.
@@ -177,8 +177,29 @@ pub LoopInLayout is Shown {
   fn text(self) -> Text { "{@found}" }
 }
 
+// Whether this is `before`, but that one control is placed in every layout as it was at this width.
+// That width's layout is just as it was.
+pub spec fn Sheet.is_placed_everywhere(self, before: Sheet, index: Size, width: Length) -> Bool {
+  @controls == before.controls
+    and @splits == before.splits
+    and @layout_at(width) == before.layout_at(width)
+    and every at, was in before.layouts {
+      @layouts[at].has_place_from(was, before.layout_at(width), index)
+    }
+}
+
+// Whether placing a control in every layout as it is at this width would make just this loop.
+pub spec fn Sheet.would_make(self, index: Size, width: Length, refusal: LoopInLayout) -> Bool {
+  @layouts.get(refusal.at) is some(layout)
+    and layout.would_make_from(@layout_at(width), index, refusal.found)
+}
+
 // Gives a control, in every layout, the place, size and pins that it has at this width.
 pub fn Sheet.place_everywhere(edit self, index: Size, width: Length) {
+  claim if succeeds { @is_placed_everywhere(old self, index, width) }
+  claim (fails NoOtherLayout(_)) == (old @layouts.size == 1)
+  claim if fails LoopInLayout(refusal) { (old self).would_make(index, width, refusal) }
+
   if @splits.is_empty() { fail NoOtherLayout {} }
   source = @layout_at(width)
   var layouts = List<Layout>()
@@ -188,6 +209,22 @@ pub fn Sheet.place_everywhere(edit self, index: Size, width: Length) {
   }
 
   @layouts = layouts
+}
+
+// **Placed once, exact everywhere.** In every layout and at any size, the control is where the
+// layout that it was placed from asks for it to be.
+pub proof fn is_exact_everywhere(sheet: Sheet, before: Sheet, index: Size, width: Length) {
+  require index < before.controls.size, sheet.is_placed_everywhere(before, index, width)
+  claim every layout in sheet.layouts {
+    every direction: Direction {
+      every window: Int {
+        if layout.along(direction).solve(window) returns places {
+          asked = before.layout_at(width).along(direction).spans[index]
+          is_exact(asked, places[index], places, window)
+        }
+      }
+    }
+  }
 }
 
 // Adds a control to every layout, at the place that's free in the one for this window.

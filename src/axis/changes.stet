@@ -106,10 +106,34 @@ pub fn Axis.unpin(edit self, edge: Edge, window: Length) {
 // A pinned control still carries its old position, and one that stretches its old length. Those
 // don't place it, so they may differ.
 pub fn Span.is_placed_like(self, other: Span) -> Bool {
+  // Whatever gives one of them what it asks for does the same for the other.
+  claim if result {
+    every places: List<Interval> {
+      every place in places {
+        every window: Int {
+          is_exact(self, place, places, window) == is_exact(other, place, places, window)
+        }
+      }
+    }
+  }
+
   @start == other.start
     and @end == other.end
     and (@stretches() or @length == other.length)
     and (@start is not none or @end is not none or @position == other.position)
+}
+
+// The spans as they'd be with this one for the control.
+pub spec fn with_span(spans: [Span], control: Size, span: Span) -> [Span] {
+  if control >= spans.size { return spans }
+  spans[..control] + [span] + spans[control + 1..]
+}
+
+// Whether only this control differs from `before`, and it's placed as `span` says.
+pub spec fn is_replaced(spans: [Span], before: [Span], control: Size, span: Span) -> Bool {
+  spans.size == before.size and every index, was in before {
+    if index == control { spans[index].is_placed_like(span) } else { spans[index] == was }
+  }
 }
 
 // Places a control as `span` says. Its edges change together, since one new pin may make a loop
@@ -118,10 +142,16 @@ pub fn Axis.place(edit self, control: Size, span: Span) {
   require control < @spans.size,
     is_within(span.start, @spans.size),
     is_within(span.end, @spans.size)
+  claim if succeeds { is_replaced(@spans, old @spans, control, span) }
+  claim if (old @spans)[control].is_placed_like(span) { succeeds and self == old self }
+  claim if fails PinLoop { edges } {
+    is_loop(with_span(old @spans, control, span), edges) and has_control(edges, control)
+  }
 
   if @spans[control].is_placed_like(span) { return }
   var spans = copy @spans
   spans[control] = span
+  proof new_loops_have_control(self, control, span)
   self = Axis.of(spans)
 }
 

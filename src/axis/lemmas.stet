@@ -10,6 +10,19 @@ proof fn new_loops_have_edge(axis: Axis, edge: Edge, pin: Pin?) {
   }
 }
 
+spec fn has_control(edges: [Edge], control: Size) -> Bool {
+  edges.has(Edge { control, side: :start }) or edges.has(Edge { control, side: :end })
+}
+
+// The same for a change to both of a control's edges.
+proof fn new_loops_have_control(axis: Axis, control: Size, span: Span) {
+  claim every edges: List<Edge> {
+    if is_loop(with_span(axis.spans, control, span), edges) { has_control(edges, control) }
+  } by {
+    has_no_loop(axis, edges)
+  }
+}
+
 // A length or a position makes no difference to what's a loop.
 proof fn loops_follow_pins(spans: [Span], others: [Span]) {
   require has_same_pins(spans, others)
