@@ -95,6 +95,7 @@ pub fn Design.of(take pages: List<Page>, range: Range) -> Design {
 
   var indexes = Map<Text, Size>()
   for index, page in pages {
+    // The map has just the earlier pages, so a name that's in it is taken.
     invariant is_index(indexes, pages[..index])
 
     if indexes.has(page.name) { fail Flaw.name_taken(page.name) }
