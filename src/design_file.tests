@@ -436,3 +436,19 @@ test "an earlier run's export is replaced, until it's edited" with scenarios {
     expect read_file("mockups.txt") == later
   })
 }
+
+// ## Stray keys
+test "a ← that arrives in parts deletes no page" with scenarios {
+  (early, late) = each(("\x1b", "[D"), ("\x1b[", "D"))
+  scenarios.run(main.main, autostart: false, () => {
+    write_file("design.json", example)
+    app = open_design()
+    app.type_text("\t\t{early}")
+    _ = tasks.sleep(100ms)
+    app.type_text("{late}\x1b[D")
+    expect end_run(app, :quit) == 0
+
+    design = saved.decode(read_file("design.json") else panic("the file is gone"))
+    expect design.pages.map(page => Text(page.name)) == ["Inbox", "Compose", "Settings", "Header"]
+  })
+}
