@@ -1094,3 +1094,54 @@ test "A isn't refused for a loop that only one of its pins alone would make" {
   expect run.press("\x1b]{pin(left, 3, "1")}{pin(right, 0, "0")}A").contains(placed_in_two)
   expect run.press("[").contains("14×1 at column 26")
 }
+
+// ## Deleting a page
+type Ascii = u8 where it < 128
+
+// What a terminal may send. `in_parts` is a key's code with a pause after each of its bytes, and
+// `paste` is one character. There are few keys that matter, so they have a case of their own.
+type Input = byte(Ascii) | command(Command) | whole(Code) | in_parts(Code) | paste(Ascii)
+
+table Command | keys: Str {
+  delete      | "D"
+  yes         | "y"
+  enter       | "\r"
+  escape      | "\x1b"
+  next_page   | "."
+}
+
+table Code   | bytes: Str {
+  left       | "\x1b[D"
+  other_left | "\x1bOD"
+  shift_left | "\x1b[1;2D"
+  up         | "\x1b[A"
+  delete     | "\x1b[3~"
+  page_down  | "\x1b[6~"
+  f4         | "\x1bOS"
+}
+
+// Returns the bytes, in the batches in which they arrive.
+fn arrivals(input: Input) -> List<Text> {
+  match input {
+    :byte(byte) => ["{Char(byte)}"]
+    :command(command) => [Text(command.keys)]
+    :whole(code) => [Text(code.bytes)]
+    :in_parts(code) => code.bytes.char_list().map(char => "{char}")
+    :paste(byte) => ["\x1b[200~{Char(byte)}\x1b[201~"]
+  }
+}
+
+fn Run.page_names(self) -> List<Text> { @state.app.design.pages.map(page => Text(page.name)) }
+
+test "whatever arrives, a page only goes by y to a question that names it" (inputs: List<Input>) {
+  var run = run_of(saved.decode(example), 0), screen = run.press("")
+  for keys in inputs.first_items(40).flat_map(arrivals) {
+    (before, shown) = (run.page_names(), copy screen)
+    screen = run.press(keys)
+
+    // Undo and redo only go back to where the designer has already been.
+    if run.page_names().size >= before.size or keys is "u" | "U" { continue }
+    [gone] = before.filter(name => not run.page_names().has(name)) else panic("several pages went")
+    expect keys == "y" and dialog_lines(shown).join(" ").contains("Delete “{gone}”?")
+  }
+}
