@@ -26,6 +26,7 @@ None.
     hiding, no other page, and nothing in the layout that's shown.
 12. **Placed once, exact everywhere.** After `A` has done its work, each of that control's gaps is
     exact in every layout, at every size that fits.
+13. **No page is deleted unless I've said yes.**
 
 ## Other rules
 - A size is counted in character cells. A size, a place or a gap goes up to 9,999. There's no limit
@@ -95,6 +96,10 @@ None.
   the window. A piece may hold other pieces but not itself, and can't be deleted while it's used.
 - Screens and pieces share one set of names. When a screen is deleted, buttons that led to it lead
   nowhere. The last screen can't be deleted.
+- `D` asks first, naming the page, and only `y` deletes it. Any other key, even Ctrl-Z, or a paste
+  closes the question and does nothing else, except that Ctrl-C still ends the run. A page that
+  can't be deleted is refused with no question. Undoing a new page, or redoing a deletion, doesn't
+  ask.
 - A walk offers only the buttons that can be seen at the preview's size, at least in part. Where
   controls collide, the one that was added later is on top.
 - Undo goes back to the start of the run. The preview's size isn't saved or undone.

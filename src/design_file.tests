@@ -452,3 +452,16 @@ test "a ← that arrives in parts deletes no page" with scenarios {
     expect design.pages.map(page => Text(page.name)) == ["Inbox", "Compose", "Settings", "Header"]
   })
 }
+
+test "the question about a page takes the keys that reach files or suspend, but not Ctrl-C"
+    with scenarios {
+  scenarios.run(main.main, autostart: false, () => {
+    write_file("design.json", example)
+    app = open_design()
+    write_file("design.json", "other")
+    press(app, "bOK\r", "Not saved")
+    press(app, "DxDSD\x1aD", "Delete “Inbox”?")
+    expect end_run(app, :ctrl_c) == 1 and printed(app).contains(`"name": "Inbox"`)
+    expect read_file("design.json") == "other" and read_file("mockups.txt") is none
+  })
+}

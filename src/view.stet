@@ -166,9 +166,8 @@ fn page_keys(edit state: State) {
   }
 
   if pressed('D') {
-    name = copy state.app.design.pages[state.app.page].name
-    state.app.remove_page()
-    state.notice = "Deleted “{name}”. Press u to bring it back."
+    _ = state.app.design.without_page(state.app.page)  // A refusal needs no question.
+    state.open(:page_to_delete)
   }
 
   if pressed(',') or ui.is_pressed(:page_up) { state.app.turn_page(-1) }

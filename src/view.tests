@@ -188,7 +188,7 @@ test "each screen has its own controls" {
     and not screen.contains("First")
   expect run.press(".").contains("First")
   expect run.press("R{clear}Start\r").starts_with(" Start  Settings\n")
-  screen_after_removal = run.press("D")
+  screen_after_removal = run.press("Dy")
   expect screen_after_removal.starts_with(" Settings\n") and screen_after_removal.contains("Second")
 }
 
@@ -224,7 +224,7 @@ test "a shared piece can be renamed, but not deleted while it's used" {
   var run = run_with_header()
   expect run.press("eR{clear}Top\rD").contains("“Home” needs the shared piece “Top”.")
   expect run.press(".").contains("[ Menu ]")
-  expect run.press("\td.\td.D").starts_with(" Home  Settings\n")
+  expect run.press("\td.\td.Dy").starts_with(" Home  Settings\n")
 }
 
 test "a piece can hold another, but not itself" {
@@ -332,20 +332,20 @@ test "a walk skips a button that another control covers, until some of it shows"
 test "a link follows its screen's new name, and goes when the screen does" {
   var run = run_with_links()
   expect run.press(".R{clear}Options\r,\t").contains("leads to “Options”")
-  expect not run.press(".D\t").contains("leads to")
+  expect not run.press(".Dy\t").contains("leads to")
   expect run.press("\tg").contains("Only a button can lead to a screen.")
 }
 
 test "undo and redo go to the page where the change was made" {
   var run = Run()
   expect run.press("u").contains("There's nothing to undo.")
-  expect run.press("bKeep\rnOther\r.Du").contains("[ Keep ]")
+  expect run.press("bKeep\rnOther\r.Dyu").contains("[ Keep ]")
   expect not run.press("U").contains("Home")
   expect run.press("uubNew\rU").contains("There's nothing to redo.")
 }
 
 test "deleting a page says how to get it back" {
-  expect screen_after("nOther\rD").contains("Deleted “Other”. Press u to bring it back.")
+  expect screen_after("nOther\rDy").contains("Deleted “Other”. Press u to bring it back.")
 }
 
 test "looking around and refused changes leave nothing to undo" {
@@ -392,7 +392,7 @@ table OneKey  | keys: Str {
   unsplit     | "K"
   place_all   | "A"
   next_page   | "."
-  delete_page | "D"
+  delete_page | "Dy"
   undo        | "u"
   redo        | "U"
   shrink      | "\{--"
@@ -1096,6 +1096,27 @@ test "A isn't refused for a loop that only one of its pins alone would make" {
 }
 
 // ## Deleting a page
+test "D asks about the open page, Enter keeps it, y deletes it, and one u brings it back" {
+  mail = saved.decode(example)
+  var run = run_of(mail, 1)
+  expect dialog_lines(run.press("D"))
+    == ["Delete “Compose”?", "y delete it  Any other key keeps it"]
+  expect dialog_lines(run.press("\r")).is_empty() and run.state.walk is none
+  expect run.press("u").contains("There's nothing to undo.")
+
+  _ = run.press("Dy")
+  expect run.page_names() == ["Inbox", "Settings", "Header"]
+  _ = run.press("u")
+  expect run.state.app.design.value == mail
+}
+
+test "a page that can't be deleted is refused with no question" {
+  var run = run_of(saved.decode(example), 3)
+  screen = run.press("D")
+  expect screen.contains("“Inbox” needs the shared piece “Header”.")
+  expect dialog_lines(screen).is_empty() and dialog_lines(screen_after("D")).is_empty()
+}
+
 type Ascii = u8 where it < 128
 
 // What a terminal may send. `in_parts` is a key's code with a pause after each of its bytes, and
@@ -1144,4 +1165,17 @@ test "whatever arrives, a page only goes by y to a question that names it" (inpu
     [gone] = before.filter(name => not run.page_names().has(name)) else panic("several pages went")
     expect keys == "y" and dialog_lines(shown).join(" ").contains("Delete “{gone}”?")
   }
+}
+
+test "any other key closes the question, and does nothing else" {
+  keys = each(
+    List.filled_by(128, byte => "{Char(u8(byte))}").filter(key => key != "y" and key != "\x03")
+      + Code.all.map(code => Text(code.bytes))
+      + [shift_tab, "é", "\x1b[E", "\x1b[29~", "\x1b[200~y\x1b[201~"]
+  )
+  var run = run_of(saved.decode(example), 1)
+  screen = run.press("\t")
+  before = copy run.state
+  _ = run.press("D")
+  expect run.press(keys) == screen and run.state == before and not run.session.has_quit()
 }

@@ -8,6 +8,7 @@ type Dialog =
   | piece_to_use
   | new_page(Role)
   | page_name
+  | page_to_delete
   | edge_to_pin(control: Size)
   | edge_to_free(control: Size)
   | pin_target(control: Size, Border)
@@ -43,6 +44,7 @@ fn show_dialog(edit state: State, dialog: Dialog) {
       state.app.rename_page(name)
       state.dialog = none
     }
+    :page_to_delete => delete_dialog(edit state)
     :edge_to_pin(index) => edge_to_pin_dialog(edit state, index)
     :edge_to_free(index) => edge_to_free_dialog(edit state, index)
     :pin_target(index, border) => pin_target_dialog(edit state, index, border)
@@ -119,6 +121,26 @@ fn scroll_area(children: fn()) -> Bool {
   }))
 
   is_cut_off
+}
+
+// A key that arrives in parts can end in a D, so this takes every key itself, and only y is a yes.
+fn delete_dialog(edit state: State) {
+  name = copy state.app.design.pages[state.app.page].name
+  var is_yes = false
+  ui.dialog("delete", "Delete this page", width: :fixed(dialog_width), () => {
+    ui.text("Delete “{name}”?")
+    ui.label("y delete it  Any other key keeps it", style: muted)
+    ui.on_event(event => {
+      state.dialog = none
+      is_yes = event is :key(:char('y'), :plain)
+      event is not :key(:char('c'), :ctrl)  // That goes on, and ends the run.
+    })
+  })
+
+  if is_yes {
+    state.app.remove_page()
+    state.notice = "Deleted “{name}”. Press u to bring it back."
+  }
 }
 
 fn piece_dialog(edit state: State) {
