@@ -1179,3 +1179,11 @@ test "any other key closes the question, and does nothing else" {
   _ = run.press("D")
   expect run.press(keys) == screen and run.state == before and not run.session.has_quit()
 }
+
+// ## Where something new goes
+test "a new use of a piece goes below a control that's only in column 0, hidden or not" {
+  var run = Run()
+  screen = run.press("NHead\rtTitle\r{left},t*\r{left}{each("", "z")}i\r")
+  expect screen.contains("60×1 at column 0, row 1")
+  expect run.state.app.findings.value.is_empty()
+}
