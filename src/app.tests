@@ -49,6 +49,45 @@ test "a new control is in every layout as it is in the one that's shown" (
   }
 }
 
+fn cells_of(area: Rect) -> Set<(Int, Int)> {
+  var cells = Set<(Int, Int)>()
+  for column in area.across.start..area.across.end {
+    for row in area.down.start..area.down.end { _ = cells.add((column, row)) }
+  }
+
+  cells
+}
+
+// This goes by the area that the new control ends up with, and tries it in every row.
+fn expect_highest_free_row(app: App) {
+  seen = model.seen(app.design.value, app.page, app.preview).filter(each => each.depth == 0)
+  added = seen[seen.size - 1].area
+  taken = seen[..seen.size - 1].map(each => cells_of(each.area))
+  highest = List.filled_by(app.preview.height, row => row).find_where(row => {
+    cells = cells_of(added.shifted(0, row - added.down.start))
+    row + added.height() <= app.preview.height and not taken.any(other => other.has_any(cells))
+  })
+
+  expect added.down.start == (highest else 0)
+}
+
+test "anything new goes in the highest free row, or else in the top one" (
+  seed: u64,
+  width: Width,
+  height: Height,
+) {
+  design = model.design_from(seed)
+  for page in design.indexes_of(:screen) {
+    for kind in Kind.all {
+      var app = app_at(design, page, Extent { width, height })
+      for piece in design.indexes_of(:piece) {
+        if kind is :piece { app.add_piece(piece) } else { app.add_control(kind, "New") }
+        expect_highest_free_row(app)
+      }
+    }
+  }
+}
+
 test "deleting moves nothing else, at each layout's width that's nearest the preview's" (
   seed: u64,
   width: Width,
