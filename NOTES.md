@@ -27,6 +27,7 @@ None.
 12. **Placed once, exact everywhere.** After `A` has done its work, each of that control's gaps is
     exact in every layout, at every size that fits.
 13. **No page is deleted unless I've said yes.**
+14. **Nothing new is dropped on a control** while there's a free row for it.
 
 ## Other rules
 - A size is counted in character cells. A size, a place or a gap goes up to 9,999. There's no limit
@@ -57,6 +58,9 @@ None.
   if it was the widest. A page's only layout can't be removed.
 - A screen's layout goes by the window's width. A piece's goes by the width of each use, or by the
   preview's on its own page. A use that's squeezed to no width or no height takes the narrowest.
+- Anything new goes in the highest row where the whole area that it gets fits the preview's height
+  and overlaps no control of the layout that's shown, hidden or not. If there's none, it goes in the
+  top row.
 - A control's number, label and link are the same in every layout. A new control goes into them all,
   with the place, size and pins that it gets in the one that's shown.
 - `A` gives the selected control, even a hidden one, the place, size and pins that it has in the

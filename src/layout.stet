@@ -77,15 +77,12 @@ pub fn Layout.least_height(self, limit: Length) -> Length {
   limit
 }
 
-// A new control starts near the left of the window.
-const first_column = 1
-
 // Returns the highest row that's free for a new control, or the top one if none is.
-pub fn Layout.free_row(self, size: Extent, window: Extent) -> Offset {
+pub fn Layout.free_row(self, column: Offset, size: Extent, window: Extent) -> Offset {
   areas = @arrange(window)
   free_rows = ([0] + areas.map(area => area.down.end)).filter(row => {
     0 <= row <= window.height - size.height
-      and not areas.any(area => area.overlaps(Rect.at(first_column, row, size.width, size.height)))
+      and not areas.any(area => area.overlaps(Rect.at(column, row, size.width, size.height)))
   })
 
   free_rows.min() else 0
@@ -98,10 +95,10 @@ pub spec fn Layout.extends(self, before: Layout) -> Bool {
     and before.down.spans.is_prefix_of(@down.spans)
 }
 
-pub fn Layout.add(edit self, row: Offset, size: Extent) {
+pub fn Layout.add(edit self, column: Offset, row: Offset, size: Extent) {
   claim @extends(old self)
 
-  @across.add(first_column, size.width)
+  @across.add(column, size.width)
   @down.add(row, size.height)
   @is_hidden.push(false)
 }

@@ -1,7 +1,7 @@
 // One drawing: its controls, and where they lie at each width. A control is known by its index.
 import ./axis { Line, Pin, is_exact }
 import ./control { Control, Label }
-import ./geometry { Direction, Extent, Length, max_cells }
+import ./geometry { Direction, Extent, Length, Offset, max_cells }
 import ./layout { Border, Layout, Loop, Target }
 
 // The last width of a layout that has a wider one after it.
@@ -232,8 +232,10 @@ pub fn Sheet.add(edit self, take control: Control, size: Extent, window: Extent)
   claim @controls == old @controls + [old control] and @splits == old @splits
   claim every at, was in old @layouts { @layouts[at].extends(was) }
 
-  row = @layout_at(window.width).free_row(size, window)
-  for edit layout in @layouts { layout.add(row, size) }
+  // A use of a piece goes from side to side, and anything else starts near the left.
+  column: Offset = if control.kind is :piece { 0 } else { 1 }
+  row = @layout_at(window.width).free_row(column, size, window)
+  for edit layout in @layouts { layout.add(column, row, size) }
   @controls.push(control)
 }
 
