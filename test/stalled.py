@@ -1,0 +1,14 @@
+#!/usr/bin/env python3
+# Sends SIGTERM to a run whose terminal is open, but has stopped taking output.
+import json, os, signal
+from driver import Run, read
+
+example = os.path.join(os.path.dirname(__file__), "../examples/mail.json")
+with Run(json.loads(read(example)), is_spoiled=True) as run:
+    run.is_reading = False
+    for _ in range(200):
+        run.press(".")
+        run.pause(0.02)
+    run.signal(signal.SIGTERM)
+    run.wait_for("rescue", lambda: os.path.exists("d.json.rescued"), 10)
+    assert '"label": "KEEP"' in read("d.json.rescued") and read("d.json") == "other"
