@@ -268,8 +268,7 @@ fn replace_file(replacement: Replacement) -> Text? {
   read_file("design.json")
 }
 
-// Returns the exit code.
-fn end_run(app: HostProcess, ending: Ending) -> Int? {
+fn ask_to_end(app: HostProcess, ending: Ending) {
   match ending {
     :quit => app.type_text("q")
     :ctrl_c => app.type_text("\x03")
@@ -278,8 +277,16 @@ fn end_run(app: HostProcess, ending: Ending) -> Int? {
     :sigquit => app.signal(:quit)
     :sigterm => app.signal(:term)
   }
+}
 
+// Returns the exit code.
+fn end_run(app: HostProcess, ending: Ending) -> Int? {
+  ask_to_end(app, ending)
   app.wait_for_exit(6s)
+}
+
+fn file_names() -> List<Text> {
+  scenarios.main_host().edit_disk(disk => disk.files.keys()).sorted()
 }
 
 // Returns what was written after the program left the full screen.
@@ -332,6 +339,35 @@ test "however a run ends, a changed design is in its file or printed, and no oth
       expect printed(app) == "" and code == ending.code
       expect read_file("design.json.rescued") is none
     }
+  })
+}
+
+// Each sync takes so long that the later requests come in the middle of the last save or the
+// rescue.
+test "once a run has begun to end, asking again doesn't stop it from keeping the design" (
+  first: Ending,
+  later: List<Ending>,
+  is_spoiled: Bool,
+) with scenarios {
+  scenarios.run(main.main, autostart: false, () => {
+    app = run_with_saved_button()
+    if is_spoiled { write_file("design.json", "other") }
+    set_disk_fault(:slow(1s))
+    press(app, "bMore\r", "[ More ]")
+    for ending in [first] + later.first_items(6) {
+      if app.exit_code() is none { ask_to_end(app, ending) }
+      _ = tasks.sleep(300ms)
+    }
+
+    expect app.wait_for_exit(8s) is not none
+    names: List<Text> = if is_spoiled {
+      ["design.json", "design.json.rescued"]
+    } else {
+      ["design.json"]
+    }
+
+    expect file_names() == names
+    expect read_file(names[names.size - 1]) is some(text) and text.contains("More")
   })
 }
 
