@@ -54,10 +54,10 @@ pub fn DesignFile.save(edit self, path: Path, design: Frozen<Design>, overwrites
 
 // Looks at the file, which something else may have removed or replaced, and saves the design unless
 // it's still there. So an intact file needs no disk that can be written.
-pub fn DesignFile.ensure_saved(edit self, path: Path, design: Frozen<Design>) {
+pub fn DesignFile.ensure_saved(edit self, path: Path, design: Frozen<Design>, overwrites: Bool) {
   is_file = io.stat(path) is some(found) and found.kind is :file  // Reading a pipe might never end.
   if is_file and @holds(design) and @is_own(read_or_empty(path)) { return }
-  @save(path, design)
+  @save(path, design, overwrites)
 }
 
 // Writes a design that couldn't be saved to a new file in the working folder, and returns that

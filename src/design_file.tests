@@ -150,6 +150,32 @@ test "two runs don't overwrite each other unless they're told to" with scenarios
   })
 }
 
+test "S overwrites the file once, however often it's pressed, and even just before q"
+    with scenarios {
+  quits_at_once = each(true, false)
+  scenarios.run(main.main, autostart: false, () => {
+    app = open_design()
+    write_file("design.json", "other")
+    press(app, "bOne\r", "Not saved")
+    set_disk_fault(:slow(100ms))
+    if quits_at_once {
+      app.type_text("Sq")
+      expect app.wait_for_exit(6s) == 0 and labels_in_file() == ["One"]
+      return
+    }
+
+    for _ in 0..20 {
+      app.type_text("S")
+      _ = tasks.sleep(40ms)
+    }
+
+    expect labels_in_file() == ["One"]
+    write_file("design.json", "other")
+    press(app, "bTwo\r", "Not saved")
+    expect end_run(app, :quit) == 1 and read_file("design.json") == "other"
+  })
+}
+
 test "a file that isn't a design is left alone" with scenarios {
   scenarios.run(main.main, autostart: false, () => {
     write_file("design.json", "my notes")

@@ -2,14 +2,19 @@
 //
 // An editor for mock-ups of screens that stretch. The design is saved in FILE as it changes.
 import cli
+import cores
 import io
 import screen_io { ScreenIo }
+import sockets { SignalQueue }
 import system
+import tasks
 import terminal
+import unix
 import extra/term_ui as ui
 import ./app { App }
-import ./design_file { ChangedElsewhere, DesignFile }
+import ./design_file { DesignFile }
 import ./export
+import ./keeper { Desk, DeskState, Unsaved }
 import ./saved
 import ./view { State }
 
@@ -23,25 +28,8 @@ Options is cli.Cli { file as "FILE", export as "--export TEXT_FILE" }
 
 // How long the program has to finish after a signal such as SIGTERM.
 const time_to_stop = 5s
-const save_interval = 250ms
-const screen_options = ui.Options { uses_mouse: false, uses_alt: false }
-
-type Session { state: State, file: DesignFile }
-
-// The work goes on after a save has failed, and the save is tried again.
-fn autosave(path: Path, edit session: Session) {
-  if not session.state.app.has_changed() or session.file.holds(session.state.app.design) { return }
-  overwrites = not session.state.alarm.is_empty() and ui.is_pressed(:char('S'))
-  if not overwrites and not ui.every("save", save_interval) { return }
-
-  session.state.alarm.clear()
-  session.file.save(path, session.state.app.design, overwrites) catch e {
-    session.state.alarm = match e {
-      ChangedElsewhere(reason) => "Not saved: {reason}. S overwrites it."
-      io.Error(reason) => "Not saved: {reason}"
-    }
-  }
-}
+const stop_signals: List<unix.SignalKind> = [:term, :int, :hup, :quit]
+const screen_options = ui.Options { uses_mouse: false, uses_alt: false, redraw_on: keeper.has_news }
 
 fn export_screens(path: Path, edit state: State) {
   state.notice = "Exported the screens to {path.display()}."
@@ -55,36 +43,75 @@ fn export_screens(path: Path, edit state: State) {
   }
 }
 
-// Takes over the terminal, runs the view until it ends, and then puts the terminal back. Returns
-// the exit code.
-fn run_on_screen(path: Path, export_path: Path, edit session: Session) -> u8 {
-  (ending, received) = terminal.full_screen(time_to_stop, screen => with ScreenIo = screen.io() {
-    ui.run(
-      edit session,
-      screen_options,
-      (edit draft, edit provider) => with ui.View = edit provider {
-        view.show(edit draft.state)
-        autosave(path, edit draft)
-        if ui.is_pressed(:char('x')) { export_screens(export_path, edit draft.state) }
-      },
-    )
-  })
-
-  // If a signal stopped the program, it exits by that signal once main has returned.
-  if received is some(signal) { Signals.exit_with_signal(signal) }
-  match ending {
-    :quit => 0
-    :interrupted => 130  // as a shell reports Ctrl-C
+// One pass of the view. Its frame is drawn only after this has returned.
+fn run_view(export_path: Path, edit state: State, edit provider: ui.ViewProvider) {
+  state.alarm = Desk.alarm()
+  with ui.View = edit provider {
+    view.show(edit state)
+    if not Desk.hand_over(state.app.design, state.app.has_changed()) { return ui.quit() }
+    if ui.is_pressed(:char('S')) { Desk.overwrite() }
+    if ui.is_pressed(:char('x')) { export_screens(export_path, edit state) }
   }
 }
 
-// Returns what to tell the designer.
-fn rescue(path: Path, contents: [u8]) -> LogLine {
-  name = design_file.rescue(path, contents) catch e {
-    return "A rescue file couldn't be written: {e}"
+fn run_editor(screen: terminal.Screen, export_path: Path, take state: State) {
+  ending = with ScreenIo = screen.io() {
+    tasks.cancel_when(
+      () => ui.run(edit state, screen_options, (edit draft, edit provider) => {
+        run_view(export_path, edit draft, edit provider)
+      }),
+      keeper.wait_until_closed,
+    )
   }
 
-  "It's also in {system.unquoted_line(name)}"
+  Desk.close(ending)
+}
+
+fn run_keeper(path: Path, take file: DesignFile, signals: SignalQueue) -> Unsaved? {
+  (_, received) = tasks.race(() => keeper.autosave(path, edit file), () => signals.next())
+  unsaved = keeper.finish(path, edit file)
+  if received is some(signal) { Signals.exit_with_signal(signal) }
+  unsaved
+}
+
+// Runs the editor on another core and the keeper on this one, until both have ended.
+fn run_both(
+  screen: terminal.Screen,
+  path: Path,
+  export_path: Path,
+  file: DesignFile,
+  state: State,
+) -> Unsaved? {
+  // SIGINT is hidden from the screen, which would end the program at once if a second one came.
+  sockets.ignore_signals([:int], () => sockets.receive_signals(stop_signals, signals => {
+    (_, unsaved) = tasks.all(
+      () => cores.each(2, core => if core == 1 { run_editor(screen, export_path, state) }),
+      () => run_keeper(path, file, signals),
+    )
+
+    unsaved
+  }))
+}
+
+// Takes over the terminal for the run, and then puts it back. The design is kept before that, while
+// Ctrl-C is still just a key. Returns the exit code.
+fn run_on_screen(path: Path, export_path: Path, file: DesignFile, state: State) -> u8 {
+  var unsaved: Unsaved? = none
+  exit_code: u8 = {
+    (_, received) = terminal.full_screen(time_to_stop, screen => {
+      unsaved = run_both(screen, path, export_path, file, state)
+    })
+
+    // If a signal stopped the program, it exits by that signal once main has returned.
+    if received is some(signal) { Signals.exit_with_signal(signal) }
+    if Desk.ending() is some(:quit) { 0 } else { 130 }  // as a shell reports Ctrl-C
+  } catch e {
+    io.report(1, "mockups: can't use the terminal: {e}")
+  }
+
+  Unsaved { text, reason } = unsaved else return exit_code
+  Console.print(text.value)
+  io.report(1, "mockups: can't save the design, so it's printed above: {reason}")
 }
 
 fn main() -> u8 {
@@ -110,21 +137,10 @@ fn main() -> u8 {
     }
   }
 
-  var session = Session { state: State.new(App.new(design)), file }
-  exit_code = run_on_screen(path, export_path, edit session) catch e {
-    io.report(1, "mockups: can't use the terminal: {e}")
-  }
+  state = State.new(App.new(design))
 
-  if session.state.app.has_changed() {
-    session.file.ensure_saved(path, session.state.app.design) catch e {
-      // The file comes first, since printing to a terminal that has been closed may end the
-      // program.
-      text = saved.encode(session.state.app.design.value)
-      outcome = rescue(path, text)
-      Console.print(text)
-      return io.report(1, "mockups: can't save the design, so it's printed above: {e}. {outcome}")
-    }
-  }
-
-  exit_code
+  // A Ctrl-C that's still held mustn't cut off the message that says where the design is.
+  sockets.ignore_signals([:int], () => with Desk = DeskState.new() {
+    run_on_screen(path, export_path, file, state)
+  })
 }
