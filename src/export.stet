@@ -1,5 +1,6 @@
 // The screens as plain text, each with where its buttons lead and where it breaks.
 import codec
+import cores
 import io
 import sha256
 import extra/tui { Frame, Style }
@@ -17,11 +18,13 @@ pub data NotAnExport {}
 // It only replaces an earlier export that hasn't been edited, so it can't destroy the design or
 // anything that someone wrote.
 pub fn save(path: Path, design: Design, window: Extent) {
-  text = with_checksum(as_text(design, window))
+  // This can take any time, so it's dropped if the run ends meanwhile.
+  text = cores.compute(() => Frozen.of(with_checksum(as_text(design, window))))
+    else fail io.error(path, :canceled)
   io.update(path, wait: 1s, had => {
     if had is some(bytes) and not bytes.is_empty() and not is_export(bytes) { fail NotAnExport {} }
 
-    copy text.bytes
+    copy text.value.bytes
   })
 }
 

@@ -43,12 +43,19 @@ fn export_screens(path: Path, edit state: State) {
   }
 }
 
-// One pass of the view. Its frame is drawn only after this has returned.
+// One pass of the view, whose frame is drawn only after this has returned. A pass can take any
+// time, so it's worked out on copies, and dropped if the run ends meanwhile.
 fn run_view(export_path: Path, edit state: State, edit provider: ui.ViewProvider) {
   state.alarm = Desk.alarm()
+  (shown, drawn) = cores.compute(() => {
+    var next = copy state, widgets = copy provider
+    with ui.View = edit widgets { view.show(edit next) }
+    (next, widgets)
+  }) else return
+
+  if not Desk.hand_over(shown.app.design, shown.app.has_changed()) { return }
+  (state, provider) = (shown, drawn)
   with ui.View = edit provider {
-    view.show(edit state)
-    if not Desk.hand_over(state.app.design, state.app.has_changed()) { return ui.quit() }
     if ui.is_pressed(:char('S')) { Desk.overwrite() }
     if ui.is_pressed(:char('x')) { export_screens(export_path, edit state) }
   }
