@@ -397,6 +397,19 @@ test "once a run has begun to end, asking again doesn't stop it from keeping the
   })
 }
 
+test "after a signal, a slow disk gets the time that it needs" with scenarios {
+  ending = each(Ending.hangup, Ending.sigint, Ending.sigterm)
+  scenarios.run(main.main, autostart: false, () => {
+    app = run_with_saved_button()
+    write_file("design.json", "other")
+    set_disk_fault(:slow(12s))
+    ask_to_end(app, ending)
+    expect app.wait_for_exit(1m) == ending.code
+    expect read_file("design.json.rescued") is some(text) and text.contains("OK")
+    expect printed(app).contains("It's also in design.json.rescued")
+  })
+}
+
 // ## Rescue files
 test "a design that can't be saved is rescued, to a new file each time" with scenarios {
   scenarios.run(main.main, autostart: false, () => {

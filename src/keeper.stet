@@ -1,6 +1,6 @@
 // Keeps the designer's work, whatever the editor is doing. The editor has a core of its own, where
 // a long check or a terminal that takes no output can hold it up for any time. So it hands each
-// design over before it shows it, and nothing here waits for it.
+// design over before it shows it, and no save waits for it.
 import io
 import system
 import tasks
@@ -10,6 +10,9 @@ import ./design_file { ChangedElsewhere, DesignFile }
 import ./saved
 
 const save_interval = 250ms
+
+// The first is woken at every key, so the waits that don't depend on the design use the second.
+const has_design = tasks.Notify.new()
 const has_work = tasks.Notify.new()
 
 // This is woken when the editor has another alarm to show.
@@ -25,6 +28,7 @@ pub locked port Desk = DeskState {
   alarm,
   close,
   is_closed,
+  set_ending,
   ending,
 }
 
@@ -34,20 +38,18 @@ pub type DeskState {
   // A warning that stays for as long as the design can't be saved.
   alarm: Text = "",
   is_to_overwrite: Bool = false,
-  // It's set once the run has begun to end, and then the design changes no more.
+  // Once the run has begun to end, nothing more is shown.
+  is_closed: Bool = false,
+  // It's none until the editor has ended.
   ending: ui.Ending? = none,
 }
 
 pub fn DeskState.new() -> DeskState { DeskState {} }
 
-// Returns false if it's too late for the design to be kept, and then it mustn't be shown.
-fn DeskState.hand_over(edit self, design: Frozen<Design>, has_changed: Bool) -> Bool {
-  if @is_closed() { return false }
-
+fn DeskState.hand_over(edit self, design: Frozen<Design>, has_changed: Bool) {
   // A panic in the editor takes back a change that may have been handed over already.
   if has_changed or @design is not none { @design = design }
-  has_work.wake_all()
-  true
+  has_design.wake_all()
 }
 
 fn DeskState.design(self) -> Frozen<Design>? { @design }
@@ -69,17 +71,27 @@ fn DeskState.set_alarm(edit self, take alarm: Text, overwrote: Bool) {
 
 fn DeskState.alarm(self) -> Text { @alarm }
 
-// Only the first call counts.
-fn DeskState.close(edit self, ending: ui.Ending) {
-  if @ending is none { @ending = ending }
+fn DeskState.close(edit self) {
+  @is_closed = true
+  has_design.wake_all()
   has_work.wake_all()
 }
 
-fn DeskState.is_closed(self) -> Bool { @ending is not none }
+fn DeskState.is_closed(self) -> Bool { @is_closed }
+
+fn DeskState.set_ending(edit self, ending: ui.Ending) {
+  @ending = ending
+  has_work.wake_all()
+}
 
 fn DeskState.ending(self) -> ui.Ending? { @ending }
 
 pub fn wait_until_closed() { _ = has_work.wait_until(() => Desk.is_closed()) }
+
+// Returns false if the editor hasn't ended in this time.
+pub fn wait_for_editor(time: Duration) -> Bool {
+  has_work.wait_until(time, () => Desk.ending() is not none)
+}
 
 fn unsaved_design(file: DesignFile) -> Frozen<Design>? {
   design = try Desk.design()
@@ -90,7 +102,7 @@ fn unsaved_design(file: DesignFile) -> Frozen<Design>? {
 // after a save has failed, and the save is tried again.
 pub fn autosave(path: Path, edit file: DesignFile) {
   loop {
-    _ = has_work.wait_until(() => Desk.is_closed() or unsaved_design(file) is not none)
+    _ = has_design.wait_until(() => Desk.is_closed() or unsaved_design(file) is not none)
     _ = has_work.wait_until(save_interval, () => Desk.is_closed() or Desk.is_to_overwrite())
     if Desk.is_closed() or tasks.is_canceled() { return }
 
@@ -115,7 +127,7 @@ pub data Unsaved { text: Frozen<Text>, reason: LogLine }
 
 // Closes the desk, and puts the design in its file, or else in a rescue file.
 pub fn finish(path: Path, edit file: DesignFile) -> Unsaved? {
-  Desk.close(:interrupted)
+  Desk.close()
   design = try Desk.design()
   tasks.uncanceled(forever, () => {
     file.ensure_saved(path, design, Desk.is_to_overwrite()) catch e {

@@ -5,6 +5,7 @@ import cli
 import cores
 import io
 import screen_io { ScreenIo }
+import serving
 import sockets { SignalQueue }
 import system
 import tasks
@@ -15,6 +16,7 @@ import ./app { App }
 import ./design_file { DesignFile }
 import ./export
 import ./keeper { Desk, DeskState, Unsaved }
+import ./patient_screen { PatientScreen }
 import ./saved
 import ./view { State }
 
@@ -26,8 +28,11 @@ data Options {
 
 Options is cli.Cli { file as "FILE", export as "--export TEXT_FILE" }
 
-// How long the program has to finish after a signal such as SIGTERM.
+// After a signal such as SIGTERM, the editor or the terminal is waited for only this long.
 const time_to_stop = 5s
+
+// The design matters more than a prompt end, so a slow disk gets this long from the signal.
+const time_to_keep = 60s
 const stop_signals: List<unix.SignalKind> = [:term, :int, :hup, :quit]
 const screen_options = ui.Options { uses_mouse: false, uses_alt: false, redraw_on: keeper.has_news }
 
@@ -43,18 +48,13 @@ fn export_screens(path: Path, edit state: State) {
   }
 }
 
-// One pass of the view, whose frame is drawn only after this has returned. A pass can take any
-// time, so it's worked out on copies, and dropped if the run ends meanwhile.
+// One pass of the view, whose frame is drawn only after this has returned.
 fn run_view(export_path: Path, edit state: State, edit provider: ui.ViewProvider) {
   state.alarm = Desk.alarm()
-  (shown, drawn) = cores.compute(() => {
-    var next = copy state, widgets = copy provider
-    with ui.View = edit widgets { view.show(edit next) }
-    (next, widgets)
-  }) else return
 
-  if not Desk.hand_over(shown.app.design, shown.app.has_changed()) { return }
-  (state, provider) = (shown, drawn)
+  // This can take any time, so it's dropped if the run ends meanwhile.
+  serving.yielding_cancelable(() => with ui.View = edit provider { view.show(edit state) })
+  Desk.hand_over(state.app.design, state.app.has_changed())
   with ui.View = edit provider {
     if ui.is_pressed(:char('S')) { Desk.overwrite() }
     if ui.is_pressed(:char('x')) { export_screens(export_path, edit state) }
@@ -62,23 +62,38 @@ fn run_view(export_path: Path, edit state: State, edit provider: ui.ViewProvider
 }
 
 fn run_editor(screen: terminal.Screen, export_path: Path, take state: State) {
-  ending = with ScreenIo = screen.io() {
-    tasks.cancel_when(
-      () => ui.run(edit state, screen_options, (edit draft, edit provider) => {
-        run_view(export_path, edit draft, edit provider)
-      }),
-      keeper.wait_until_closed,
-    )
-  }
+  with ScreenIo = screen.io() {
+    ending = with ScreenIo = PatientScreen {} {
+      tasks.cancel_when(
+        () => ui.run(edit state, screen_options, (edit draft, edit provider) => {
+          run_view(export_path, edit draft, edit provider)
+        }),
+        keeper.wait_until_closed,
+      )
+    }
 
-  Desk.close(ending)
+    Desk.close()  // The last save doesn't wait for the terminal.
+    _ = tasks.uncanceled(forever, patient_screen.wait_for_terminal)
+    Desk.set_ending(ending)
+  }
 }
 
 fn run_keeper(path: Path, take file: DesignFile, signals: SignalQueue) -> Unsaved? {
   (_, received) = tasks.race(() => keeper.autosave(path, edit file), () => signals.next())
   unsaved = keeper.finish(path, edit file)
-  if received is some(signal) { Signals.exit_with_signal(signal) }
+  tasks.uncanceled(forever, () => see_editor_out(received, signals))
   unsaved
+}
+
+// Waits for the editor to end. After a signal, the program ends without it if it's stuck, as it is
+// on a terminal that takes no output.
+fn see_editor_out(received: unix.SignalKind?, signals: SignalQueue) {
+  signal = received
+    else tasks.race(() => signals.next(), () => keeper.wait_for_editor(forever)).0
+    else return
+  has_ended = keeper.wait_for_editor(time_to_stop)
+  Signals.exit_with_signal(signal)
+  if not has_ended { tasks.quit(1) }
 }
 
 // Runs the editor on another core and the keeper on this one, until both have ended.
@@ -103,21 +118,27 @@ fn run_both(
 // Takes over the terminal for the run, and then puts it back. The design is kept before that, while
 // Ctrl-C is still just a key. Returns the exit code.
 fn run_on_screen(path: Path, export_path: Path, file: DesignFile, state: State) -> u8 {
-  var unsaved: Unsaved? = none
+  var unsaved: Unsaved? = none, time_to_print = forever
   exit_code: u8 = {
-    (_, received) = terminal.full_screen(time_to_stop, screen => {
+    (_, received) = terminal.full_screen(time_to_keep, screen => {
       unsaved = run_both(screen, path, export_path, file, state)
     })
 
     // If a signal stopped the program, it exits by that signal once main has returned.
-    if received is some(signal) { Signals.exit_with_signal(signal) }
+    if received is some(signal) {
+      Signals.exit_with_signal(signal)
+      time_to_print = time_to_stop
+    }
+
     if Desk.ending() is some(:quit) { 0 } else { 130 }  // as a shell reports Ctrl-C
   } catch e {
     io.report(1, "mockups: can't use the terminal: {e}")
   }
 
   Unsaved { text, reason } = unsaved else return exit_code
-  Console.print(text.value)
+
+  // If this fails, the terminal is gone or stuck, so there's nobody to tell.
+  tasks.limit_waits(time_to_print, () => io.write_stdout("{text.value}\n")) catch _ { return 1 }
   io.report(1, "mockups: can't save the design, so it's printed above: {reason}")
 }
 

@@ -33,6 +33,16 @@ test "the terminal is put back after SIGTERM" {
   expect Terminal.mode is :normal and Signals.exit_signal == :term
 }
 
+test "the modes that the screen turned on are off again at the end" {
+  run_as_written()
+  Stdin.after(1s, "q")
+  expect main() == 0
+  shown = Stdout.out.utf8_lossy()
+  for (on, off) in [("?2004h", "?2004l"), ("?25l", "?25h"), ("?7l", "?7h"), ("?1049h", "?1049l")] {
+    expect shown.contains(on) and shown.split_text(on).last() is some(rest) and rest.contains(off)
+  }
+}
+
 test "it says so if there's no terminal" {
   Terminal.attached = false
   expect main() == 1 and Log.lines.any(line => line.contains("can't use the terminal"))

@@ -13,6 +13,7 @@ for is_spoiled, closes_terminal in [(True, True), (True, False), (False, True)]:
         if not closes_terminal:
             run.wait_for("message", lambda: b"also in d.json.rescued" in run.output, 10)
             assert b'"label": "KEEP"' in run.output and run.code == -signal.SIGTERM
+            assert b"A bug" not in run.output  # Dropping the check isn't a fault.
 
     with Run(kept, is_spoiled=False):  # What was kept can be opened.
         pass

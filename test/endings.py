@@ -1,8 +1,8 @@
 #!/usr/bin/env python3
 # However a run is asked to end, and whatever it's doing then, what was shown is kept: in the
 # design's own file if that was left alone, and otherwise in a rescue file.
-import itertools, multiprocessing, os, signal, termios
-from driver import RIGHT, Run, grid, read
+import itertools, multiprocessing, signal, termios
+from driver import RIGHT, Run, grid
 
 
 # It takes a while to save, and much longer than a run has left to check, export or draw. Each piece
@@ -44,20 +44,8 @@ ENDINGS = {
     "many SIGINTs": lambda run: again_and_again(run, lambda: run.signal(signal.SIGINT)),
     "many Ctrl-Cs and closing": lambda run: (again_and_again(run, lambda: run.press("\x03")), run.close()),
     "q and closing": lambda run: (run.press("q"), run.pause(0.01), run.close()),
+    "q and SIGTERM": lambda run: (run.press("q"), run.pause(0.01), run.signal(signal.SIGTERM)),
 }
-
-
-# A key can't end a run while its terminal takes nothing, but the design mustn't wait for that.
-def by_key(key):
-    def end(run):
-        run.press(key)
-        run.wait_for("save", lambda: os.path.exists(run.kept_in()) and "KEEP" in read(run.kept_in()), 10)
-        run.close()
-
-    return end
-
-
-KEYS = {"q": by_key("q"), "Ctrl-C": by_key("\x03")}
 
 
 # Returns what went wrong, if anything did.
@@ -69,15 +57,14 @@ def fault_in(doing, ending, is_spoiled):
                 termios.tcflow(run.child_end, termios.TCOOFF)
             run.press(keys)
             run.pause(0.1)
-            (ENDINGS | KEYS)[ending](run)
+            ENDINGS[ending](run)
             run.expect_kept()
     except AssertionError as error:
         return f"{ending} while {doing}{', spoiled' if is_spoiled else ''}: {error}"
 
 
 if __name__ == "__main__":
-    pairs = [*itertools.product(DOINGS, ENDINGS), *itertools.product(["waiting for the terminal"], KEYS)]
-    cases = [(*pair, is_spoiled) for pair in pairs for is_spoiled in [True, False]]
-    with multiprocessing.Pool(4) as pool:
+    cases = list(itertools.product(DOINGS, ENDINGS, [True, False]))
+    with multiprocessing.Pool(6) as pool:
         faults = [fault for fault in pool.starmap(fault_in, cases, 1) if fault]
     assert not faults, f"{len(faults)} of {len(cases)} went wrong:\n" + "\n".join(faults)

@@ -1,7 +1,7 @@
 #!/usr/bin/env python3
 # Sends SIGTERM to a run whose terminal is open, but has stopped taking output.
 import json, os, signal
-from driver import Run, read
+from driver import Run, grid, read
 
 example = os.path.join(os.path.dirname(__file__), "../examples/mail.json")
 with Run(json.loads(read(example)), is_spoiled=True) as run:
@@ -12,3 +12,10 @@ with Run(json.loads(read(example)), is_spoiled=True) as run:
     run.signal(signal.SIGTERM)
     run.wait_for("rescue", lambda: os.path.exists("d.json.rescued"), 10)
     assert '"label": "KEEP"' in read("d.json.rescued") and read("d.json") == "other"
+    run.expect_kept()
+
+# This terminal has room for the end of the screen, but not for the design that's printed.
+with Run(grid(10, 100, 120), is_spoiled=True) as run:
+    run.is_reading = False
+    run.signal(signal.SIGTERM)
+    run.expect_kept()
