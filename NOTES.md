@@ -1,7 +1,8 @@
 # Notes
 
 ## Open questions
-None.
+- After a signal, keeping the design and ending within 10 s clash if the disk is very slow. Rule 6
+  wins, and the save gets up to a minute. Is that the right limit?
 
 ## Rules that must always hold
 1. **No loops.** A pin that would make a position depend on itself in its layout is refused, and I'm
@@ -15,7 +16,8 @@ None.
 6. **My work is kept.** A change that's refused changes nothing, and what I drew is there the next
    time that I open the file. When a run that changed my design ends, the design is in its file, or
    it has been printed and written to a rescue file, and I've been told which, or that it couldn't
-   be written.
+   be written. However a run is asked to end, and whatever it's doing then, every change that I've
+   been shown is in my file or a rescue file, if either can be written.
 7. **My remarks are kept.** An export never destroys anything that I wrote.
 8. **Shortening is only for show.** Shortening a label in a message never changes my design, or
    which breaks are found.
@@ -107,8 +109,18 @@ None.
 - A walk offers only the buttons that can be seen at the preview's size, at least in part. Where
   controls collide, the one that was added later is on top.
 - Undo goes back to the start of the run. The preview's size isn't saved or undone.
-- A change is saved within about a quarter of a second. If something else has changed the file, it's
-  not overwritten until `S` is pressed.
+- A save begins about a quarter of a second after a change is shown, or after the save before it has
+  ended, even while the program is busy. It takes as long as the design's size and the disk need. A
+  key that's still waiting hasn't changed anything yet, and nothing is saved during Ctrl-Z.
+- If something else has changed the file, it's not overwritten until `S` is pressed.
+- `q` and Ctrl-C wait their turn like other keys, behind a long check or a terminal that takes no
+  output. Closing the terminal, SIGTERM, SIGINT and SIGQUIT don't. They drop the work in hand and the
+  keys that are waiting, and the run ends within 10 s, unless keeping the design takes longer.
+- Once a run has begun to end, more Ctrl-Cs or signals, or a closed terminal, don't stop it from
+  keeping the design, or leave a temporary file. A run that ends with the design in its own file
+  leaves no rescue file.
+- After a signal, a terminal that takes no output, or an export that's being written, is waited for
+  only 5 s. Then the run ends without printing the design or saying where it is.
 - A run that has changed the design, even if it undid that, looks at the file when it ends by `q`,
   Ctrl-C or a signal that it handles. If the file is missing or empty, the design is written again.
   If something else has changed it, it's left alone. A design that can't be saved at the end is
