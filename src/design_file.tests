@@ -55,6 +55,16 @@ test "the design is there the next time, however the program ended" with scenari
   })
 }
 
+test "the range is saved, and the next run's preview starts inside it" with scenarios {
+  scenarios.run(main.main, autostart: false, () => {
+    first = open_design()
+    press(first, "r\x15100 80 10\r", " 60×10 ")
+    expect screen(first).contains("\n80 {"─".repeat(21)} 100 wide, 10 high")
+    expect end_run(first, :quit) == 0
+    press(start_command("design.json", has_terminal: true), "", " 80×10 ")
+  })
+}
+
 fn labels_in_file() -> List<Text> {
   design = saved.decode(read_file("design.json") else panic("the file is gone"))
   design.pages[0].sheet.controls.map(control => Text(control.label))
@@ -176,6 +186,20 @@ test "S overwrites the file once, however often it's pressed, and even just befo
   })
 }
 
+test "S does nothing until a save has been refused" with scenarios {
+  scenarios.run(main.main, autostart: false, () => {
+    write_file("design.json", example)
+    app = open_design()
+    write_file("design.json", "other")
+    press(app, "SbOK\r", "Not saved")
+    expect read_file("design.json") == "other"
+
+    app.type_text("S")
+    expect becomes_true(1s, () => file_has(`"OK"`) and not screen(app).contains("Not saved"))
+    expect end_run(app, :quit) == 0 and file_names() == ["design.json"]
+  })
+}
+
 test "a file that isn't a design is left alone" with scenarios {
   scenarios.run(main.main, autostart: false, () => {
     write_file("design.json", "my notes")
@@ -198,6 +222,26 @@ test "x exports the screens, and replaces only an earlier export" with scenarios
     write_file("mockups.txt", "my notes")
     press(app, "x", "isn't an export")
     expect read_file("mockups.txt") == "my notes"
+  })
+}
+
+test "x exports to the file that --export names, even in a walk" with scenarios {
+  scenarios.run(main.main, autostart: false, () => {
+    write_file("design.json", example)
+    app = start_command("design.json --export out.txt", has_terminal: true)
+    press(app, "\r", "Walking")
+    press(app, "x", "Exported the screens to out.txt.")
+    expect file_names() == ["design.json", "out.txt"]
+  })
+}
+
+test "an export to a folder that isn't there says so, and creates nothing" with scenarios {
+  scenarios.run(main.main, autostart: false, () => {
+    write_file("design.json", example)
+    app = start_command("design.json --export no/out.txt", has_terminal: true)
+    press(app, "\rx", "\nNot exported to no/out.txt:")
+    expect file_names() == ["design.json"]
+      and not scenarios.main_host().edit_disk(disk => disk.folders.has("no"))
   })
 }
 

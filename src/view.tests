@@ -28,13 +28,20 @@ const down = "\x1b[B"
 const right = "\x1b[C"
 const left = "\x1b[D"
 const shift_right = "\x1b[1;2C"
+const page_up = "\x1b[5~"
 const page_down = "\x1b[6~"
+const delete_key = "\x1b[3~"
 const clear = "\x15"
 
 test "the preview stretches and shrinks" {
   expect screen_after("").contains("60×14")
   expect screen_after("]]}+").contains("72×15")
   expect screen_after("\{[--").contains("49×12")
+}
+
+test "= makes the preview taller, as + does" {
+  var run = run_of(saved.decode(example), 0)
+  expect run.press("=").contains(" 60×15 ")
 }
 
 test "the preview stops at one cell" {
@@ -91,6 +98,13 @@ test "a control is moved, resized, relabeled and deleted" {
   expect run.press("{shift_right}WWwHHHh").contains("│   │  OK  │")
   expect run.press("e{clear}Carry on\r").contains("│Carry…│")
   expect not run.press("d").contains("Carry")
+}
+
+test "the Delete key deletes a control, and u brings it back selected" {
+  var run = Run()
+  screen = run.press("bOK\r{delete_key}")
+  expect not screen.contains("OK") and screen.contains("Nothing is selected.")
+  expect run.press("u").contains("#1 “OK”, a button, 6×1 at column 1, row 0")
 }
 
 test "a change that can't be made says why, until the next key" {
@@ -190,6 +204,14 @@ test "each screen has its own controls" {
   expect run.press("R{clear}Start\r").starts_with(" Start  Settings\n")
   screen_after_removal = run.press("Dy")
   expect screen_after_removal.starts_with(" Settings\n") and screen_after_removal.contains("Second")
+}
+
+test "Page Down and Page Up go round the pages" {
+  var run = run_of(saved.decode(example), 0)
+  _ = run.press("={page_down}")
+  expect run.page_names()[run.state.app.page] == "Compose"
+  _ = run.press(page_up.repeat(2))
+  expect run.page_names()[run.state.app.page] == "Header"
 }
 
 test "two screens can't share a name, and the last can't be deleted" {
@@ -313,6 +335,13 @@ test "a walk follows buttons, even in a piece, and goes back" {
   expect run.press("{down}\r").contains("“Help” doesn't lead anywhere yet.")
   expect run.press("dDb]]\x7f\x7f").contains("│ Mail        [ Menu ] │")
   expect run.press("\x1b").contains("Nothing is selected.") and run.state.app.design == before
+}
+
+test "Space presses a button too, and the route has the last five screens" {
+  var run = run_of(saved.decode(example), 0)
+  expect run.press("\r\t ").contains("Walking: Inbox → Settings\n")
+  expect run.press("\t ".repeat(3)).contains("Walking: Inbox{" → Settings".repeat(4)}\n")
+  expect run.press("\t ").contains("Walking: Settings{" → Settings".repeat(4)}\n")
 }
 
 test "a walk skips buttons that can't be seen" {
@@ -1181,6 +1210,10 @@ test "any other key closes the question, and does nothing else" {
 }
 
 // ## Where something new goes
+test "a new use of a piece is tall enough for a hidden control in it" {
+  expect screen_after("NSide\rtTitle\rlItems\rz,i\r").contains("60×6 at column 0, row 0")
+}
+
 test "a new use of a piece goes below a control that's only in column 0, hidden or not" {
   var run = Run()
   screen = run.press("NHead\rtTitle\r{left},t*\r{left}{each("", "z")}i\r")
