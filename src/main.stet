@@ -14,8 +14,9 @@ import unix
 import extra/term_ui as ui
 import ./app { App }
 import ./design_file { DesignFile }
+import ./desk { Desk, DeskState }
 import ./export
-import ./keeper { Desk, DeskState, Unsaved }
+import ./keeper { Unsaved }
 import ./patient_screen { PatientScreen }
 import ./saved
 import ./view { State }
@@ -34,7 +35,12 @@ const time_to_stop = 5s
 // The design matters more than a prompt end, so a slow disk gets this long from the signal.
 const time_to_keep = 60s
 const stop_signals: List<unix.SignalKind> = [:term, :int, :hup, :quit]
-const screen_options = ui.Options { uses_mouse: false, uses_alt: false, redraw_on: keeper.has_news }
+
+const screen_options = ui.Options {
+  uses_mouse: false,
+  uses_alt: false,
+  redraw_on: desk.on_alarm_change,
+}
 
 fn export_screens(path: Path, edit state: State) {
   state.notice = "Exported the screens to {path.display()}."
@@ -68,7 +74,7 @@ fn run_editor(screen: terminal.Screen, export_path: Path, take state: State) {
         () => ui.run(edit state, screen_options, (edit draft, edit provider) => {
           run_view(export_path, edit draft, edit provider)
         }),
-        keeper.wait_until_closed,
+        desk.wait_until_closed,
       )
     }
 
@@ -89,9 +95,9 @@ fn run_keeper(path: Path, take file: DesignFile, signals: SignalQueue) -> Unsave
 // on a terminal that takes no output.
 fn see_editor_out(received: unix.SignalKind?, signals: SignalQueue) {
   signal = received
-    else tasks.race(() => signals.next(), () => keeper.wait_for_editor(forever)).0
+    else tasks.race(() => signals.next(), () => desk.wait_for_editor(forever)).0
     else return
-  has_ended = keeper.wait_for_editor(time_to_stop)
+  has_ended = desk.wait_for_editor(time_to_stop)
   Signals.exit_with_signal(signal)
   if not has_ended { tasks.quit(1) }
 }

@@ -1,7 +1,7 @@
 // A screen that waits for a terminal that takes no output, and doesn't block on it. A write that
 // blocks can hold up a save, even one on another core.
 import screen_io { ScreenIo }
-import ./keeper { Desk }
+import ./desk { Desk }
 
 pub data PatientScreen {}
 
