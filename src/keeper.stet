@@ -38,18 +38,15 @@ pub fn autosave(path: Path, edit file: DesignFile) {
 // A design that isn't in its file at the end. `reason` also says what became of its rescue.
 pub data Unsaved { text: Frozen<Text>, reason: LogLine }
 
-// Closes the desk, and puts the design in its file, or else in a rescue file.
-pub fn finish(path: Path, edit file: DesignFile) -> Unsaved? {
-  Desk.close()
+// Puts the last design in its file, or else in a rescue file.
+pub fn save_or_rescue(path: Path, edit file: DesignFile) -> Unsaved? {
   design = try Desk.design()
-  tasks.uncanceled(forever, () => {
-    file.ensure_saved(path, design, Desk.is_to_overwrite()) catch e {
-      text = Frozen.of(saved.encode(design.value))
-      return Unsaved { text, reason: "{e}. {rescue(path, text.value)}" }
-    }
+  file.ensure_saved(path, design, Desk.is_to_overwrite()) catch e {
+    text = Frozen.of(saved.encode(design.value))
+    return Unsaved { text, reason: "{e}. {rescue(path, text.value)}" }
+  }
 
-    none
-  })
+  none
 }
 
 // Returns what to tell the designer.
