@@ -1,12 +1,10 @@
 import ./axis { Axis, Span }
 import ./geometry { Rect }
 import ./model
+import ./samples { Height, Width }
 import ./sheet { AlreadySplit, LoopInLayout, NoOtherLayout }
 
-type Width = Int where 1 <= it <= 60
-type Height = Int where 1 <= it <= 12
-
-fn app_at(design: Design, page: Size, window: Extent) -> App {
+pub fn app_at(design: Design, page: Size, window: Extent) -> App {
   var app = App.new(design)
   app.stretch(window.width - app.preview.width, window.height - app.preview.height)
   app.open_page(page)
@@ -49,22 +47,13 @@ test "a new control is in every layout as it is in the one that's shown" (
   }
 }
 
-fn cells_of(area: Rect) -> Set<(Int, Int)> {
-  var cells = Set<(Int, Int)>()
-  for column in area.across.start..area.across.end {
-    for row in area.down.start..area.down.end { _ = cells.add((column, row)) }
-  }
-
-  cells
-}
-
 // This goes by the area that the new control ends up with, and tries it in every row.
 fn expect_highest_free_row(app: App) {
   seen = model.seen(app.design.value, app.page, app.preview).filter(each => each.depth == 0)
   added = seen[seen.size - 1].area
-  taken = seen[..seen.size - 1].map(each => cells_of(each.area))
+  taken = seen[..seen.size - 1].map(each => Set.of(model.cells(each.area)))
   highest = List.filled_by(app.preview.height, row => row).find_where(row => {
-    cells = cells_of(added.shifted(0, row - added.down.start))
+    cells = Set.of(model.cells(added.shifted(0, row - added.down.start)))
     row + added.height() <= app.preview.height and not taken.any(other => other.has_any(cells))
   })
 

@@ -1,3 +1,5 @@
+import ./samples { Few, few }
+
 fn to_window(line: Line, gap: Offset) -> Pin { Pin { line, gap } }
 
 fn to_control(control: Size, line: Line, gap: Offset) -> Pin { Pin { control, line, gap } }
@@ -106,14 +108,12 @@ test "what was pinned to a removed control is pinned to the window" {
   expect axis.spans.map(each => each.end) == [to_window(:end, 11), to_control(0, :start, 1)]
 }
 
-// There are few controls, so that pins often meet.
-type Few = Int where 0 <= it < 4
 data PinStep { control: Few, side: Side, target: Few?, line: Line, gap: i8 }
 
 fn pinned(steps: [PinStep]) -> Axis {
-  var axis = Axis.of(List.filled(4, span()))
+  var axis = Axis.of(List.filled(few, span()))
   for step in steps {
-    pin = Pin { control: step.target.map(few => Size(few)), line: step.line, gap: step.gap }
+    pin = Pin { control: step.target.map(control => Size(control)), line: step.line, gap: step.gap }
     axis.pin(Edge { control: step.control, side: step.side }, pin) catch _ {}
   }
 

@@ -44,9 +44,9 @@ test "a problem that comes and goes has a run for each time" {
   expect runs == [run(3, 4), run(6, 6), run(9, 10)]
 }
 
-type Few = Int where 0 <= it < 3
+type OneOfThree = Int where 0 <= it < 3
 type Gap = Int where -3 <= it <= 12
-data PinStep { control: Few, border: Border, target: Few?, line: Line, gap: Gap }
+data PinStep { control: OneOfThree, border: Border, target: OneOfThree?, line: Line, gap: Gap }
 
 fn pinned(steps: [PinStep]) -> Design {
   var sheet = Sheet.new()
@@ -56,7 +56,7 @@ fn pinned(steps: [PinStep]) -> Design {
 
   var layout = copy sheet.layouts[0]
   for step in steps {
-    pin = Pin { control: step.target.map(few => Size(few)), line: step.line, gap: step.gap }
+    pin = Pin { control: step.target.map(control => Size(control)), line: step.line, gap: step.gap }
     layout.pin(step.control, step.border, pin) catch _ {}
   }
 
@@ -64,27 +64,18 @@ fn pinned(steps: [PinStep]) -> Design {
   design_of(sheet)
 }
 
-fn cells(area: Rect) -> Set<(Int, Int)> {
-  var found = Set<(Int, Int)>()
-  for x in area.across.start..area.across.end {
-    for y in area.down.start..area.down.end { _ = found.add((x, y)) }
-  }
-
-  found
-}
-
 // What someone would see who looked at each cell.
 fn seen_problems(placed: [Placed]) -> Set<Problem> {
   var seen = Set<Problem>()
   for at, each in placed {
-    own = cells(each.area)
+    own = model.cells(each.area)
     var frame = Frame.new((max(each.area.width(), 0), 1))
     paint.control(edit frame, each.control, Rect.at(0, 0, each.area.width(), 1), Style {})
     if not frame.text().contains(each.control.label) { _ = seen.add(:clipped(at)) }
     if own.is_empty() { _ = seen.add(:squeezed(at)) }
-    if not own.difference(cells(each.bounds)).is_empty() { _ = seen.add(:sticks_out(at)) }
+    if not own.all(cell => model.is_in(cell, each.bounds)) { _ = seen.add(:sticks_out(at)) }
     for other in at + 1..placed.size {
-      if not own.intersection(cells(placed[other].area)).is_empty() {
+      if own.any(cell => model.is_in(cell, placed[other].area)) {
         _ = seen.add(:collision(at, other))
       }
     }
@@ -93,9 +84,13 @@ fn seen_problems(placed: [Placed]) -> Set<Problem> {
   seen
 }
 
-type Width = Int where 1 <= it <= 41
+// The range's widths, and one that's past it.
+type TriedWidth = Int where 1 <= it <= 41
 
-test "the report matches what's seen, and stays in the range" (steps: List<PinStep>, width: Width) {
+test "the report matches what's seen, and stays in the range" (
+  steps: List<PinStep>,
+  width: TriedWidth,
+) {
   design = pinned(steps)
   reported = sweep(design, 0).filter_map((problem, runs) => if runs.any(each => each.has(width)) {
     some(problem)

@@ -1,15 +1,14 @@
 import ./control { Control }
 import ./geometry { Extent }
+import ./samples { Few, few }
 
-const count = 4
-type Few = Int where 0 <= it < count
 data Use { holder: Few, piece: Few }
 
 fn name_of(piece: Few) -> Label { "Piece {piece}" }
 
 fn design_with(uses: [Use]) -> Design {
   size = Extent { width: 9, height: 1 }
-  pieces = List.filled_by(count, holder => {
+  pieces = List.filled_by(few, holder => {
     var sheet = Sheet.new()
     for use in uses.filter(each => each.holder == holder) {
       sheet.add(Control { kind: :piece, label: name_of(use.piece) }, size, size)
@@ -28,7 +27,7 @@ fn goes_deeper(uses: [Use], piece: Few, depth: Size) -> Bool {
 }
 
 test "pieces are refused just if one would hold itself, and the loop is real" (uses: List<Use>) {
-  has_loop = uses.any(use => goes_deeper(uses, use.holder, count))
+  has_loop = uses.any(use => goes_deeper(uses, use.holder, few))
   _ = design_with(uses) catch Flaw.piece_loop(names) {
     expect has_loop and not names.is_empty()
     for step, name in names {

@@ -9,6 +9,7 @@ import server/scenarios {
 }
 import ./app { App }
 import ./main
+import ./samples { example }
 
 fn screen(app: HostProcess) -> Text {
   var pane = tui.Pane.new(80, 24, 0)
@@ -297,8 +298,6 @@ test "a full disk at the end matters only if the design has to be written again"
     expect read_file("design.json.rescued") is none
   })
 }
-
-const example: [u8] = embed "../examples/mail.json"
 
 test "a run that only looked doesn't bring back a file that was removed" with scenarios {
   scenarios.run(main.main, autostart: false, () => {

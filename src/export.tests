@@ -5,6 +5,7 @@ import ./design { Range }
 import ./geometry { Length, Offset }
 import ./layout { Target }
 import ./model
+import ./samples { Height, Width, example_design }
 import ./saved
 import ./sheet { Split }
 
@@ -77,10 +78,8 @@ test "links at one place keep their order, and a place may be outside the window
   ]
 }
 
-const example: [u8] = embed "../examples/mail.json"
-
 test "links go by row and then by column, even in a piece" {
-  expect links_in(saved.decode(example))[..3] == [
+  expect links_in(example_design())[..3] == [
     "“Inbox” at column 37, row 0 leads to “Inbox”.",
     "“Settings” at column 47, row 0 leads to “Settings”.",
     "“Compose” at column 48, row 2 leads to “Compose”.",
@@ -98,9 +97,6 @@ test "an export names a control by the whole of a long label" {
   expect text.contains("\n- at 30–78, #1 “{label}” sticks out of the window\n")
   expect text.contains("\n“{label}” at column 1, row 1 leads to “Home”.\n")
 }
-
-type Width = Int where 1 <= it <= 60
-type Height = Int where 1 <= it <= 12
 
 // Returns what the model would add after a screen's breaks.
 fn run_sections(design: Design, page: Size) -> List<Text> {
@@ -148,7 +144,7 @@ test "an export shows each screen as the model sees it, and names just its links
 }
 
 test "the example gains a picture and links for each run of widths between changes" {
-  var app = App.new(saved.decode(example))
+  var app = App.new(example_design())
   for (page, last) in [(Size(0), Split(35)), (1, 35), (3, 34)] {
     app.open_page(page)
     app.split(last)

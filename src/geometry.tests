@@ -1,11 +1,11 @@
+import ./model
+
 type Near = Int where -2 <= it <= 6
 
 // The corners may come in either order, as those of a squeezed control do.
 data Corners { left: Near, right: Near, top: Near, bottom: Near }
 
 fn Corners.rect(self) -> Rect { Rect.at(@left, @top, @right - @left, @bottom - @top) }
-
-fn has_cell(area: Rect, x: Int, y: Int) -> Bool { area.across.has(x) and area.down.has(y) }
 
 test "what's left of an area has each cell that isn't covered, once" (
   under: Corners,
@@ -15,8 +15,8 @@ test "what's left of an area has each cell that isn't covered, once" (
   left = area.without(cover)
   for x in -2..6 {
     for y in -2..6 {
-      shows = has_cell(area, x, y) and not has_cell(cover, x, y)
-      expect left.count(each => has_cell(each, x, y)) == if shows { 1 } else { 0 }
+      shows = model.is_in((x, y), area) and not model.is_in((x, y), cover)
+      expect left.count(each => model.is_in((x, y), each)) == if shows { 1 } else { 0 }
     }
   }
 }

@@ -306,7 +306,7 @@ pub fn changes(design: Design, page: Size) -> List<Int> {
 }
 
 // ## What breaks
-fn cells(area: Rect) -> List<(Int, Int)> {
+pub fn cells(area: Rect) -> List<(Int, Int)> {
   var found = List<(Int, Int)>()
   for x in area.across.start..area.across.end {
     for y in area.down.start..area.down.end { found.push((x, y)) }
@@ -315,7 +315,9 @@ fn cells(area: Rect) -> List<(Int, Int)> {
   found
 }
 
-fn is_in(cell: (Int, Int), area: Rect) -> Bool { area.across.has(cell.0) and area.down.has(cell.1) }
+pub fn is_in(cell: (Int, Int), area: Rect) -> Bool {
+  area.across.has(cell.0) and area.down.has(cell.1)
+}
 
 // Returns what someone would say who looked at each cell.
 pub fn breaks_at(design: Design, page: Size, window: Extent) -> List<Text> {

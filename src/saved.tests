@@ -1,4 +1,5 @@
 import ./model
+import ./samples { example }
 
 const sample = `{"range":{"narrowest":30,"widest":78,"height":14},"pages":[`
   + `{"name":"Home","role":"screen","controls":[{"kind":"button","label":"OK","goes_to":"Home",`
@@ -58,8 +59,6 @@ test "any design, with pieces inside pieces, reads back the same" (seed: u64) {
   design = model.design_from(seed)
   expect decode(encode(design)) == design
 }
-
-const example: [u8] = embed "../examples/mail.json"
 
 test "the example design reads back as it was written" {
   expect encode(decode(example)).bytes == example

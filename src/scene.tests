@@ -1,7 +1,5 @@
 import ./model
-
-type Width = Int where 1 <= it <= 60
-type Height = Int where 1 <= it <= 12
+import ./samples { Height, Width }
 
 test "a scene has what the model sees, on a screen or a piece" (
   seed: u64,

@@ -1,5 +1,6 @@
 // A Session runs the view with no terminal.
 import ./model
+import ./samples { Few, example_design }
 import ./saved
 
 type Run { state: State, session: ui.Session }
@@ -40,7 +41,7 @@ test "the preview stretches and shrinks" {
 }
 
 test "= makes the preview taller, as + does" {
-  var run = run_of(saved.decode(example), 0)
+  var run = run_of(example_design(), 0)
   expect run.press("=").contains(" 60×15 ")
 }
 
@@ -207,7 +208,7 @@ test "each screen has its own controls" {
 }
 
 test "Page Down and Page Up go round the pages" {
-  var run = run_of(saved.decode(example), 0)
+  var run = run_of(example_design(), 0)
   _ = run.press("={page_down}")
   expect run.page_names()[run.state.app.page] == "Compose"
   _ = run.press(page_up.repeat(2))
@@ -338,7 +339,7 @@ test "a walk follows buttons, even in a piece, and goes back" {
 }
 
 test "Space presses a button too, and the route has the last five screens" {
-  var run = run_of(saved.decode(example), 0)
+  var run = run_of(example_design(), 0)
   expect run.press("\r\t ").contains("Walking: Inbox → Settings\n")
   expect run.press("\t ".repeat(3)).contains("Walking: Inbox{" → Settings".repeat(4)}\n")
   expect run.press("\t ").contains("Walking: Settings{" → Settings".repeat(4)}\n")
@@ -399,8 +400,6 @@ test "Tab skips a control in the list of targets, which opens at the pin that's 
 
 // ## Any sequence of edits
 // Each step is a whole command, since random keys would rarely get through a dialog.
-
-type Few = Int where 0 <= it < 4
 
 type Step =
   | add(Kind)
@@ -781,8 +780,6 @@ test "a step through a control's pin to itself goes by a pin" {
 }
 
 // ## Layouts
-const example: [u8] = embed "../examples/mail.json"
-
 fn split(last: Int) -> Text { "L{clear}{last}\r" }
 
 fn Run.at_width(edit self, width: Length) -> Text {
@@ -807,7 +804,7 @@ const send_collision = "Compose: at 30–35, #4 “Send” collides with #5 “D
 
 // Returns the example with Compose open, and its buttons stacked up to 35.
 fn stacked_mail() -> Run {
-  var run = run_of(saved.decode(example), 1)
+  var run = run_of(example_design(), 1)
   before = run.breaks()
   expect run.press(split(35)).contains(" 35×14 ")
   expect run.breaks() == before and before.has(send_collision)
@@ -991,7 +988,7 @@ const placed_in_three = "It's now placed the same in all 3 layouts."
 
 // Returns the example with three layouts on Compose, and Send moved in them all.
 fn mail_with_send_placed() -> Run {
-  var run = run_of(saved.decode(example), 1)
+  var run = run_of(example_design(), 1)
   _ = run.press("{split(35)}{split(50)}")
   _ = run.select(4)
   screen = run.press("{left}{left}A")
@@ -1030,7 +1027,7 @@ test "one u undoes A, even after a second A" {
 }
 
 test "after A, a pin follows its target to wherever each layout puts it" {
-  var run = run_of(saved.decode(example), 0)
+  var run = run_of(example_design(), 0)
   _ = run.press(split(35))
   _ = run.select(4)
   expect run.press("www").contains("#4 “Folders”, a list, 11×")
@@ -1040,7 +1037,7 @@ test "after A, a pin follows its target to wherever each layout puts it" {
 }
 
 test "A places a hidden control, and leaves it hidden or shown as it was" {
-  var run = run_of(saved.decode(example), 3)
+  var run = run_of(example_design(), 3)
   expect run.press("{split(34)}\t\t\tz{left}A").contains(placed_in_two)
   expect run.press("").contains(", hidden") and not run.press("]").contains(", hidden")
   _ = run.press(",")
@@ -1126,7 +1123,7 @@ test "A isn't refused for a loop that only one of its pins alone would make" {
 
 // ## Deleting a page
 test "D asks about the open page, Enter keeps it, y deletes it, and one u brings it back" {
-  mail = saved.decode(example)
+  mail = example_design()
   var run = run_of(mail, 1)
   expect dialog_lines(run.press("D"))
     == ["Delete “Compose”?", "y delete it  Any other key keeps it"]
@@ -1140,7 +1137,7 @@ test "D asks about the open page, Enter keeps it, y deletes it, and one u brings
 }
 
 test "a page that can't be deleted is refused with no question" {
-  var run = run_of(saved.decode(example), 3)
+  var run = run_of(example_design(), 3)
   screen = run.press("D")
   expect screen.contains("“Inbox” needs the shared piece “Header”.")
   expect dialog_lines(screen).is_empty() and dialog_lines(screen_after("D")).is_empty()
@@ -1184,7 +1181,7 @@ fn arrivals(input: Input) -> List<Text> {
 fn Run.page_names(self) -> List<Text> { @state.app.design.pages.map(page => Text(page.name)) }
 
 test "whatever arrives, a page only goes by y to a question that names it" (inputs: List<Input>) {
-  var run = run_of(saved.decode(example), 0), screen = run.press("")
+  var run = run_of(example_design(), 0), screen = run.press("")
   for keys in inputs.first_items(40).flat_map(arrivals) {
     (before, shown) = (run.page_names(), copy screen)
     screen = run.press(keys)
@@ -1202,7 +1199,7 @@ test "any other key closes the question, and does nothing else" {
       + Code.all.map(code => Text(code.bytes))
       + [shift_tab, "é", "\x1b[E", "\x1b[29~", "\x1b[200~y\x1b[201~"]
   )
-  var run = run_of(saved.decode(example), 1)
+  var run = run_of(example_design(), 1)
   screen = run.press("\t")
   before = copy run.state
   _ = run.press("D")

@@ -1,7 +1,7 @@
+import ./app { app_at }
+import ./geometry { Extent }
 import ./model
-
-type Width = Int where 1 <= it <= 60
-type Height = Int where 1 <= it <= 12
+import ./samples { Height, Width }
 
 // Returns each button that Tab stops at, until it comes round again.
 fn offered(app: App) -> Set<Size> {
@@ -16,10 +16,8 @@ test "a walk offers just the buttons that the model sees some part of" (
   height: Height,
 ) {
   design = model.design_from(seed)
-  var app = App.new(design)
-  app.stretch(width - app.preview.width, height - app.preview.height)
   for page in design.indexes_of(:screen) {
-    app.open_page(page)
+    app = app_at(design, page, Extent { width, height })
     expect offered(app) == model.visible_buttons(design, page, app.preview)
   }
 }
