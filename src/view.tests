@@ -18,10 +18,20 @@ fn Run.frame(edit self, keys: Str) -> Frame {
 // Returns the text on the screen after these keys are typed.
 fn Run.press(edit self, keys: Str) -> Text { @frame(keys).text() }
 
+// The same, a row at a time.
+fn Run.rows(edit self, keys: Str) -> List<Text> { @press(keys).lines().map(line => Text(line)) }
+
 fn screen_after(keys: Str) -> Text {
   var run = Run()
   run.press(keys)
 }
+
+// Where things are on a terminal of 24 rows. `preview_row` is the first inside the border.
+const tabs_row = 0
+const preview_row = 2
+const ruler_row = 18
+const problem_row = 19
+const selection_row = 20
 
 const shift_tab = "\x1b[Z"
 const up = "\x1b[A"
@@ -165,11 +175,16 @@ test "freeing an edge is refused if it would make a loop, and the loop is shown"
 
 // Returns what's inside the dialog on an 80-column screen, without its scroll bar.
 fn dialog_lines(screen: Str) -> List<Text> {
+  (left_border, right_border) = (4, 75)
   rows = screen.lines().map(line => line.char_list())
-  top = rows.find_where(row => row.get(4) == '╭' and row.get(75) == '╮') else return []
-  bottom = rows.find_last_where(row => row.get(4) == '╰' and row.get(75) == '╯') else return []
+  top = rows.find_where(row => row.get(left_border) == '╭' and row.get(right_border) == '╮')
+    else return []
+  bottom = rows.find_last_where(row => row.get(left_border) == '╰' and row.get(right_border) == '╯')
+    else return []
   rows[top + 1..bottom].map(row => {
-    Text(row[6..74].map(char => "{char}").join("").trim_suffix("┃").trim())
+    Text(
+      row[left_border + 2..right_border - 1].map(char => "{char}").join("").trim_suffix("┃").trim()
+    )
   })
 }
 
@@ -224,7 +239,7 @@ test "two screens can't share a name, and the last can't be deleted" {
 test "the open screen's name stays in sight" {
   var run = Run((30, 10))
   for number in 1..=9 {
-    expect run.press("nScreen {number}\r").lines()[0].contains("Screen {number}")
+    expect run.rows("nScreen {number}\r")[tabs_row].contains("Screen {number}")
   }
 }
 
@@ -287,10 +302,11 @@ fn red_text(frame: Frame, row: Size) -> Text {
 test "both controls of a collision turn red, and so does the ruler's dot" {
   var run =
     run_of(design.Design.of([model.halves()], Range { narrowest: 30, widest: 33, height: 2 }), 0)
+  rows = [preview_row, preview_row + 1, ruler_row]
   broken_frame = run.frame("")
-  expect [2, 3, 18].map(row => red_text(broken_frame, row)) == ["[Go[Go]", "", "×●"]
+  expect rows.map(row => red_text(broken_frame, row)) == ["[Go[Go]", "", "×●"]
   sound_frame = run.frame("[")
-  expect [2, 3, 18].map(row => red_text(sound_frame, row)) == ["", "", "××"]
+  expect rows.map(row => red_text(sound_frame, row)) == ["", "", "××"]
 }
 
 test "the report covers every screen and what's in its pieces, and Enter shows the break" {
@@ -524,12 +540,12 @@ test "the preview and the line below it show what the model sees" (seed: u64, sh
   drawn = model.design_from(seed)
   for page in 0..drawn.pages.size {
     var run = run_of(drawn, page, (200, 24))  // The longest break fits on its line.
-    lines = run.press("[".repeat(shrink)).lines().map(line => Text(line))
+    rows = run.rows("[".repeat(shrink))
     window = run.state.app.preview
-    expect lines[2..window.height + 2] == model.picture(drawn, page, window)
+    expect rows[preview_row..][..window.height] == model.picture(drawn, page, window)
 
     breaks = model.breaks_at(drawn, page, window)
-    (said, more) = lines[19].cut_text(" (and ")
+    (said, more) = rows[problem_row].cut_text(" (and ")
     if breaks.is_empty() {
       expect said == "Nothing breaks at this size."
     } else {
@@ -553,7 +569,8 @@ test "the line below the ruler is about the selected control, if any break is" (
     breaks = model.breaks_at(drawn, page, run.state.app.preview)
     for index in 0..drawn.pages[page].sheet.controls.size {
       screen = run.press("\t")
-      expect is_about(screen.lines()[19], index) == breaks.any(said => is_about(said, index))
+      expect is_about(screen.lines()[problem_row], index)
+        == breaks.any(said => is_about(said, index))
     }
   }
 }
@@ -570,7 +587,7 @@ test "the ruler marks what the model sees, even with several widths to a mark" (
     var run = run_of(drawn, page, (columns, 24))
 
     // The preview goes past the range, so that its dot hides no mark.
-    (first, rest) = run.press("]").lines()[18].cut(' ')
+    (first, rest) = run.rows("]")[ruler_row].cut(' ')
     (marks, last) = (rest else "").cut(' ')
     expect first == "{narrowest}" and last == "{widest} wide, {height} high"
 
@@ -642,10 +659,10 @@ const sentence =
 
 test "a sentence as a label leaves room for what's wrong, and for its size and place" {
   var run = Run()
-  lines = run.press("t{sentence}\r").lines().map(line => Text(line))
-  expect lines[19] == "#1 “By continuing you agree…” sticks out of the window"
-  expect lines[20] == "#1 “By continuing you agree…”, a text, 97×1 at column 1, row 0"
-  expect lines[2] == "│ {sentence[..59]}│"
+  rows = run.rows("t{sentence}\r")
+  expect rows[problem_row] == "#1 “By continuing you agree…” sticks out of the window"
+  expect rows[selection_row] == "#1 “By continuing you agree…”, a text, 97×1 at column 1, row 0"
+  expect rows[preview_row] == "│ {sentence[..59]}│"
   expect saved.encode(run.state.app.design.value).contains(sentence)
   expect run.press("e").contains("privacy policy") and run.state.typed == sentence
 }
@@ -818,9 +835,9 @@ fn stacked_mail() -> Run {
 test "buttons are stacked where the screen is narrow, and only there" {
   var run = stacked_mail()
   narrow = run.select(5)
-  expect narrow.contains("at column 1, row 8") and narrow.lines()[0].ends_with("up to 35")
+  expect narrow.contains("at column 1, row 8") and narrow.lines()[tabs_row].ends_with("up to 35")
   wide = run.press("]")
-  expect wide.contains("at column 1, row 11") and wide.lines()[0].ends_with("from 36")
+  expect wide.contains("at column 1, row 11") and wide.lines()[tabs_row].ends_with("from 36")
   expect not run.breaks().any(line => line.contains("Send"))
 }
 
@@ -838,16 +855,16 @@ test "a split is refused where a layout ends, or at what isn't a width from 1 to
 
 test "a split offers the preview's width, and the top row always says which layout is shown" {
   var run = Run()
-  expect run.press("").lines()[0] == " Home"
-  expect run.press("L\r").lines()[0].ends_with("up to 60")
-  expect run.press(split(9998)).lines()[0].ends_with("61 to 9998")
-  expect run.press("]>>v").lines()[0].ends_with("from 9999")
-  expect run.press(split(1)).lines()[0].ends_with("up to 1")
-  expect run.press("]\r").lines()[0].ends_with("2 to 60")
-  expect run.press("LK?").lines()[0].ends_with("2 to 60")
+  expect run.rows("")[tabs_row] == " Home"
+  expect run.rows("L\r")[tabs_row].ends_with("up to 60")
+  expect run.rows(split(9998))[tabs_row].ends_with("61 to 9998")
+  expect run.rows("]>>v")[tabs_row].ends_with("from 9999")
+  expect run.rows(split(1))[tabs_row].ends_with("up to 1")
+  expect run.rows("]\r")[tabs_row].ends_with("2 to 60")
+  expect run.rows("LK?")[tabs_row].ends_with("2 to 60")
 
   piece = run.press("\x1b\x1bN{"Long ".repeat(20)}\rL\r")
-  expect piece.lines()[0].ends_with("up to 2") and piece.lines()[0].contains("Long")
+  expect piece.lines()[tabs_row].ends_with("up to 2") and piece.lines()[tabs_row].contains("Long")
   expect not run.press("u").contains("up to")
 }
 
@@ -860,7 +877,7 @@ test "a removed layout's widths go to the next wider one, or else to the next na
   for width in [Length(30), 35, 36, 78] { expect run.at_width(width).contains("column 1, row 8") }
   expect run.press("K").contains("A page's only layout can't be removed.")
 
-  expect screen_after("{split(20)}{split(60)}{split(40)}K").lines()[0].ends_with("21 to 60")
+  expect screen_after("{split(20)}{split(60)}{split(40)}K").lines()[tabs_row].ends_with("21 to 60")
 }
 
 test "a loop is judged within one layout, and a label is the same in all" {
@@ -906,7 +923,7 @@ test "the ruler shows where a screen's own layouts meet, and still has every mar
 test "a ruler with more layouts than room still reaches the end of the range" {
   var run = Run((each(40, 41), 24))
   for last in 30..78 { _ = run.press(split(last)) }
-  expect run.press("").lines()[18].contains("─│●│ 78 wide, 14 hi")
+  expect run.rows("")[ruler_row].contains("─│●│ 78 wide, 14 hi")
 }
 
 // ## Hiding
@@ -942,9 +959,10 @@ test "a control that's hidden in a piece has no breaks, and isn't offered in a w
   // The second use is 34 wide.
   _ = run.press("\x1bnNew\r")
   _ = run.at_width(60)
-  lines = run.press("i\ri\r{"w".repeat(26)}").lines().map(line => Text(line))
-  expect lines[2].contains("[ Inbox ]") and lines[2].contains("[ Settings ]")
-  expect not lines[3].contains("Inbox") and lines[3].contains("[ Settings ]")
+  rows = run.rows("i\ri\r{"w".repeat(26)}")
+  expect rows[preview_row].contains("[ Inbox ]") and rows[preview_row].contains("[ Settings ]")
+  expect not rows[preview_row + 1].contains("Inbox")
+    and rows[preview_row + 1].contains("[ Settings ]")
 }
 
 test "a selected control that's hidden is marked, covers nothing, and can be shown again" {
@@ -972,10 +990,10 @@ test "selecting a hidden control leaves the picture as the model sees it" (seed:
     var run = run_of(drawn, page)
     window = run.state.app.preview
     for each in model.seen(drawn, page, window).filter(each => each.depth == 0) {
-      lines = run.press("\t").lines().map(line => Text(line))
-      expect lines[20].contains(", hidden") == each.is_hidden
+      rows = run.rows("\t")
+      expect rows[selection_row].contains(", hidden") == each.is_hidden
       if not each.is_hidden { continue }
-      expect lines[2..window.height + 2].map(
+      expect rows[preview_row..][..window.height].map(
         line => line.replace("·", " ").replace("┄", " ").replace("┆", " ")
       ) == model.picture(drawn, page, window)
     }
@@ -1041,7 +1059,8 @@ test "A places a hidden control, and leaves it hidden or shown as it was" {
   expect run.press("{split(34)}\t\t\tz{left}A").contains(placed_in_two)
   expect run.press("").contains(", hidden") and not run.press("]").contains(", hidden")
   _ = run.press(",")
-  column = run.at_width(60).lines()[2].trim_prefix("│").cut_text("[ Inbox ]").0.char_count()
+  column =
+    run.at_width(60).lines()[preview_row].trim_prefix("│").cut_text("[ Inbox ]").0.char_count()
   expect column == 36
   expect run.breaks()
       .filter(line => line.contains("Pigeon Post"))
@@ -1073,8 +1092,8 @@ test "A on a use of a piece changes only that use" {
   var run = Run()
   _ = run.press("NLogo\rtHi\r{split(20)}{right}.i\ri\r{split(40)}")
   piece = copy run.state.app.design.pages[1]
-  lines = run.press("{right}{right}A]").lines().map(line => Text(line))
-  expect lines[2].starts_with("│ Hi ") and lines[3].starts_with("│┄┄ Hi ")
+  rows = run.rows("{right}{right}A]")
+  expect rows[preview_row].starts_with("│ Hi ") and rows[preview_row + 1].starts_with("│┄┄ Hi ")
   expect run.state.app.design.pages[1] == piece
 }
 
