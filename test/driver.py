@@ -1,22 +1,7 @@
-# Runs the built program on d.json, in a new folder and on a terminal of its own.
-import fcntl, json, os, pty, select, signal, struct, tempfile, termios, time
+# Runs the built program on a terminal of its own, which has 80 columns and 24 rows.
+import fcntl, json, os, pty, select, signal, struct, termios, time
 
-TOP = os.getcwd()
 RIGHT = "\x1b[C"
-
-
-def grid(screens, buttons, widest):
-    controls = [
-        {
-            "kind": "button",
-            "label": f"B{index}",
-            "across": {"position": index % 10 * 8, "length": 7},
-            "down": {"position": index // 10, "length": 1},
-        }
-        for index in range(buttons)
-    ]
-    pages = [{"name": f"S{at}", "role": "screen", "controls": controls} for at in range(screens)]
-    return {"range": {"narrowest": 80, "widest": widest, "height": 60}, "pages": pages}
 
 
 def read(path):
@@ -24,14 +9,19 @@ def read(path):
         return file.read()
 
 
-class Run:
-    # Opens the design, and adds a button KEEP. To spoil its file is to replace that first.
-    def __init__(self, design, is_spoiled):
-        os.chdir(tempfile.mkdtemp(dir=TOP))
-        with open("d.json", "w") as file:
-            json.dump(design, file)
+def write(path, text):
+    with open(path, "w", encoding="utf-8") as file:
+        file.write(text)
 
-        self.is_spoiled, self.is_reading, self.code = is_spoiled, True, None
+
+def write_design(path, design):
+    write(path, json.dumps(design))
+
+
+# Use it in a `with`, which kills the program if it's still running at the end.
+class Run:
+    def __init__(self, path):
+        self.is_reading, self.code = True, None
         self.output = bytearray()
         self.terminal, self.child_end = pty.openpty()
         fcntl.ioctl(self.child_end, termios.TIOCSWINSZ, struct.pack("HHHH", 24, 80, 0, 0))
@@ -41,18 +31,9 @@ class Run:
             fcntl.ioctl(self.child_end, termios.TIOCSCTTY, 0)
             for stream in range(3):
                 os.dup2(self.child_end, stream)
-            os.execv(os.environ["PROGRAM"], ["mockups", "d.json"])
+            os.execv(os.environ["PROGRAM"], ["mockups", path])
 
     def __enter__(self):
-        try:
-            self.press("", "? keys")
-            if self.is_spoiled:
-                with open("d.json", "w") as file:
-                    file.write("other")
-            self.press("bKEEP\r", "Not saved" if self.is_spoiled else "“KEEP”")
-        except BaseException:
-            self.__exit__()
-            raise
         return self
 
     def __exit__(self, *_):
@@ -62,18 +43,20 @@ class Run:
         self.close()
         os.close(self.child_end)
 
+    # Adds what the program writes meanwhile to `output`, unless `is_reading` is false.
     def pause(self, seconds):
         end = time.monotonic() + seconds
         while time.monotonic() < end:
             if select.select([self.terminal] if self.is_reading else [], [], [], 0.002)[0]:
                 self.output.extend(os.read(self.terminal, 1 << 16))
 
-    def wait_for(self, what, has_happened, seconds):
+    def wait_for(self, what, has_happened, seconds=30):
         deadline = time.monotonic() + seconds
         while not has_happened():
             assert time.monotonic() < deadline, f"there was no {what} in {seconds} s"
             self.pause(0.002)
 
+    # Types the keys, and waits until the program has written `expected` since then.
     def press(self, keys, expected=""):
         start = len(self.output)
         os.write(self.terminal, keys.encode())
@@ -81,6 +64,10 @@ class Run:
 
     def signal(self, number):
         os.kill(self.pid, number)
+
+    # The terminal stays open, but takes no more output.
+    def stall(self):
+        termios.tcflow(self.child_end, termios.TCOOFF)
 
     def close(self):
         if self.terminal is not None:
@@ -93,14 +80,7 @@ class Run:
             self.code = os.waitstatus_to_exitcode(status) if ended else None
         return self.code is not None
 
-    def kept_in(self):
-        return "d.json.rescued" if self.is_spoiled else "d.json"
-
-    # The run has to end in 10 s, with KEEP in the right file and no other left. Returns KEEP.
-    def expect_kept(self):
-        self.wait_for("exit", self.has_ended, 10)
-        assert sorted(os.listdir()) == sorted({"d.json", self.kept_in()}), f"it left {os.listdir()}"
-        assert not self.is_spoiled or read("d.json") == "other"
-        button = json.loads(read(self.kept_in()))["pages"][0]["controls"][-1]
-        assert button["label"] == "KEEP", "KEEP was lost"
-        return button
+    # Returns the exit code, which is negative if a signal ended the program.
+    def wait_for_exit(self, seconds=30):
+        self.wait_for("exit", self.has_ended, seconds)
+        return self.code

@@ -1,8 +1,9 @@
 #!/usr/bin/env python3
 # However a run is asked to end, and whatever it's doing then, what was shown is kept: in the
 # design's own file if that was left alone, and otherwise in a rescue file.
-import itertools, multiprocessing, signal, termios
-from driver import RIGHT, Run, grid
+import itertools, multiprocessing, signal
+from driver import RIGHT, Run
+from keeping import expect_kept, grid, run_with_keep
 
 
 # It takes a while to save, and much longer than a run has left to check, export or draw. Each piece
@@ -52,13 +53,13 @@ ENDINGS = {
 def fault_in(doing, ending, is_spoiled):
     keys, is_stalled = DOINGS[doing]
     try:
-        with Run(slow_design(), is_spoiled) as run:
+        with run_with_keep(slow_design(), is_spoiled) as run:
             if is_stalled:
-                termios.tcflow(run.child_end, termios.TCOOFF)
+                run.stall()
             run.press(keys)
             run.pause(0.1)
             ENDINGS[ending](run)
-            run.expect_kept()
+            expect_kept(run, is_spoiled)
     except AssertionError as error:
         return f"{ending} while {doing}{', spoiled' if is_spoiled else ''}: {error}"
 

@@ -1,6 +1,7 @@
 #!/usr/bin/env python3
 # Edits, checks and exports a large design at the widest range, through a terminal.
-import fcntl, json, os, pty, select, struct, subprocess, termios, time
+import json, time
+from driver import Run, read, write_design
 
 COUNT = 200
 
@@ -17,40 +18,18 @@ def button(index):
 
 
 page = {"name": "Wide", "role": "screen", "controls": [button(index) for index in range(COUNT)]}
-with open("large.json", "w") as file:
-    json.dump({"range": {"narrowest": 1, "widest": 9999, "height": 14}, "pages": [page]}, file)
+write_design("large.json", {"range": {"narrowest": 1, "widest": 9999, "height": 14}, "pages": [page]})
 
-terminal, child_end = pty.openpty()
-fcntl.ioctl(child_end, termios.TIOCSWINSZ, struct.pack("HHHH", 24, 80, 0, 0))
-child = subprocess.Popen([os.environ["PROGRAM"], "large.json"], stdin=child_end, stdout=child_end)
+STEPS = [("", "60×14"), ("\tW", "10×1"), ("c", "at 1–1999"), ("\r", "1999×14"), ("x", "Exported")]
+with Run("large.json") as run:
+    for keys, expected in STEPS:
+        started = time.monotonic()
+        run.press(keys, expected)
+        print(f"{expected}: {time.monotonic() - started:.2f} s")
+    run.press("q")
+    assert run.wait_for_exit() == 0
 
-
-def press(keys, expected):
-    started, output = time.monotonic(), b""
-    os.write(terminal, keys.encode())
-    while expected.encode() not in output:
-        assert select.select([terminal], [], [], 60)[0], f"it didn't show {expected}"
-        output += os.read(terminal, 1 << 16)
-    print(f"{expected}: {time.monotonic() - started:.2f} s")
-
-
-try:
-    press("", "60×14")
-    press("\tW", "10×1")
-    press("c", "at 1–1999")
-    press("\r", "1999×14")
-    press("x", "Exported")
-    os.write(terminal, b"q")
-    while child.poll() is None:
-        if select.select([terminal], [], [], 0.1)[0]:
-            os.read(terminal, 1 << 16)
-    assert child.returncode == 0
-finally:
-    child.kill()
-
-with open("mockups.txt", encoding="utf-8") as file:
-    text = file.read()
+text = read("mockups.txt")
 assert text.count("sticks out of the window") == COUNT
 assert "[ B198  ] [ B199  ]│" in text
-with open("large.json") as file:
-    assert json.load(file)["pages"][0]["controls"][0]["across"]["length"] == 10
+assert json.loads(read("large.json"))["pages"][0]["controls"][0]["across"]["length"] == 10
