@@ -18,3 +18,9 @@ for is_spoiled, gap in itertools.product([True, False], [0.03, 0.01]):
         run.pause(gap)
         run.close()
         expect_kept(run, is_spoiled)
+
+# Once the terminal is put back, Ctrl-C is a signal. This design takes many writes to print.
+with run_with_keep(grid(200, 100, 120), is_spoiled=True) as run:
+    run.press("q", '"pages"')
+    run.press("\x03", "also in d.json.rescued")
+    assert run.wait_for_exit() == 1
