@@ -1,5 +1,5 @@
 // The state of the editor, and what the designer can do to it. There are no ports here.
-import ./axis { Pin }
+import ./axis { Pin, Span }
 import ./check { Findings }
 import ./control { Control, Kind, Label }
 import ./design { Design, Page, Range, Role }
@@ -154,22 +154,29 @@ fn next_in_ring(current: Size?, step: Int, count: Size) -> Size? {
   (index + step).floor_mod(count)
 }
 
+// Adds a control near the left, with no pins.
 pub fn App.add_control(edit self, kind: Kind, label: Label) {
   control = Control { kind, label }
   width = (control.needed_width() + kind.spare).clamp(1, max_cells)
-  (index, window) = (@sheet().controls.size, @preview)
-  @change(index, (edit sheet) => sheet.add(control, Extent { width, height: kind.rows }, window))
+  @add(control, Span { position: 1, length: width }, kind.rows)
 }
 
 // Adds a use of a shared piece. Most are headers or footers, so it starts out pinned to both sides.
 pub fn App.add_piece(edit self, piece: Size) {
+  side_to_side = Span {
+    position: 0,
+    length: @preview.width,
+    start: Pin { line: :start, gap: 0 },
+    end: Pin { line: :end, gap: 0 },
+  }
+
+  height = @design.pages[piece].sheet.layout_at(@preview.width).least_height(@preview.height)
+  @add(Control { kind: :piece, label: @design.pages[piece].name }, side_to_side, height)
+}
+
+fn App.add(edit self, control: Control, across: Span, height: Length) {
   (index, window) = (@sheet().controls.size, @preview)
-  control = Control { kind: :piece, label: @design.pages[piece].name }
-  height = @design.pages[piece].sheet.layout_at(window.width).least_height(window.height)
-  @change(index, (edit sheet) => {
-    sheet.add(control, Extent { ..window, height }, window)
-    sheet.pin_to_sides(index)
-  })
+  @change(index, (edit sheet) => sheet.add(control, across, height, window))
 }
 
 pub data NothingSelected {}

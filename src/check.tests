@@ -1,5 +1,5 @@
 import extra/tui { Frame, Style }
-import ./axis { Line, Pin }
+import ./axis { Line, Pin, Span }
 import ./control { Control, Kind }
 import ./design { Page, Range }
 import ./geometry { Rect }
@@ -20,9 +20,9 @@ fn run(first: Int, last: Int) -> Interval { Interval { start: first, end: last +
 
 test "each problem is found at just its widths" {
   var sheet = Sheet.new()
-  sheet.add(Control { kind: :text, label: "Title" }, Extent { width: 5, height: 1 }, window)
-  sheet.add(Control { kind: :button, label: "OK" }, Extent { width: 6, height: 1 }, window)
-  sheet.add(Control { kind: :field, label: "Name" }, Extent { width: 9, height: 1 }, window)
+  sheet.add(Control { kind: :text, label: "Title" }, Span { position: 1, length: 5 }, 1, window)
+  sheet.add(Control { kind: :button, label: "OK" }, Span { position: 1, length: 6 }, 1, window)
+  sheet.add(Control { kind: :field, label: "Name" }, Span { position: 1, length: 9 }, 1, window)
   var layout = copy sheet.layouts[0]
   layout.pin(1, :right, Pin { line: :end, gap: 0 })
   layout.pin(1, :top, Pin { line: :start, gap: 0 })
@@ -51,7 +51,7 @@ data PinStep { control: OneOfThree, border: Border, target: OneOfThree?, line: L
 fn pinned(steps: [PinStep]) -> Design {
   var sheet = Sheet.new()
   for kind in [Kind.text, Kind.button, Kind.field] {
-    sheet.add(Control { kind, label: "Label" }, Extent { width: 9, height: 2 }, window)
+    sheet.add(Control { kind, label: "Label" }, Span { position: 1, length: 9 }, 2, window)
   }
 
   var layout = copy sheet.layouts[0]

@@ -1,3 +1,4 @@
+import ./axis { Span }
 import ./control { Control }
 import ./geometry { Extent }
 import ./samples { Few, few }
@@ -7,11 +8,11 @@ data Use { holder: Few, piece: Few }
 fn name_of(piece: Few) -> Label { "Piece {piece}" }
 
 fn design_with(uses: [Use]) -> Design {
-  size = Extent { width: 9, height: 1 }
+  (across, window) = (Span { position: 0, length: 9 }, Extent { width: 9, height: 1 })
   pieces = List.filled_by(few, holder => {
     var sheet = Sheet.new()
     for use in uses.filter(each => each.holder == holder) {
-      sheet.add(Control { kind: :piece, label: name_of(use.piece) }, size, size)
+      sheet.add(Control { kind: :piece, label: name_of(use.piece) }, across, 1, window)
     }
 
     Page { name: name_of(holder), role: :piece, sheet: Frozen.of(sheet) }

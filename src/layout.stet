@@ -3,7 +3,7 @@ import ./axis {
   Axis, Edge, Line, Pin, PinLoop, Side, Span, has_same_pins, is_exact, is_loop, is_regapped,
   is_replaced, is_without, with_pin, with_span,
 }
-import ./geometry { Direction, Extent, Length, Offset, Rect }
+import ./geometry { Direction, Extent, Interval, Length, Offset, Rect }
 
 // One of a control's four edges.
 pub table Border | direction: Direction | side: Side {
@@ -78,11 +78,16 @@ pub fn Layout.least_height(self, limit: Length) -> Length {
 }
 
 // Returns the highest row that's free for a new control, or the top one if none is.
-pub fn Layout.free_row(self, column: Offset, size: Extent, window: Extent) -> Offset {
+pub fn Layout.free_row(self, across: Span, height: Length, window: Extent) -> Offset {
   areas = @arrange(window)
+  at_top = Rect {
+    across: axis.place_if_added(across, window.width),
+    down: Interval { start: 0, end: height },
+  }
+
   free_rows = ([0] + areas.map(area => area.down.end)).filter(row => {
-    0 <= row <= window.height - size.height
-      and not areas.any(area => area.overlaps(Rect.at(column, row, size.width, size.height)))
+    0 <= row <= window.height - height
+      and not areas.any(area => area.overlaps(at_top.shifted(0, row)))
   })
 
   free_rows.min() else 0
@@ -95,11 +100,11 @@ pub spec fn Layout.extends(self, before: Layout) -> Bool {
     and before.down.spans.is_prefix_of(@down.spans)
 }
 
-pub fn Layout.add(edit self, column: Offset, row: Offset, size: Extent) {
+pub fn Layout.add(edit self, across: Span, down: Span) {
   claim @extends(old self)
 
-  @across.add(column, size.width)
-  @down.add(row, size.height)
+  @across.add(across)
+  @down.add(down)
   @is_hidden.push(false)
 }
 

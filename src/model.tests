@@ -102,7 +102,10 @@ fn random_sheet(edit rng: random.Rng, pieces: [Label], labels: [Label]) -> Sheet
 // `scale` is a typical length.
 fn random_axis(edit rng: random.Rng, count: Size, scale: Int) -> Axis {
   var axis = Axis.new()
-  for _ in 0..count { axis.add(rng.below(scale), 1 + rng.below(scale)) }
+  for _ in 0..count {
+    axis.add(Span { position: rng.below(scale), length: 1 + rng.below(scale) })
+  }
+
   for control in 0..count {
     for side in Side.all {
       if rng.chance(0.3) { continue }

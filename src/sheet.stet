@@ -1,7 +1,7 @@
 // One drawing: its controls, and where they lie at each width. A control is known by its index.
-import ./axis { Line, Pin, is_exact }
+import ./axis { Line, Span, is_exact }
 import ./control { Control, Label }
-import ./geometry { Direction, Extent, Length, Offset, max_cells }
+import ./geometry { Direction, Extent, Length, max_cells }
 import ./layout { Border, Layout, Loop, Target }
 
 // The last width of a layout that has a wider one after it.
@@ -227,33 +227,15 @@ pub proof fn is_exact_everywhere(sheet: Sheet, before: Sheet, index: Size, width
   }
 }
 
-// Adds a control to every layout, at the place that's free in the one for this window.
-pub fn Sheet.add(edit self, take control: Control, size: Extent, window: Extent) {
+// Adds a control to every layout. `across` says which columns it gets, and it goes in the highest
+// row where those are free in this window.
+pub fn Sheet.add(edit self, take control: Control, across: Span, height: Length, window: Extent) {
   claim @controls == old @controls + [old control] and @splits == old @splits
   claim every at, was in old @layouts { @layouts[at].extends(was) }
 
-  // A use of a piece goes from side to side, and anything else starts near the left.
-  column: Offset = if control.kind is :piece { 0 } else { 1 }
-  row = @layout_at(window.width).free_row(column, size, window)
-  for edit layout in @layouts { layout.add(column, row, size) }
+  row = @layout_at(window.width).free_row(across, height, window)
+  for edit layout in @layouts { layout.add(across, Span { position: row, length: height }) }
   @controls.push(control)
-}
-
-// Makes a control as wide as the window, in every layout.
-pub fn Sheet.pin_to_sides(edit self, index: Size) {
-  claim @controls == old @controls and @splits == old @splits
-  claim every at, was in old @layouts {
-    every other in 0..@controls.size {
-      other == index or every border: Border {
-        @layouts[at].pin_of(other, border) == was.pin_of(other, border)
-      }
-    }
-  }
-
-  for edit layout in @layouts {
-    layout.pin(index, :left, Pin { line: :start, gap: 0 })
-    layout.pin(index, :right, Pin { line: :end, gap: 0 })
-  }
 }
 
 // The control keeps its size, even if the new label doesn't fit.

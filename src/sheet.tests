@@ -6,7 +6,12 @@ const window = Extent { width: 40, height: 6 }
 fn buttons(heights: [Length]) -> Sheet {
   var sheet = Sheet.new()
   for height in heights {
-    sheet.add(Control { kind: :button, label: "OK" }, Extent { width: 10, height }, window)
+    sheet.add(
+      Control { kind: :button, label: "OK" },
+      Span { position: 1, length: 10 },
+      height,
+      window,
+    )
   }
 
   sheet

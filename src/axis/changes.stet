@@ -11,11 +11,19 @@ pub OutOfRange is Shown {
   }
 }
 
-// Adds a control that has no pins.
-pub fn Axis.add(edit self, position: Offset, length: Length) {
-  claim @spans == old @spans + [Span { position, length }]
+// Adds a control, which may be pinned only to the window.
+pub fn Axis.add(edit self, span: Span) {
+  require span.start?.control is none, span.end?.control is none
+  claim @spans == old @spans + [span]
 
-  self = without_new_dependency(@spans + [Span { position, length }])
+  self = without_new_dependency(@spans + [span])
+}
+
+// Returns the place that a control would get if it were added.
+pub fn place_if_added(span: Span, window: Length) -> Interval {
+  var alone = Axis.new()
+  alone.add(span)
+  alone.solve(window)[0]
 }
 
 // For a change that makes no edge depend on one that it didn't depend on before.
