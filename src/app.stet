@@ -1,10 +1,10 @@
 // The state of the editor, and what the designer can do to it. There are no ports here.
-import ./axis { Pin, Span }
+import ./axis { Pin, Span, Target, to_window }
 import ./check { Findings }
 import ./control { Control, Kind, Label }
 import ./design { Design, Page, Range, Role }
 import ./geometry { Direction, Extent, Length, Offset, max_cells }
-import ./layout { Border, Layout, Loop, Target }
+import ./layout { Border, Layout, Loop }
 import ./scene { Placed }
 import ./sheet { LoopInLayout, Sheet, Split }
 
@@ -166,8 +166,8 @@ pub fn App.add_piece(edit self, piece: Size) {
   side_to_side = Span {
     position: 0,
     length: @preview.width,
-    start: Pin { line: :start, gap: 0 },
-    end: Pin { line: :end, gap: 0 },
+    start: to_window(:start, 0),
+    end: to_window(:end, 0),
   }
 
   height = @design.pages[piece].sheet.layout_at(@preview.width).least_height(@preview.height)
@@ -228,23 +228,20 @@ pub fn App.pin(edit self, border: Border, target: Target, gap: Offset?) {
   claim if succeeds {
     @selected is some(index)
       and @layout().pin_of(index, border) is some(kept)
-      and kept.control == target.control
-      and kept.line == target.line
+      and kept.target == target
       and (gap is none or gap == kept.gap)
   }
 
   // **No loops.** This is the loop that the designer is shown.
   claim if fails Loop(found) {
     @selected is some(index) and any tried: Pin {
-      tried.control == target.control
-        and tried.line == target.line
-        and @layout().would_make(index, border, tried, found)
+      tried.target == target and @layout().would_make(index, border, tried, found)
     }
   }
 
   @change_layout((edit layout, index, window) => {
     chosen = gap else layout.gap_to(index, border, target, window)
-    layout.pin(index, border, Pin { control: target.control, line: target.line, gap: chosen })
+    layout.pin(index, border, Pin { target, gap: chosen })
   })
 }
 

@@ -7,12 +7,14 @@ import ./geometry { Interval, Length, Offset, max_cells }
 // The start is a control's left or top edge, and the end is its right or bottom edge.
 pub type Side = start | end
 
-// What an edge can be pinned to, on the window or on a control.
+// A line of the window or of a control.
 pub type Line = start | middle | end
 
-// `control` is none for the window. A positive gap puts a start after the line, and an end before
-// it, as a margin does.
-pub data Pin { control: Size? = none, line: Line, gap: Offset }
+// Something to pin an edge to. `control` is none for the window.
+pub data Target { control: Size? = none, line: Line }
+
+// A positive gap puts a start after the target, and an end before it, as a margin does.
+pub data Pin { target: Target, gap: Offset }
 
 // One control. It keeps its `length` unless both sides are pinned, and stays at `position` only if
 // neither is.
@@ -32,6 +34,8 @@ pub type Axis { pub readonly spans: List<Span>, order: List<Edge> }
     @order.has(Edge { control, side: :start }) and @order.has(Edge { control, side: :end })
   }
 
+pub fn to_window(line: Line, gap: Offset) -> Pin { Pin { target: Target { line }, gap } }
+
 pub fn Span.pin(self, side: Side) -> Pin? {
   match side {
     :start => @start
@@ -45,15 +49,20 @@ pub fn has_targets(spans: [Span]) -> Bool {
 }
 
 fn is_within(pin: Pin?, count: Size) -> Bool {
-  if pin?.control is some(control) { control < count } else { true }
+  if pin?.target.control is some(control) { control < count } else { true }
 }
 
 // Whether the position of `edge` is worked out from that of `other`.
 pub spec fn depends_on(spans: [Span], edge: Edge, other: Edge) -> Bool {
   span = spans.get(edge.control) else return false
   if span.pin(edge.side) is some(pin) {
-    is_far_side = if other.side is :start { pin.line is :end } else { pin.line is :start }
-    return pin.control == some(other.control) and not is_far_side
+    is_far_side = if other.side is :start {
+      pin.target.line is :end
+    } else {
+      pin.target.line is :start
+    }
+
+    return pin.target.control == some(other.control) and not is_far_side
   }
 
   other.control == edge.control
@@ -67,8 +76,8 @@ fn needs(spans: [Span], edge: Edge) -> List<Edge> {
 
   span = spans[edge.control]
   if span.pin(edge.side) is some(pin) {
-    control = pin.control else return []
-    return match pin.line {
+    control = pin.target.control else return []
+    return match pin.target.line {
       :start => [Edge { control, side: :start }]
       :middle => [Edge { control, side: :start }, Edge { control, side: :end }]
       :end => [Edge { control, side: :end }]
@@ -176,9 +185,9 @@ pub spec fn is_exact(span: Span, place: Interval, places: [Interval], window: In
 
 // Where the line that a pin names is.
 spec fn anchor(pin: Pin, places: [Interval], window: Int) -> Int {
-  target = if pin.control is some(control) { places.get(control) } else { none }
+  target = if pin.target.control is some(control) { places.get(control) } else { none }
   (start, end) = if target is some(place) { (place.start, place.end) } else { (0, window) }
-  match pin.line {
+  match pin.target.line {
     :start => start
     :middle => (start + end).floor_div(2)
     :end => end
@@ -199,14 +208,14 @@ pub fn Axis.solve(self, window: Int) -> List<Interval> {
     place = places[edge.control]
     match edge.side {
       :start => places[edge.control].start = if span.start is some(pin) {
-        line_at(pin.control, pin.line, places, window) + pin.gap
+        line_at(pin.target, places, window) + pin.gap
       } else if span.end is none {
         span.position
       } else {
         place.end - span.length
       }
       :end => places[edge.control].end = if span.end is some(pin) {
-        line_at(pin.control, pin.line, places, window) - pin.gap
+        line_at(pin.target, places, window) - pin.gap
       } else {
         place.start + span.length
       }
@@ -227,13 +236,18 @@ spec fn is_placed(spans: [Span], edge: Edge, places: [Interval], window: Int) ->
   }
 }
 
-// Returns where a line of a control is, or of the window if `control` is none.
-pub fn line_at(control: Size?, line: Line, places: [Interval], window: Int) -> Int {
-  target = if control is some(index) { places[index] } else { Interval { start: 0, end: window } }
-  match line {
-    :start => target.start
-    :middle => (target.start + target.end).floor_div(2)
-    :end => target.end
+// Returns where a target's line is.
+pub fn line_at(target: Target, places: [Interval], window: Int) -> Int {
+  place = if target.control is some(index) {
+    places[index]
+  } else {
+    Interval { start: 0, end: window }
+  }
+
+  match target.line {
+    :start => place.start
+    :middle => (place.start + place.end).floor_div(2)
+    :end => place.end
   }
 }
 

@@ -1,8 +1,8 @@
 import ./samples { Few, few }
 
-fn to_window(line: Line, gap: Offset) -> Pin { Pin { line, gap } }
-
-fn to_control(control: Size, line: Line, gap: Offset) -> Pin { Pin { control, line, gap } }
+pub fn to_control(control: Size, line: Line, gap: Offset) -> Pin {
+  Pin { target: Target { control, line }, gap }
+}
 
 fn span(start: Pin? = none, end: Pin? = none) -> Span {
   Span { position: 3, length: 10, start, end }
@@ -113,7 +113,8 @@ data PinStep { control: Few, side: Side, target: Few?, line: Line, gap: i8 }
 fn pinned(steps: [PinStep]) -> Axis {
   var axis = Axis.of(List.filled(few, span()))
   for step in steps {
-    pin = Pin { control: step.target.map(control => Size(control)), line: step.line, gap: step.gap }
+    target = Target { control: step.target.map(control => Size(control)), line: step.line }
+    pin = Pin { target, gap: step.gap }
     axis.pin(Edge { control: step.control, side: step.side }, pin) catch _ {}
   }
 

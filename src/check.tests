@@ -1,5 +1,5 @@
 import extra/tui { Frame, Style }
-import ./axis { Line, Pin, Span }
+import ./axis { Line, Pin, Span, Target, to_window }
 import ./control { Control, Kind }
 import ./design { Page, Range }
 import ./geometry { Rect }
@@ -24,10 +24,10 @@ test "each problem is found at just its widths" {
   sheet.add(Control { kind: :button, label: "OK" }, Span { position: 1, length: 6 }, 1, window)
   sheet.add(Control { kind: :field, label: "Name" }, Span { position: 1, length: 9 }, 1, window)
   var layout = copy sheet.layouts[0]
-  layout.pin(1, :right, Pin { line: :end, gap: 0 })
-  layout.pin(1, :top, Pin { line: :start, gap: 0 })
-  layout.pin(2, :left, Pin { line: :start, gap: 2 })
-  layout.pin(2, :right, Pin { line: :end, gap: 2 })
+  layout.pin(1, :right, to_window(:end, 0))
+  layout.pin(1, :top, to_window(:start, 0))
+  layout.pin(2, :left, to_window(:start, 2))
+  layout.pin(2, :right, to_window(:end, 2))
   sheet.set_layout(window.width, layout)
   expect sweep(design_of(sheet), 0) == Findings.of_pairs([
     (Problem.sticks_out(0), [run(1, 5)]),
@@ -56,7 +56,8 @@ fn pinned(steps: [PinStep]) -> Design {
 
   var layout = copy sheet.layouts[0]
   for step in steps {
-    pin = Pin { control: step.target.map(control => Size(control)), line: step.line, gap: step.gap }
+    target = Target { control: step.target.map(control => Size(control)), line: step.line }
+    pin = Pin { target, gap: step.gap }
     layout.pin(step.control, step.border, pin) catch _ {}
   }
 

@@ -1,9 +1,9 @@
 import system { FakeDisk }
 import ./app { App }
+import ./axis { Target }
 import ./control { Label }
 import ./design { Range }
 import ./geometry { Length, Offset }
-import ./layout { Target }
 import ./model
 import ./samples { Height, Width, example_design }
 import ./saved

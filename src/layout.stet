@@ -1,6 +1,6 @@
 // Where a page's controls lie, in both directions. A control is known by its index.
 import ./axis {
-  Axis, Edge, Line, Pin, PinLoop, Side, Span, has_same_pins, is_exact, is_loop, is_regapped,
+  Axis, Edge, Pin, PinLoop, Side, Span, Target, has_same_pins, is_exact, is_loop, is_regapped,
   is_replaced, is_without, with_pin, with_span,
 }
 import ./geometry { Direction, Extent, Interval, Length, Offset, Rect }
@@ -12,9 +12,6 @@ pub table Border | direction: Direction | side: Side {
   top            | :down                | :start
   bottom         | :down                | :end
 }
-
-// Something to pin an edge to. `control` is none for the window.
-pub data Target { control: Size?, line: Line }
 
 // A change was refused because of this loop. It begins with an edge of the control that was being
 // changed, and `span` has the pins that this control would have had.
@@ -167,7 +164,7 @@ pub fn Layout.pin_of(self, index: Size, border: Border) -> Pin? {
 pub fn Layout.gap_to(self, index: Size, border: Border, target: Target, window: Extent) -> Offset {
   length = window.along(border.direction)
   places = @along(border.direction).solve(length)
-  anchor = axis.line_at(target.control, target.line, places, length)
+  anchor = axis.line_at(target, places, length)
   axis.gap_between(border.side, axis.position_of(border.side, places[index]), anchor)
 }
 

@@ -3,7 +3,7 @@
 // report.
 import random
 import extra/tui { Frame, Style }
-import ./axis { Axis, Edge, Line, Pin, Side, Span }
+import ./axis { Axis, Edge, Line, Pin, Side, Span, Target, to_control, to_window }
 import ./control { Control, Kind, Label }
 import ./design { Design, Page, Range, Role }
 import ./geometry { Extent, Interval, Offset, Rect }
@@ -44,9 +44,9 @@ pub fn halves() -> Page {
   controls = [Kind.list, Kind.button, Kind.button].map(kind => Control { kind, label: "Go" })
   span = Span { position: 0, length: 4 }
   across = Axis.of([
-    Span { ..span, start: Pin { line: :start, gap: 1 }, end: Pin { line: :end, gap: 0 } },
-    Span { ..span, end: Pin { control: 0, line: :middle, gap: 0 } },
-    Span { ..span, start: Pin { line: :middle, gap: 0 } },
+    Span { ..span, start: to_window(:start, 1), end: to_window(:end, 0) },
+    Span { ..span, end: to_control(0, :middle, 0) },
+    Span { ..span, start: to_window(:middle, 0) },
   ])
   down = Axis.of([Offset(1), 0, 0].map(position => Span { position, length: 1 }))
   Page {
@@ -61,8 +61,8 @@ fn stretched() -> Page {
   controls = [Control { kind: :piece, label: "Header" }, Control { kind: :piece, label: "Logo" }]
   span = Span { position: 0, length: 3 }
   across = Axis.of([
-    Span { ..span, start: Pin { line: :start, gap: 0 }, end: Pin { line: :end, gap: 0 } },
-    Span { ..span, start: Pin { line: :end, gap: -5 }, end: Pin { line: :start, gap: -25 } },
+    Span { ..span, start: to_window(:start, 0), end: to_window(:end, 0) },
+    Span { ..span, start: to_window(:end, -5), end: to_window(:start, -25) },
   ])
   layout = Layout.of(across, Axis.of([span, Span { ..span, position: 3 }]), [false, false])
   Page { name: "Stretched", sheet: Frozen.of(Sheet.of(controls, [layout])) }
@@ -111,10 +111,10 @@ fn random_axis(edit rng: random.Rng, count: Size, scale: Int) -> Axis {
       if rng.chance(0.3) { continue }
       gap = rng.between(-1, scale / 4)
       pin = if rng.chance(0.5) {
-        Pin { line: if side is :start { :start } else { :end }, gap }
+        to_window(if side is :start { :start } else { :end }, gap)
       } else {
-        target: Size? = if rng.chance(0.3) { none } else { rng.below(count) }
-        Pin { control: target, line: Line.all[rng.below(3)], gap }
+        other: Size? = if rng.chance(0.3) { none } else { rng.below(count) }
+        Pin { target: Target { control: other, line: Line.all[rng.below(3)] }, gap }
       }
 
       axis.pin(Edge { control, side }, pin) catch _ {}  // A loop leaves the edge free.
@@ -196,25 +196,25 @@ fn place(spans: [Span], index: Size, window: Interval) -> Interval {
 
 fn start_at(spans: [Span], index: Size, window: Interval) -> Int {
   span = spans[index]
-  if span.start is some(pin) { return target_at(spans, pin, window) + pin.gap }
+  if span.start is some(pin) { return target_at(spans, pin.target, window) + pin.gap }
   if span.end is none { return window.start + span.position }
   end_at(spans, index, window) - span.length
 }
 
 fn end_at(spans: [Span], index: Size, window: Interval) -> Int {
   pin = spans[index].end else return start_at(spans, index, window) + spans[index].length
-  target_at(spans, pin, window) - pin.gap
+  target_at(spans, pin.target, window) - pin.gap
 }
 
-fn target_at(spans: [Span], pin: Pin, window: Interval) -> Int {
-  match (pin.line, pin.control) {
+fn target_at(spans: [Span], target: Target, window: Interval) -> Int {
+  match (target.line, target.control) {
     (:start, none) => window.start
     (:end, none) => window.end
     (:start, some(index)) => start_at(spans, index, window)
     (:end, some(index)) => end_at(spans, index, window)
     (:middle, _) => {
-      start = target_at(spans, Pin { ..pin, line: :start }, window)
-      start + (target_at(spans, Pin { ..pin, line: :end }, window) - start).floor_div(2)
+      start = target_at(spans, Target { ..target, line: :start }, window)
+      start + (target_at(spans, Target { ..target, line: :end }, window) - start).floor_div(2)
     }
   }
 }
@@ -234,9 +234,9 @@ fn goes_on(spans: [Span], index: Size, side: Side, steps: Int) -> Bool {
     return span.end is not none and goes_on(spans, index, :end, steps - 1)
   }
 
-  target = pin.control else return false
-  pin.line is not :end and goes_on(spans, target, :start, steps - 1)
-    or pin.line is not :start and goes_on(spans, target, :end, steps - 1)
+  target = pin.target.control else return false
+  pin.target.line is not :end and goes_on(spans, target, :start, steps - 1)
+    or pin.target.line is not :start and goes_on(spans, target, :end, steps - 1)
 }
 
 // Returns the rows of the window, between its left and right borders.

@@ -1,9 +1,10 @@
 // A design as JSON. A file may have been edited by hand, so what's read has to pass the same checks
 // as a change that's made in the editor.
 import json { Json }
-import ./axis { Axis, Span }
+import ./axis { Axis, Line, Pin, Span, Target }
 import ./control { Control, Kind, Label }
 import ./design { Design, Page, Range, Role }
+import ./geometry { Length, Offset }
 import ./layout { Layout }
 import ./sheet { Sheet, Split, is_rising }
 
@@ -22,14 +23,18 @@ data SavedControl {
   kind: Kind,
   label: Label,
   goes_to: Label? = none,
-  across: Span,
-  down: Span,
+  across: SavedSpan,
+  down: SavedSpan,
   hidden: Bool = false,
 }
 
 // A layout for the widths above `above`, up to the next one's. It has a place for each control.
 data SavedLayout { above: Split, places: List<SavedPlace> }
-data SavedPlace { across: Span, down: Span, hidden: Bool = false }
+data SavedPlace { across: SavedSpan, down: SavedSpan, hidden: Bool = false }
+data SavedSpan { position: Offset, length: Length, start: SavedPin? = none, end: SavedPin? = none }
+
+// A file has a pin's target beside its gap, and not in an object of its own.
+data SavedPin { control: Size? = none, line: Line, gap: Offset }
 
 SavedDesign is Json { is_saved = true }
 SavedPage is Json { omits_defaults = true }
@@ -61,10 +66,19 @@ fn saved_page(page: Page) -> SavedPage {
 
 fn saved_place(layout: Layout, index: Size) -> SavedPlace {
   SavedPlace {
-    across: layout.across.spans[index],
-    down: layout.down.spans[index],
+    across: saved_span(layout.across.spans[index]),
+    down: saved_span(layout.down.spans[index]),
     hidden: layout.is_hidden[index],
   }
+}
+
+fn saved_span(span: Span) -> SavedSpan {
+  Span { position, length, start, end } = span
+  SavedSpan { position, length, start: start.map(saved_pin), end: end.map(saved_pin) }
+}
+
+fn saved_pin(pin: Pin) -> SavedPin {
+  SavedPin { control: pin.target.control, line: pin.target.line, gap: pin.gap }
 }
 
 pub fn decode(bytes: [u8]) -> Design {
@@ -98,10 +112,19 @@ fn read_layout(page: SavedPage, places: [SavedPlace]) -> Layout {
   }
 
   Layout.of(
-    read_axis(page.name, places.map(each => each.across)),
-    read_axis(page.name, places.map(each => each.down)),
+    read_axis(page.name, places.map(each => read_span(each.across))),
+    read_axis(page.name, places.map(each => read_span(each.down))),
     places.map(each => each.hidden),
   )
+}
+
+fn read_span(span: SavedSpan) -> Span {
+  SavedSpan { position, length, start, end } = span
+  Span { position, length, start: start.map(read_pin), end: end.map(read_pin) }
+}
+
+fn read_pin(pin: SavedPin) -> Pin {
+  Pin { target: Target { control: pin.control, line: pin.line }, gap: pin.gap }
 }
 
 fn read_axis(page: Str, spans: [Span]) -> Axis {

@@ -1,8 +1,8 @@
 // One drawing: its controls, and where they lie at each width. A control is known by its index.
-import ./axis { Line, Span, is_exact }
+import ./axis { Line, Span, Target, is_exact }
 import ./control { Control, Label }
 import ./geometry { Direction, Extent, Length, max_cells }
-import ./layout { Border, Layout, Loop, Target }
+import ./layout { Border, Layout, Loop }
 
 // The last width of a layout that has a wider one after it.
 pub type Split = Int where 1 <= it < max_cells

@@ -5,12 +5,12 @@ part view/walking, view/help
 import extra/term_ui as ui
 import extra/tui { Frame, Style }
 import ./app { App }
-import ./axis
+import ./axis { Target }
 import ./check
 import ./control { Kind, Label }
 import ./design { Range, Role }
 import ./geometry { Extent, Interval, Length, Offset, Rect, max_cells }
-import ./layout { Border, Layout, Loop, Target }
+import ./layout { Border, Layout, Loop }
 import ./paint
 import ./report
 import ./ruler

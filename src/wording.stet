@@ -1,11 +1,11 @@
 // How controls, pins, loops and problems are put into words.
 import extra/tui
-import ./axis { Edge, Line }
+import ./axis { Edge, Line, Target }
 import ./check { Problem }
 import ./control { Label }
 import ./design { Design }
-import ./geometry { Direction, Extent, Interval, Length, Rect }
-import ./layout { Border, Layout, Loop, Target }
+import ./geometry { Direction, Extent, Interval, Rect }
+import ./layout { Border, Layout, Loop }
 import ./scene { Placed }
 import ./sheet { Sheet }
 
@@ -40,8 +40,7 @@ pub fn control_summary(sheet: Sheet, index: Size, window: Extent) -> Text {
 
 pub fn pin_summary(sheet: Sheet, layout: Layout, index: Size, border: Border) -> Text {
   pin = layout.pin_of(index, border) else return "{border.name}: free"
-  target = target_name(sheet, border.direction, Target { control: pin.control, line: pin.line })
-  "{border.name}: {pin.gap} from {target}"
+  "{border.name}: {pin.gap} from {target_name(sheet, border.direction, pin.target)}"
 }
 
 table line_name(direction: Direction, line: Line) -> Str {

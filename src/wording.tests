@@ -1,4 +1,4 @@
-import ./axis { Pin }
+import ./axis { Pin, to_control }
 import ./model
 
 // Returns the loop, if this pin is refused. With no pin, it tries to free the edge.
@@ -26,7 +26,7 @@ fn expect_true_steps(sheet: Sheet, layout: Layout, index: Size, border: Border, 
     (edge, next) = (found.edges[step], found.edges[(step + 1) % found.edges.size])
     pin = spans[edge.control].pin(edge.side)
     if line.contains("by a pin") {
-      expect pin?.control == next.control
+      expect pin?.target.control == next.control
     } else {
       expect line.contains(if border is :left | :right { "by its width" } else { "by its height" })
       expect pin is none and next.control == edge.control and next.side != edge.side
@@ -38,7 +38,7 @@ fn expect_true_steps(sheet: Sheet, layout: Layout, index: Size, border: Border, 
 test "each step of any refused loop goes by what it says" (seed: u64, line: Line) {
   for page in model.design_from(seed).pages {
     count = page.sheet.controls.size
-    tries = List.filled_by(count, control => some(Pin { control, line, gap: 0 })) + [none]
+    tries = List.filled_by(count, control => some(to_control(control, line, 0))) + [none]
     for layout in page.sheet.layouts {
       for index in 0..count {
         for border in Border.all {

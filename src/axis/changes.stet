@@ -13,7 +13,7 @@ pub OutOfRange is Shown {
 
 // Adds a control, which may be pinned only to the window.
 pub fn Axis.add(edit self, span: Span) {
-  require span.start?.control is none, span.end?.control is none
+  require span.start?.target.control is none, span.end?.target.control is none
   claim @spans == old @spans + [span]
 
   self = without_new_dependency(@spans + [span])
@@ -163,21 +163,21 @@ pub fn Axis.place(edit self, control: Size, span: Span) {
   self = Axis.of(spans)
 }
 
-// Whether only this control differs from `before`, and its edges are pinned to the same lines.
+// Whether only this control differs from `before`, and its edges are pinned to the same targets.
 pub spec fn is_regapped(spans: [Span], before: [Span], control: Size) -> Bool {
   spans.size == before.size and every index, was in before {
     span = spans[index]
     if index == control {
-      has_same_line(span.start, was.start) and has_same_line(span.end, was.end)
+      has_same_target(span.start, was.start) and has_same_target(span.end, was.end)
     } else {
       span == was
     }
   }
 }
 
-spec fn has_same_line(pin: Pin?, other: Pin?) -> Bool {
+spec fn has_same_target(pin: Pin?, other: Pin?) -> Bool {
   match (pin, other) {
-    (some(one), some(two)) => one.control == two.control and one.line == two.line
+    (some(one), some(two)) => one.target == two.target
     else => pin == other
   }
 }
@@ -205,7 +205,7 @@ pub fn Axis.shift(edit self, control: Size, start_by: Int, end_by: Int, window: 
   // setting the end has moved it.
   for side in [Side.start, Side.end, Side.start] {
     pin = spans[control].pin(side) else continue
-    anchor = line_at(pin.control, pin.line, without_new_dependency(spans).solve(window), window)
+    anchor = line_at(pin.target, without_new_dependency(spans).solve(window), window)
     gap = gap_between(side, position_of(side, wanted), anchor)
     spans[control] = spans[control].with_pin(side, Pin { ..pin, gap })
   }
@@ -242,10 +242,10 @@ spec fn outlives(span: Span, was: Span, removed: Size) -> Bool {
 // `side` is the line of the window that takes the removed control's place.
 spec fn is_kept(pin: Pin?, was: Pin?, side: Line, removed: Size) -> Bool {
   (some(after), some(before)) = (pin, was) else return pin == was
-  target = before.control else return after == before
-  if target == removed { return after.control is none and after.line == side }
-  after.control == some(if target < removed { target } else { target - 1 })
-    and after.line == before.line
+  other = before.target.control else return after == before
+  if other == removed { return after.target == Target { control: none, line: side } }
+  after.target.control == some(if other < removed { other } else { other - 1 })
+    and after.target.line == before.target.line
     and after.gap == before.gap
 }
 
@@ -264,13 +264,13 @@ pub fn Axis.remove(edit self, removed: Size, window: Length) {
 
     for side in Side.all {
       pin = spans[control].pin(side) else continue
-      target = pin.control else continue
-      if control == removed or target < removed { continue }
+      other = pin.target.control else continue
+      if control == removed or other < removed { continue }
 
-      replacement = if target == removed {
+      replacement = if other == removed {
         window_pin(side, places[control], window)
       } else {
-        Pin { ..pin, control: target - 1 }
+        Pin { ..pin, target: Target { ..pin.target, control: other - 1 } }
       }
 
       spans[control] = spans[control].with_pin(side, replacement)
@@ -283,7 +283,7 @@ pub fn Axis.remove(edit self, removed: Size, window: Length) {
 
 fn window_pin(side: Side, place: Interval, window: Length) -> Pin {
   match side {
-    :start => Pin { line: :start, gap: gap_between(side, place.start, 0) }
-    :end => Pin { line: :end, gap: gap_between(side, place.end, window) }
+    :start => to_window(:start, gap_between(side, place.start, 0))
+    :end => to_window(:end, gap_between(side, place.end, window))
   }
 }

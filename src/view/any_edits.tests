@@ -110,10 +110,12 @@ test "after any edits, each pinned gap in the scene is exact" (steps: List<Step>
       set = page.sheet.layouts[model.layout_number(page, each.bounds)].pin_of(each.index, border)
         else continue
       siblings = placed.filter(other => other.page == each.page and other.bounds == each.bounds)
-      target = siblings.first_where(other => set.control == other.index).map(other => other.area)
+      target = siblings
+          .first_where(other => set.target.control == other.index)
+          .map(other => other.area)
         else each.bounds
       Interval { start, end } = target.along(border.direction)
-      line = [start, start + (end - start).floor_div(2), end][Int(set.line)]
+      line = [start, start + (end - start).floor_div(2), end][Int(set.target.line)]
       own = each.area.along(border.direction)
       expect set.gap == if border.side is :start { own.start - line } else { line - own.end }
     }

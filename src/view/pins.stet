@@ -19,9 +19,7 @@ fn edge_to_pin_dialog(edit state: State, index: Size) {
   border = ask_border(edit state, "Pin which edge of {name}?") else return
 
   // The list opens at the pin that's there, so that it's quick to give it another gap.
-  current = state.app.layout()
-    .pin_of(index, border)
-    .map(pin => Target { control: pin.control, line: pin.line })
+  current = state.app.layout().pin_of(index, border)?.target
   choice =
     state.app.sheet().targets(index, border).find_where(target => current == some(target)) else 0
   state.open(:pin_target(index, border), choice: choice)
