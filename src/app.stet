@@ -6,7 +6,7 @@ import ./design { Design, Page, Range, Role }
 import ./geometry { Direction, Extent, Length, Offset, max_cells }
 import ./layout { Border, Layout, Loop }
 import ./scene { Placed }
-import ./sheet { LoopInLayout, Sheet, Split }
+import ./sheet { Sheet, Split }
 
 const first_preview_width = 60
 
@@ -275,8 +275,8 @@ pub fn App.place_everywhere(edit self) {
     }
 
   // **No loops.** This is the loop that the designer is shown.
-  claim if fails LoopInLayout(refusal) {
-    @selected is some(index) and @sheet().would_make(index, @preview.width, refusal)
+  claim if fails Loop(found) {
+    @selected is some(index) and @sheet().would_make(index, @preview.width, found)
   }
 
   (index, width) = (@selection(), @preview.width)

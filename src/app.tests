@@ -2,7 +2,7 @@ import ./axis { Axis, Span }
 import ./geometry { Rect }
 import ./model
 import ./samples { Height, Width }
-import ./sheet { AlreadySplit, LoopInLayout, NoOtherLayout }
+import ./sheet { AlreadySplit, NoOtherLayout }
 
 pub fn app_at(design: Design, page: Size, window: Extent) -> App {
   var app = App.new(design)
@@ -147,8 +147,8 @@ fn try_placing(before: App) -> Str {
   var layouts = List<Layout>()
   for at, layout in sheet.layouts {
     if model.has_loop(across[at]) or model.has_loop(down[at]) {
-      app.place_everywhere() catch LoopInLayout(refusal) {
-        expect refusal.at == at and app == before
+      app.place_everywhere() catch Loop(found) {
+        expect found.other_layout == at and app == before
         return "loop"
       }
 

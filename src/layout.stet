@@ -13,9 +13,16 @@ pub table Border | direction: Direction | side: Side {
   bottom         | :down                | :end
 }
 
-// A change was refused because of this loop. It begins with an edge of the control that was being
-// changed, and `span` has the pins that this control would have had.
-pub data Loop { direction: Direction, edges: List<Edge>, span: Span }
+// A change was refused because of this loop.
+pub data Loop {
+  direction: Direction,
+  // The first is an edge of the control that was being changed.
+  edges: List<Edge>,
+  // Each control in that direction, with the pins that it would have had.
+  spans: List<Span>,
+  // The position of the layout that would have the loop, unless it's the one that's shown.
+  other_layout: Size? = none,
+}
 
 pub Loop is Shown {
   fn text(self) -> Text { "That would make a position depend on itself." }
@@ -175,7 +182,8 @@ pub spec fn Layout.would_make(self, index: Size, border: Border, pin: Pin?, foun
   found.direction == border.direction
     and is_loop(spans, found.edges)
     and found.edges[0] == edge
-    and spans.get(index) == some(found.span)
+    and found.spans == spans
+    and found.other_layout is none
 }
 
 // Whether this has the pins of `before`, but for the pin of one edge.
@@ -210,7 +218,9 @@ pub fn Layout.pin(edit self, index: Size, border: Border, pin: Pin) {
   edge = Edge { control: index, side: border.side }
   edit changed = if border.direction is :across { @across } else { @down }
   span = changed.spans[index].with_pin(border.side, pin)
-  changed.pin(edge, pin) catch found { fail loop_from(edge, span, border.direction, found) }
+  changed.pin(edge, pin) catch found {
+    fail loop_from(changed, edge, span, border.direction, found)
+  }
 }
 
 pub fn Layout.unpin(edit self, index: Size, border: Border, window: Extent) {
@@ -222,7 +232,7 @@ pub fn Layout.unpin(edit self, index: Size, border: Border, window: Extent) {
   edit changed = if border.direction is :across { @across } else { @down }
   span = changed.spans[index].with_pin(border.side, none)
   changed.unpin(edge, window.along(border.direction)) catch PinLoop(found) {
-    fail loop_from(edge, span, border.direction, found)
+    fail loop_from(changed, edge, span, border.direction, found)
   }
 }
 
@@ -236,8 +246,9 @@ pub spec fn Layout.has_place_from(self, before: Layout, source: Layout, index: S
 
 // Whether placing this control as it is in `source` would make just this loop.
 pub spec fn Layout.would_make_from(self, source: Layout, index: Size, found: Loop) -> Bool {
-  source.along(found.direction).spans.get(index) == some(found.span)
-    and is_loop(with_span(@along(found.direction).spans, index, found.span), found.edges)
+  source.along(found.direction).spans.get(index) is some(span)
+    and found.spans == with_span(@along(found.direction).spans, index, span)
+    and is_loop(found.spans, found.edges)
     and found.edges[0].control == index
 }
 
@@ -259,20 +270,23 @@ fn Layout.axis_with_place_from(self, source: Layout, index: Size, direction: Dir
   var changed = copy @along(direction)
   changed.place(index, span) catch found {
     side: Side = if found.edges.has(Edge { control: index, side: :start }) { :start } else { :end }
-    fail loop_from(Edge { control: index, side }, span, direction, found)
+    fail loop_from(@along(direction), Edge { control: index, side }, span, direction, found)
   }
 
   changed
 }
 
-// Returns the same loop, beginning with this edge.
-fn loop_from(edge: Edge, span: Span, direction: Direction, found: PinLoop) -> Loop {
+// Returns the same loop, beginning with this edge. `span` is what its control would have been.
+fn loop_from(before: Axis, edge: Edge, span: Span, direction: Direction, found: PinLoop) -> Loop {
   proved require found.edges.has(edge)
-  claim result.direction == direction and result.edges.first() == some(edge) and result.span == span
+  claim result.direction == direction and result.edges.first() == some(edge)
+  claim result.spans == with_span(before.spans, edge.control, span) and result.other_layout is none
   claim every spans: List<Span> {
     if is_loop(spans, found.edges) { is_loop(spans, result.edges) }
   }
 
   at = found.edges.find(edge) else panic("there was no loop before this edge changed")
-  Loop { direction, edges: found.edges[at..] + found.edges[..at], span }
+  var spans = copy before.spans
+  spans[edge.control] = span
+  Loop { direction, edges: found.edges[at..] + found.edges[..at], spans }
 }

@@ -170,13 +170,6 @@ pub NoOtherLayout is Shown {
   fn text(self) -> Text { "This page has only one layout. Press L to split it." }
 }
 
-// A change to all layouts was refused, because of a loop in the one at this position.
-pub data LoopInLayout { at: Size, found: Loop }
-
-pub LoopInLayout is Shown {
-  fn text(self) -> Text { "{@found}" }
-}
-
 // Whether this is `before`, but that one control is placed in every layout as it was at this width.
 // That width's layout is just as it was.
 pub spec fn Sheet.is_placed_everywhere(self, before: Sheet, index: Size, width: Length) -> Bool {
@@ -189,22 +182,26 @@ pub spec fn Sheet.is_placed_everywhere(self, before: Sheet, index: Size, width: 
 }
 
 // Whether placing a control in every layout as it is at this width would make just this loop.
-pub spec fn Sheet.would_make(self, index: Size, width: Length, refusal: LoopInLayout) -> Bool {
-  @layouts.get(refusal.at) is some(layout)
-    and layout.would_make_from(@layout_at(width), index, refusal.found)
+pub spec fn Sheet.would_make(self, index: Size, width: Length, found: Loop) -> Bool {
+  found.other_layout is some(at)
+    and @layouts.get(at) is some(layout)
+    and layout.would_make_from(@layout_at(width), index, found)
 }
 
 // Gives a control, in every layout, the place, size and pins that it has at this width.
 pub fn Sheet.place_everywhere(edit self, index: Size, width: Length) {
   claim if succeeds { @is_placed_everywhere(old self, index, width) }
   claim (fails NoOtherLayout(_)) == (old @layouts.size == 1)
-  claim if fails LoopInLayout(refusal) { (old self).would_make(index, width, refusal) }
+  claim if fails Loop(found) { (old self).would_make(index, width, found) }
 
   if @splits.is_empty() { fail NoOtherLayout {} }
   source = @layout_at(width)
   var layouts = List<Layout>()
   for at, layout in @layouts {
-    placed = layout.with_place_from(source, index) catch found { fail LoopInLayout { at, found } }
+    placed = layout.with_place_from(source, index) catch found {
+      fail Loop { ..found, other_layout: at }
+    }
+
     layouts.push(placed)
   }
 

@@ -15,7 +15,7 @@ import ./paint
 import ./report
 import ./ruler
 import ./scene { Placed }
-import ./sheet { LoopInLayout, Sheet, Split }
+import ./sheet { Sheet, Split }
 import ./walk { Walk }
 import ./wording
 
@@ -71,10 +71,12 @@ pub fn show(edit state: State) {
   if not state.alarm.is_empty() { ui.label(state.alarm, style: warning) }
   status_line(state)
   stretch_keys(edit state)
-  handle_keys(edit state) catch e { state.notice = "{e}" }
+  handle_keys(edit state) catch e {
+    if e is Loop(found) { state.open(:refused_loop(found)) } else { state.notice = "{e}" }
+  }
 }
 
-// A change that's refused fails, and the reason becomes the notice.
+// A change that's refused fails, and `show` tells the designer why.
 fn handle_keys(edit state: State) {
   if state.walk is none {
     drawing_keys(edit state)

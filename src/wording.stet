@@ -57,15 +57,18 @@ pub fn target_name(sheet: Sheet, direction: Direction, target: Target) -> Text {
 }
 
 // Draws a loop, with a line for each step and an arrow from the last back to the first.
-pub fn loop_lines(sheet: Sheet, layout: Layout, found: Loop) -> List<Text> {
-  spans = layout.along(found.direction).spans
+pub fn loop_lines(sheet: Sheet, found: Loop) -> List<Text> {
   var lines: List<Text> = ["┌▶ {edge_name(sheet, found.direction, found.edges[0])}"]
   for step, edge in found.edges {
     is_last = step == found.edges.size - 1
     next = found.edges[if is_last { 0 } else { step + 1 }]
     length = if found.direction is :across { "width" } else { "height" }
-    span = if edge.control == found.edges[0].control { found.span } else { spans[edge.control] }
-    reason: Text = if span.pin(edge.side) is none { "its {length}" } else { "a pin" }
+    reason: Text = if found.spans[edge.control].pin(edge.side) is none {
+      "its {length}"
+    } else {
+      "a pin"
+    }
+
     margin = if is_last { "└─" } else { "│ " }
     lines.push("{margin} depends, by {reason}, on {edge_name(sheet, found.direction, next)}")
   }

@@ -22,7 +22,7 @@ fn expect_true_steps(sheet: Sheet, layout: Layout, index: Size, border: Border, 
   found = refusal(layout, index, border, tried) else return
   var spans = copy layout.along(border.direction).spans
   spans[index] = spans[index].with_pin(border.side, tried)
-  for step, line in loop_lines(sheet, layout, found)[1..] {
+  for step, line in loop_lines(sheet, found)[1..] {
     (edge, next) = (found.edges[step], found.edges[(step + 1) % found.edges.size])
     pin = spans[edge.control].pin(edge.side)
     if line.contains("by a pin") {

@@ -12,7 +12,7 @@ type Dialog =
   | edge_to_pin(control: Size)
   | edge_to_free(control: Size)
   | pin_target(control: Size, Border)
-  | refused_loop(Loop, other_layout: Size?)
+  | refused_loop(Loop)
   | split
   | help
   | range
@@ -48,7 +48,7 @@ fn show_dialog(edit state: State, dialog: Dialog) {
     :edge_to_pin(index) => edge_to_pin_dialog(edit state, index)
     :edge_to_free(index) => edge_to_free_dialog(edit state, index)
     :pin_target(index, border) => pin_target_dialog(edit state, index, border)
-    :refused_loop(found, other_layout) => loop_dialog(edit state, found, other_layout)
+    :refused_loop(found) => loop_dialog(edit state, found)
     :split => split_dialog(edit state)
     :help => help_dialog(edit state)
     :range => range_dialog(edit state)

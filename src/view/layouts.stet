@@ -23,10 +23,7 @@ fn layout_keys(edit state: State) {
 }
 
 fn State.place_everywhere(edit self) {
-  @app.place_everywhere() catch LoopInLayout { at, found } {
-    return @open(:refused_loop(found, at))
-  }
-
+  @app.place_everywhere()
   @notice = "It's now placed the same in all {@app.sheet().layouts.size.with_commas()} layouts."
 }
 

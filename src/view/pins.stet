@@ -29,7 +29,7 @@ fn edge_to_free_dialog(edit state: State, index: Size) {
   name = wording.control_name(state.app.sheet(), index)
   border = ask_border(edit state, "Free which edge of {name}?") else return
   state.dialog = none
-  state.app.unpin(border) catch Loop(found) { state.open(:refused_loop(found, none)) }
+  state.app.unpin(border)
 }
 
 fn pin_target_dialog(edit state: State, index: Size, border: Border) {
@@ -72,19 +72,14 @@ fn pin_as_typed(edit state: State, border: Border, target: Target) {
     gap = Offset.of(number) else fail axis.OutOfRange {}
   }
 
-  state.app.pin(border, target, gap) catch Loop(found) {
-    return state.open(:refused_loop(found, none))
-  }
-
+  state.app.pin(border, target, gap)
   state.dialog = none
 }
 
-// The loop is in the layout that's shown, unless the position of another is given.
-fn loop_dialog(edit state: State, found: Loop, other_layout: Size?) {
+fn loop_dialog(edit state: State, found: Loop) {
   sheet = state.app.sheet()
-  at = other_layout else sheet.position_at(state.app.preview.width)
-  lines = wording.loop_lines(sheet, sheet.layouts[at], found)
-  other_name = if other_layout is none { none } else { wording.layout_name(sheet, at) }
+  lines = wording.loop_lines(sheet, found)
+  other_name = if found.other_layout is some(at) { wording.layout_name(sheet, at) } else { none }
   tell(edit state, "Refused", () => {
     ui.text("{found}", style: warning)
     if other_name is some(name) { ui.text("In the layout {name}:") }
