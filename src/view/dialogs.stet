@@ -26,24 +26,12 @@ fn State.open(edit self, take dialog: Dialog, typed: Str = "", choice: Size = 0)
 
 fn show_dialog(edit state: State, dialog: Dialog) {
   match dialog {
-    :new_control(kind) => if ask_label(edit state, "Label of the new {kind.name}") is some(label) {
-      state.app.add_control(kind, label)
-      state.dialog = none
-    }
-    :label => if ask_label(edit state, "Label") is some(label) {
-      state.app.relabel(label)
-      state.dialog = none
-    }
+    :new_control(kind) => new_control_dialog(edit state, kind)
+    :label => label_dialog(edit state, "Label", (edit app, label) => app.relabel(label))
     :link => link_dialog(edit state)
     :piece_to_use => piece_dialog(edit state)
-    :new_page(role) => if ask_label(edit state, "Name of the new {role.name}") is some(name) {
-      state.app.add_page(name, role)
-      state.dialog = none
-    }
-    :page_name => if ask_label(edit state, "Name") is some(name) {
-      state.app.rename_page(name)
-      state.dialog = none
-    }
+    :new_page(role) => new_page_dialog(edit state, role)
+    :page_name => label_dialog(edit state, "Name", (edit app, name) => app.rename_page(name))
     :page_to_delete => delete_dialog(edit state)
     :edge_to_pin(index) => edge_to_pin_dialog(edit state, index)
     :edge_to_free(index) => edge_to_free_dialog(edit state, index)
@@ -82,11 +70,26 @@ fn ask(edit state: State, title: Str) -> Bool {
   is_answered
 }
 
-fn ask_label(edit state: State, title: Str) -> Label? {
-  if not ask(edit state, title) { return none }
-  label = Label.of(state.typed.trim())
-  if label is none { state.notice = "Type one line of text." }
-  label
+// Asks for a label, applies it and closes. The dialog stays open if that's refused.
+fn label_dialog<E>(edit state: State, title: Str, apply: fn(edit App, Label) fails E) {
+  if not ask(edit state, title) { return }
+  label = Label.of(state.typed.trim()) else {
+    state.notice = "Type one line of text."
+    return
+  }
+
+  apply(edit state.app, label)
+  state.dialog = none
+}
+
+fn new_control_dialog(edit state: State, kind: Kind) {
+  title = "Label of the new {kind.name}"
+  label_dialog(edit state, title, (edit app, label) => app.add_control(kind, label))
+}
+
+fn new_page_dialog(edit state: State, role: Role) {
+  title = "Name of the new {role.name}"
+  label_dialog(edit state, title, (edit app, name) => app.add_page(name, role))
 }
 
 // Returns the row at which Enter was pressed.
