@@ -27,6 +27,8 @@ pub data Placed {
 // A piece has no ink of its own, and a hidden control has none at all.
 pub fn Placed.is_drawn(self) -> Bool { @control.kind is not :piece and not @is_hidden }
 
+pub fn positions(scene: [Placed]) -> List<Size> { List.filled_by(scene.size, at => Size(at)) }
+
 // The controls come in the same order at every size, with a piece before what's in it. Those that
 // are hidden are there too.
 pub fn of(design: Design, page: Size, window: Extent) -> List<Placed> {

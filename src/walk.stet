@@ -29,8 +29,7 @@ pub fn Walk.start(edit app: App) -> Walk {
 fn buttons(app: App) -> List<Size> {
   placed = app.scene()
   window = Rect.at(0, 0, app.preview.width, app.preview.height)
-  List
-    .filled_by(placed.size, at => Size(at))
+  scene.positions(placed)
     .filter(at => placed[at].control.kind is :button and can_be_seen(placed, at, window))
     .sorted_by(at => placed[at].area.reading_order())
 }

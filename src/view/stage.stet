@@ -26,9 +26,7 @@ fn keeps_scroll(event: tui.Event) -> Bool {
 // Returns the positions in the scene of what's highlighted. A piece comes before what's in it.
 fn highlighted(state: State, placed: [Placed]) -> List<Size> {
   focus = state.walk.map(walk => walk.focus(state.app)) else none
-  List
-    .filled_by(placed.size, at => Size(at))
-    .filter(at => focus == at or state.app.selected == placed[at].owner)
+  scene.positions(placed).filter(at => focus == at or state.app.selected == placed[at].owner)
 }
 
 fn first_visible_cell(state: State, room: (Int, Int)) -> (Int, Int) {
@@ -68,8 +66,7 @@ fn draw_controls(edit frame: Frame, state: State, column: Int, row: Int) {
   placed = state.app.scene()
   in_trouble = Set.of(check.problems(placed).flat_map(problem => problem.controls()))
   selected = Set.of(highlighted(state, placed))
-  layered =
-    List.filled_by(placed.size, at => Size(at)).sorted_by(at => layer(placed[at], selected.has(at)))
+  layered = scene.positions(placed).sorted_by(at => layer(placed[at], selected.has(at)))
   for at in layered {
     each = placed[at]
     if each.is_hidden or each.control.kind is :piece and not selected.has(at) { continue }
