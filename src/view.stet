@@ -117,15 +117,6 @@ fn status_line(state: State) {
   ui.label(state.notice, style: Style { color: :yellow })
 }
 
-fn stretch_keys(edit state: State) {
-  if pressed('[') { state.app.stretch(-1, 0) }
-  if pressed(']') { state.app.stretch(1, 0) }
-  if pressed('{') { state.app.stretch(-10, 0) }
-  if pressed('}') { state.app.stretch(10, 0) }
-  if pressed('-') { state.app.stretch(0, -1) }
-  if pressed('+') or pressed('=') { state.app.stretch(0, 1) }
-}
-
 fn drawing_keys(edit state: State) {
   if pressed('b') { state.open(:new_control(:button)) }
   if pressed('f') { state.open(:new_control(:field)) }

@@ -1,8 +1,22 @@
 // The preview, in its border. One that's larger than the terminal scrolls.
 part of view
 
-const scroll_columns = 10
-const scroll_rows = 4
+table Scroll | key: Char | columns: Int | rows: Int {
+  left       | '<'       | -10          | 0
+  right      | '>'       | 10           | 0
+  up         | '^'       | 0            | -4
+  down       | 'v'       | 0            | 4
+}
+
+table Stretch          | key: Char | columns: Int | rows: Int {
+  narrower             | '['       | -1           | 0
+  wider                | ']'       | 1            | 0
+  much_narrower        | '{'       | -10          | 0
+  much_wider           | '}'       | 10           | 0
+  shorter              | '-'       | 0            | -1
+  taller               | '+'       | 0            | 1
+  taller_without_shift | '='       | 0            | 1
+}
 
 fn stage(edit state: State) {
   ui.with_size((columns, rows) => {
@@ -11,16 +25,22 @@ fn stage(edit state: State) {
     (x, y) = first_visible_cell(state, room)
     ui.canvas((edit frame) => draw_preview(edit frame, state, x, y))
 
-    if pressed('<') { state.scroll = (x - scroll_columns, y) }
-    if pressed('>') { state.scroll = (x + scroll_columns, y) }
-    if pressed('^') { state.scroll = (x, y - scroll_rows) }
-    if pressed('v') { state.scroll = (x, y + scroll_rows) }
+    for scroll in Scroll.all {
+      if pressed(scroll.key) { state.scroll = (x + scroll.columns, y + scroll.rows) }
+    }
   })
+}
+
+fn stretch_keys(edit state: State) {
+  for stretch in Stretch.all {
+    if pressed(stretch.key) { state.app.stretch(stretch.columns, stretch.rows) }
+  }
 }
 
 // After any key but those that scroll or stretch, the preview goes back to the selection.
 fn keeps_scroll(event: tui.Event) -> Bool {
-  event is :key(:char('<' | '>' | '^' | 'v' | '[' | ']' | '{' | '}' | '-' | '+' | '='), _)
+  :key(:char(key), _) = event else return false
+  Scroll.all.any(scroll => scroll.key == key) or Stretch.all.any(stretch => stretch.key == key)
 }
 
 // Returns the positions in the scene of what's highlighted. A piece comes before what's in it.

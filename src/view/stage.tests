@@ -27,6 +27,13 @@ test "a preview that's larger than the terminal scrolls" {
   expect run.press("\t").contains("Hello")
 }
 
+test "stretching leaves the preview where it was scrolled to" {
+  var run = Run((30, 10))
+  _ = run.press("tHello\r>")
+  expect not run.press(each("[", "]", "\{", "}", "-", "+", "=")).contains("│ Hello")
+  expect run.press("\t").contains("│ Hello")
+}
+
 test "it can be drawn on a tiny terminal" {
   var run = Run((each(0..4), each(0..5)))
   _ = run.press("lMail\r>v")
