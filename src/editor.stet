@@ -28,11 +28,13 @@ fn run_pass(export_path: Path, edit state: State, edit provider: ui.ViewProvider
   state.alarm = Desk.alarm()
 
   // This can take any time, so it's dropped if the run ends meanwhile.
-  serving.yielding_cancelable(() => with ui.View = edit provider { view.show(edit state) })
+  request =
+    serving.yielding_cancelable(() => with ui.View = edit provider { view.show(edit state) })
   Desk.hand_over(state.app.design, state.app.has_changed())
-  with ui.View = edit provider {
-    if ui.is_pressed(:char('S')) { Desk.overwrite() }
-    if ui.is_pressed(:char('x')) { export_screens(export_path, edit state) }
+  match request {
+    some(:overwrite) => Desk.overwrite()
+    some(:export) => export_screens(export_path, edit state)
+    none => {}
   }
 }
 

@@ -48,11 +48,14 @@ const open_tab = Style { bold: true, underline: true }
 const pin_style = Style { color: :cyan }
 const warning = Style { color: :red, bold: true }
 
+// What a key asks for that the view can't do itself, since it reaches no file.
+pub type Request = overwrite | export
+
 pub fn State.new(take app: App) -> State { State { app } }
 
 // This runs again after every key or timer, so change the state only inside a handler, such as
 // `if ui.is_pressed(…)` or `if ui.every(…)`.
-pub fn show(edit state: State) {
+pub fn show(edit state: State) -> Request? {
   ui.intercept_keys(event => {
     state.notice.clear()
     if not keeps_scroll(event) { state.scroll = none }
@@ -74,6 +77,8 @@ pub fn show(edit state: State) {
   handle_keys(edit state) catch e {
     if e is Loop(found) { state.open(:refused_loop(found)) } else { state.notice = "{e}" }
   }
+
+  file_keys()
 }
 
 // A change that's refused fails, and `show` tells the designer why.
@@ -90,6 +95,10 @@ fn handle_keys(edit state: State) {
   if pressed('?') { state.open(:help) }
   if pressed('q') { ui.quit() }
   if state.dialog is some(dialog) { show_dialog(edit state, dialog) }
+}
+
+fn file_keys() -> Request? {
+  if pressed('S') { :overwrite } else if pressed('x') { :export } else { none }
 }
 
 fn pressed(char: Char) -> Bool { ui.is_pressed(:char(char)) }

@@ -20,7 +20,7 @@ pub fn run_of(design: design.Design, page: Size, size: (Int, Int) = (80, 24)) ->
 pub fn Run.frame(edit self, keys: Str) -> Frame {
   @session.send_keys(keys, uses_alt: false)
   edit state = @state
-  @session.render((edit provider) => with ui.View = edit provider { show(edit state) })
+  @session.render((edit provider) => with ui.View = edit provider { _ = show(edit state) })
 }
 
 // Returns the text on the screen after these keys are typed.
