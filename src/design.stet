@@ -201,6 +201,19 @@ pub fn Design.with_name(self, page: Size, name: Label) -> Design {
   Design.of(pages, @range)
 }
 
+// Fails as `without_page` would, but makes no new design.
+pub fn Design.check_removal(self, page: Size) {
+  removed = @pages[page]
+  match removed.role {
+    :screen => if @indexes_of(:screen).size == 1 { fail Flaw.no_screen }
+    :piece => for user in @pages {
+      if user.sheet.controls.any(each => each.kind is :piece and each.label == removed.name) {
+        fail Flaw.missing_piece(user.name, removed.name)
+      }
+    }
+  }
+}
+
 // Buttons that led to the page lead nowhere afterwards. A piece that's in use can't be removed.
 pub fn Design.without_page(self, page: Size) -> Design {
   var pages = @pages[..page] + @pages[page + 1..]

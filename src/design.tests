@@ -1,6 +1,7 @@
 import ./axis { Span }
 import ./control { Control }
 import ./geometry { Extent }
+import ./model
 import ./samples { Few, few }
 
 data Use { holder: Few, piece: Few }
@@ -40,4 +41,25 @@ test "pieces are refused just if one would hold itself, and the loop is real" (u
   }
 
   expect not has_loop
+}
+
+// Some controls have a page's name as their label. Pages go until none can, which leaves one screen
+// and the pieces that it uses.
+test "a page's removal is foreseen to be refused just when it is, and for the same flaw" (
+  seed: u64,
+) {
+  var design = model.design_from(seed, ["Go", "Logo", "Home"])
+  loop {
+    var smaller: Design? = none
+    for page in 0..design.pages.size {
+      var foreseen: Flaw? = none, found: Flaw? = none
+      design.check_removal(page) catch flaw { foreseen = flaw }
+      { smaller = design.without_page(page) } catch flaw { found = flaw }
+      expect foreseen == found
+    }
+
+    design = smaller else break
+  }
+
+  expect design.indexes_of(:screen).size == 1
 }

@@ -168,7 +168,7 @@ fn page_keys(edit state: State) {
   }
 
   if pressed('D') {
-    _ = state.app.design.without_page(state.app.page)  // A refusal needs no question.
+    state.app.design.check_removal(state.app.page)  // A refusal needs no question.
     state.open(:page_to_delete)
   }
 
