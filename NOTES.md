@@ -36,7 +36,8 @@
   typed, the edge stays where it is in the preview.
 - **Loops.** Two controls may be pinned to each other, so long as no edge depends on itself. A file
   may even pin a control to itself, though no key can, and a loop's step through such a pin goes "by
-  a pin". A freed edge follows the opposite one, so freeing can be refused as a loop too.
+  a pin". A freed edge follows the opposite one, so freeing can be refused as a loop too. The loop
+  that I'm shown begins at an edge of the selected control.
 - **Moving or sizing** a pinned control changes its gaps. One that's pinned only at its right or
   bottom grows away from that pin.
 - **Adding.** Anything new goes in the highest row where the whole area that it gets fits the
