@@ -2,7 +2,7 @@
 // start from this.
 part scene/meaning, scene/rules, scene/lemmas
 
-import ./axis { Line }
+import ./axis { Line, Target }
 import ./control { Control }
 import ./design { Design }
 import ./geometry { Extent, Rect }

@@ -22,12 +22,12 @@ spec fn has_exact_gap(scene: [Placed], design: Design, each: Placed, border: Bor
   layout = layout_of(each, design) else return false
   span = layout.along(border.direction).spans.get(each.index) else return false
   pin = span.pin(border.side) else return true
-  target =
-    pin.target.control else return gap(each.area, border, pin.target.line, each.bounds) == pin.gap
+  Target { control, line } = pin.target
+  target = control else return gap(each.area, border, line, each.bounds) == pin.gap
   any other in scene {
     other.holder == each.holder
       and other.index == target
-      and gap(each.area, border, pin.target.line, other.area) == pin.gap
+      and gap(each.area, border, line, other.area) == pin.gap
   }
 }
 
